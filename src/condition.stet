@@ -1,0 +1,108 @@
+// Conditions on a row. Queries and the tree's cuts are both made of them.
+import ./value { Value }
+
+// A row's values by column, with none for a blank.
+pub type Row = List<Value?>
+
+// How a comparison turns out. It's blank if either side is.
+pub type Outcome = less | equal | greater | blank
+
+// A set of outcomes. `<=` is less and equal, and what's left over is greater and blank.
+pub data Outcomes {
+  less: Bool = false,
+  equal: Bool = false,
+  greater: Bool = false,
+  blank: Bool = false,
+}
+
+pub type Operand = column(Size) | literal(value: Value, spelling: Text)
+
+// `IS BLANK` is a comparison too, of a column with itself.
+pub data Comparison { column: Size, operand: Operand, accepts: Outcomes }
+
+pub type Condition = compare(Comparison) | all_of(List<Condition>) | any_of(List<Condition>)
+
+pub fn Outcomes.has(self, outcome: Outcome) -> Bool {
+  match outcome {
+    :less => @less
+    :equal => @equal
+    :greater => @greater
+    :blank => @blank
+  }
+}
+
+pub fn order(left: [u8], right: [u8]) -> Outcome {
+  if left < right { :less } else if left == right { :equal } else { :greater }
+}
+
+pub spec fn Comparison.holds(self, row: Row) -> Bool {
+  some(some(left)) = row.get(@column) else return @accepts.blank
+  match @operand {
+    :literal(right, _) => @accepts.allow(left, right)
+    :column(other) => if row.get(other) is some(some(right)) {
+      @accepts.allow(left, right)
+    } else {
+      @accepts.blank
+    }
+  }
+}
+
+pub spec fn Outcomes.allow(self, left: Value, right: Value) -> Bool {
+  (@less and left < right) or (@equal and left == right) or (@greater and right < left)
+}
+
+// What a condition means. Every claim about rows is in these terms.
+pub spec fn Condition.holds(self, row: Row) -> Bool {
+  match self {
+    :compare(comparison) => comparison.holds(row)
+    :all_of(parts) => every part in parts { part.holds(row) }
+    :any_of(parts) => any part in parts { part.holds(row) }
+  }
+}
+
+fn Comparison.outcome(self, row: Row) -> Outcome {
+  left = row[@column] else return :blank
+  match @operand {
+    :literal(right, _) => order(left, right)
+    :column(other) => if row[other] is some(right) { order(left, right) } else { :blank }
+  }
+}
+
+pub fn Condition.matches(self, row: Row) -> Bool {
+  claim result == @holds(row)
+
+  match self {
+    :compare(comparison) => comparison.accepts.has(comparison.outcome(row))
+    :all_of(parts) => parts.all(part => part.matches(row))
+    :any_of(parts) => parts.any(part => part.matches(row))
+  }
+}
+
+// The other side of a cut. Unlike a query's NOT, it takes the blanks that this condition leaves.
+pub fn Condition.complement(self) -> Condition {
+  claim every row: Row { result.holds(row) == not @holds(row) }
+
+  match self {
+    :compare(comparison) => {
+      Outcomes { less, equal, greater, blank } = comparison.accepts
+      accepts = Outcomes {
+        less: not less,
+        equal: not equal,
+        greater: not greater,
+        blank: not blank,
+      }
+
+      :compare(Comparison { ..comparison, accepts })
+    }
+    :all_of(parts) => :any_of(parts.map(part => part.complement()))
+    :any_of(parts) => :all_of(parts.map(part => part.complement()))
+  }
+}
+
+pub fn Condition.reads(self, column: Int) -> Bool {
+  match self {
+    :compare(comparison) =>
+      comparison.column == column or (comparison.operand is :column(other) and other == column)
+    :all_of(parts) | :any_of(parts) => parts.any(part => part.reads(column))
+  }
+}
