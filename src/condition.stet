@@ -31,6 +31,15 @@ pub fn Outcomes.has(self, outcome: Outcome) -> Bool {
   }
 }
 
+pub fn Outcomes.others(self) -> Outcomes {
+  Outcomes { less: not @less, equal: not @equal, greater: not @greater, blank: not @blank }
+}
+
+// The same comparison with its sides swapped.
+pub fn Outcomes.mirrored(self) -> Outcomes { Outcomes { ..self, less: @greater, greater: @less } }
+
+pub fn Outcomes.ignores_order(self) -> Bool { @less == @equal and @equal == @greater }
+
 pub fn order(left: [u8], right: [u8]) -> Outcome {
   if left < right { :less } else if left == right { :equal } else { :greater }
 }
@@ -83,17 +92,8 @@ pub fn Condition.complement(self) -> Condition {
   claim every row: Row { result.holds(row) == not @holds(row) }
 
   match self {
-    :compare(comparison) => {
-      Outcomes { less, equal, greater, blank } = comparison.accepts
-      accepts = Outcomes {
-        less: not less,
-        equal: not equal,
-        greater: not greater,
-        blank: not blank,
-      }
-
-      :compare(Comparison { ..comparison, accepts })
-    }
+    :compare(comparison) =>
+      :compare(Comparison { ..comparison, accepts: comparison.accepts.others() })
     :all_of(parts) => :any_of(parts.map(part => part.complement()))
     :any_of(parts) => :all_of(parts.map(part => part.complement()))
   }

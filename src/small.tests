@@ -1,6 +1,8 @@
 // Generated conditions over a world that's small enough to try every row: three columns, which
 // hold a number from 0 to 4 or a blank.
 import ./condition { Comparison, Condition, Operand, Outcomes, Row }
+import ./parser
+import ./schema { Schema }
 import ./value { Value }
 
 pub type Column = Int where 0 <= it <= 2
@@ -40,3 +42,16 @@ pub fn all_rows() -> List<Row> {
 
   rows
 }
+
+// The three columns, and two of text for the examples that need them.
+pub const columns = Schema {
+  columns: [
+    schema.Column { name: "a", kind: :number },
+    schema.Column { name: "b", kind: :number },
+    schema.Column { name: "c", kind: :number },
+    schema.Column { name: "source", kind: :text },
+    schema.Column { name: "seen by", kind: :text },
+  ],
+}
+
+pub fn query(text: Str) -> Condition { parser.parse(text, columns) }
