@@ -40,7 +40,7 @@ pub fn Outcomes.mirrored(self) -> Outcomes { Outcomes { ..self, less: @greater, 
 
 pub fn Outcomes.ignores_order(self) -> Bool { @less == @equal and @equal == @greater }
 
-pub fn order(left: [u8], right: [u8]) -> Outcome {
+fn order(left: [u8], right: [u8]) -> Outcome {
   if left < right { :less } else if left == right { :equal } else { :greater }
 }
 
@@ -67,6 +67,11 @@ pub spec fn Condition.holds(self, row: Row) -> Bool {
     :all_of(parts) => every part in parts { part.holds(row) }
     :any_of(parts) => any part in parts { part.holds(row) }
   }
+}
+
+// The column on the right, or the left one again if there's only one.
+pub fn Comparison.other_column(self) -> Size {
+  if @operand is :column(other) { other } else { @column }
 }
 
 fn Comparison.outcome(self, row: Row) -> Outcome {
@@ -101,8 +106,7 @@ pub fn Condition.complement(self) -> Condition {
 
 pub fn Condition.reads(self, column: Int) -> Bool {
   match self {
-    :compare(comparison) =>
-      comparison.column == column or (comparison.operand is :column(other) and other == column)
+    :compare(comparison) => comparison.column == column or comparison.other_column() == column
     :all_of(parts) | :any_of(parts) => parts.any(part => part.reads(column))
   }
 }
