@@ -1,0 +1,107 @@
+// The tree of cuts, which sends each row to a leaf and each query to the leaves that it has to
+// read.
+import ./condition { Condition, Row }
+import ./contradiction { contradicts, narrowed }
+
+// The rows of `leaf` that match the cut move to a new leaf. The rest stay, blanks and all.
+pub data Split { leaf: Size, cut: Condition }
+
+// A tree is the splits that grew it from leaf 0, in order. The nth split makes leaf n, so there are
+// no links to go wrong, and even a very deep tree is walked by one loop.
+pub type Tree { pub readonly splits: List<Split> }
+  claim every at, split in @splits { split.leaf <= at }
+
+pub fn Tree.new() -> Tree { Tree { splits: [] } }
+
+pub fn Tree.leaf_count(self) -> Size { @splits.size + 1 }
+
+pub fn Tree.add(edit self, take split: Split) {
+  require split.leaf < @leaf_count()
+
+  @splits.push(split)
+}
+
+// The one leaf in which a row belongs.
+pub spec fn leaf_of(splits: [Split], row: Row) -> Int {
+  claim 0 <= result <= splits.size
+
+  last = splits.last() else return 0
+  before = leaf_of(splits[..splits.size - 1], row)
+  if before == last.leaf and last.cut.holds(row) { splits.size } else { before }
+}
+
+// Whether each leaf's list has the position of every row that belongs there, once, and no others.
+pub spec fn is_partition(members: [List<Size>], splits: [Split], rows: [Row]) -> Bool {
+  members.size == splits.size + 1 and every leaf in 0..members.size {
+    every at: Int {
+      members[leaf].count(member => member == at)
+        == if 0 <= at < rows.size and leaf_of(splits, rows[at]) == leaf { 1 } else { 0 }
+    }
+  }
+}
+
+// Returns the positions of each leaf's rows.
+pub fn Tree.partition(self, rows: [Row]) -> List<List<Size>> {
+  claim is_partition(result, @splits, rows)
+
+  var members: List<List<Size>> = [List.filled_by(rows.size, at => at)]
+  for done, split in @splits {
+    invariant is_partition(members, @splits[..done], rows)
+
+    members.push(members[split.leaf].filter(at => split.cut.matches(rows[at])))
+    members[split.leaf].retain(at => not split.cut.matches(rows[at]))
+  }
+
+  members
+}
+
+// One step of a path through the tree: a split, and which side of it.
+pub data Turn { split: Size, is_match: Bool }
+
+// What's true of every row that takes this turn.
+pub fn Tree.fact(self, turn: Turn) -> Condition {
+  cut = @splits[turn.split].cut
+  if turn.is_match { cut } else { cut.complement() }
+}
+
+// A leaf is read for what's left of the query, or skipped from the turn that ruled out the last of
+// it.
+pub type Verdict = visit(Condition) | skip(Turn)
+
+// Returns a verdict for each leaf.
+pub fn Tree.route(self, query: Condition) -> List<Verdict> {
+  claim result.size == @leaf_count()
+
+  // A query never skips the leaf of a row that it asks for.
+  claim every row: Row {
+    if query.holds(row) { result[leaf_of(@splits, row)] is :visit(_) }
+  }
+
+  var verdicts: List<Verdict> = [:visit(query)]
+  for at, split in @splits {
+    invariant verdicts.size == at + 1
+    invariant every row: Row {
+      if query.holds(row) { verdicts[leaf_of(@splits[..at], row)].finds(row) }
+    }
+
+    verdicts.push(@after(verdicts[split.leaf], Turn { split: at, is_match: true }))
+    verdicts[split.leaf] = @after(verdicts[split.leaf], Turn { split: at, is_match: false })
+  }
+
+  verdicts
+}
+
+spec fn Verdict.finds(self, row: Row) -> Bool { self is :visit(rest) and rest.holds(row) }
+
+fn Tree.after(self, verdict: Verdict, turn: Turn) -> Verdict {
+  require turn.split < @splits.size
+  claim every row: Row {
+    if verdict.finds(row) and @splits[turn.split].cut.holds(row) == turn.is_match {
+      result.finds(row)
+    }
+  }
+
+  :visit(rest) = verdict else return verdict
+  fact = @fact(turn)
+  if contradicts(fact, rest) { :skip(turn) } else { :visit(narrowed(rest, fact)) }
+}
