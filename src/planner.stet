@@ -1,0 +1,123 @@
+// Grows a tree greedily. Each leaf is split by whichever of the log's conditions lets the log's
+// queries skip the most rows of the sample, until no condition that's allowed saves anything.
+import parallel
+import ./condition { Condition, Row }
+import ./contradiction { contradicts, narrowed }
+import ./draft { Draft }
+import ./tree { Split, Tree, leaf_of }
+
+// A tree, and how many rows of the sample fell in each leaf. Savings are predicted from those.
+pub data Plan { tree: Tree, sampled: List<Size> }
+
+// A query, or what's left of it at some leaf, and how many times the log has it.
+data Demand { query: Condition, times: Int }
+
+data Cut { condition: Condition, complement: Condition }
+
+// A position in the list of cuts, and how many of a leaf's rows that cut matches.
+data Candidate { cut: Size, matching: Int }
+
+// A leaf that may yet be split, with the queries that reach it.
+data OpenLeaf { leaf: Size, demands: List<Demand>, candidates: List<Candidate> }
+
+pub fn plan(sample: [Row], log: [Condition], min_size: Int) -> Plan {
+  claim result.sampled.size == result.tree.splits.size + 1
+  claim every leaf, size in result.sampled {
+    size == sample.count(row => leaf_of(result.tree.splits, row) == leaf)
+  }
+
+  // No cut leaves a side below the minimum size in the sample.
+  claim result.tree.splits.is_empty() or every size in result.sampled { size >= min_size }
+
+  cuts = cuts_in(log)
+  var draft = Draft.new(sample, min_size)
+  candidates = tally(List.filled_by(cuts.size, at => at), cuts, sample)
+  var open: List<OpenLeaf> = [OpenLeaf { leaf: 0, demands: demands_in(log), candidates }]
+  loop {
+    invariant draft.sample == sample and draft.min_size == min_size
+
+    var parent = open.pop() else break
+    leaf = parent.leaf
+
+    // A side only shrinks further down the tree, so a cut that's too small here is dropped for
+    // good.
+    parent.candidates.retain(candidate => draft.allows(leaf, candidate.matching))
+    best = parent.best_cut(cuts, draft.leaves[leaf].size) else continue
+    if not draft.accept(Split { leaf, cut: cuts[best].condition }) {
+      panic("the planner miscounted a cut")
+    }
+
+    open.append(parent.children(cuts[best], cuts, draft))
+  }
+
+  Plan { tree: draft.tree, sampled: draft.leaves.map(rows => rows.size) }
+}
+
+fn demands_in(log: [Condition]) -> List<Demand> {
+  var times_asked = Map<Condition, Int>()
+  for query in log { times_asked.increment(query) }
+  times_asked.map((query, times) => Demand { query, times })
+}
+
+fn cuts_in(log: [Condition]) -> List<Cut> {
+  var found = Set<Condition>()
+  for query in log { extract(query, edit found) }
+  found.map(condition => Cut { condition, complement: condition.complement() })
+}
+
+// Every comparison is a possible cut. So is every OR as a whole, since no single part of it lets
+// the query skip anything.
+fn extract(query: Condition, edit found: Set<Condition>) {
+  if query is not :all_of(_) { found.add(query) }
+  if query is :all_of(parts) | :any_of(parts) {
+    for part in parts { extract(part, edit found) }
+  }
+}
+
+fn tally(chosen: [Size], cuts: [Cut], rows: [Row]) -> List<Candidate> {
+  parallel.map(chosen, cut => Candidate {
+    cut,
+    matching: rows.count(row => cuts[cut].condition.matches(row)),
+  })
+}
+
+// A tie goes to the cut that comes first in the log.
+fn OpenLeaf.best_cut(self, cuts: [Cut], size: Size) -> Size? {
+  gains = parallel.map(@candidates, candidate => {
+    cut = cuts[candidate.cut]
+    candidate.matching * @times_skipped(cut.condition)
+      + (size - candidate.matching) * @times_skipped(cut.complement)
+  })
+
+  best = try gains.find_max_by(gain => gain)
+  if gains[best] > 0 { @candidates[best].cut } else { none }
+}
+
+// How many of the queries that reach this leaf could skip a side of which `fact` is true.
+fn OpenLeaf.times_skipped(self, fact: Condition) -> Int {
+  @demands.sum(demand => if contradicts(fact, demand.query) { demand.times } else { 0 })
+}
+
+// The two sides of the draft's latest split. Only the smaller one's rows are counted, and the other
+// gets the remainder, so a long chain of small cuts doesn't count the sample again at every link.
+fn OpenLeaf.children(self, cut: Cut, cuts: [Cut], draft: Draft) -> List<OpenLeaf> {
+  var small = @child(draft.tree.splits.size, cut.condition), large = @child(@leaf, cut.complement)
+  if draft.leaves[small.leaf].size > draft.leaves[large.leaf].size { swap(edit small, edit large) }
+  small.candidates =
+    tally(@candidates.map(candidate => candidate.cut), cuts, draft.leaves[small.leaf])
+  for at, whole in @candidates {
+    large.candidates.push(Candidate {
+      ..whole,
+      matching: whole.matching - small.candidates[at].matching,
+    })
+  }
+
+  [large, small]
+}
+
+fn OpenLeaf.child(self, leaf: Size, fact: Condition) -> OpenLeaf {
+  demands = @demands
+    .filter(demand => not contradicts(fact, demand.query))
+    .map(demand => Demand { query: narrowed(demand.query, fact), times: demand.times })
+  OpenLeaf { leaf, demands, candidates: [] }
+}

@@ -1,0 +1,78 @@
+import ./printer
+import ./small { Formula, all_rows, columns, query }
+
+// The sample has 216 rows, and each value of a column is in 36 of them.
+fn cuts_for(log: [Str], min_size: Int) -> Text {
+  splits = plan(all_rows(), log.map(text => query(text)), min_size).tree.splits
+  splits.map(split => "{split.leaf}: {printer.describe(split.cut, columns)}").join(", ")
+}
+
+test "the cut that skips the most rows comes first" {
+  expect cuts_for(["a < 4 and b = 0"], 1) == "0: b = 0, 1: a < 4"
+}
+
+test "a query counts each time that it was asked" {
+  expect cuts_for(["a < 3", "b < 3"], 100) == "0: a < 3"
+  expect cuts_for(["a < 3", "b < 3", "b < 3"], 100) == "0: b < 3"
+}
+
+test "two columns, a blank and a list can each be a cut" {
+  expect cuts_for(["a < b"], 1) == "0: a < b"
+  expect cuts_for(["c is blank"], 1) == "0: c IS BLANK"
+  expect cuts_for(["a in (1, 3)"], 1) == "0: a = 1 OR a = 3"
+}
+
+test "either side may have exactly the minimum size, and no less" {
+  cut = each("a = 1", "a IS NOT BLANK")
+  expect cuts_for([cut], 36) == "0: {cut}"
+  expect cuts_for([cut], 37) == ""
+}
+
+test "a lesser cut is taken when the best one is too small" {
+  expect cuts_for(["b = 0 and a < 3"], 40) == "0: a < 3"
+}
+
+test "with no queries or no rows there's nothing to cut" {
+  expect cuts_for([], 1) == ""
+  expect plan([], [query("a < 1")], 1).sampled == [0]
+}
+
+// A slow model, which tries each cut on a copy of the tree and routes the whole log through that.
+fn rows_skipped(tree: Tree, sizes: [Int], log: [Condition]) -> Int {
+  var total = 0
+  for asked in log {
+    for leaf, verdict in tree.route(asked) {
+      if verdict is :skip(_) { total += sizes[leaf] }
+    }
+  }
+
+  total
+}
+
+fn grow_slowly(edit tree: Tree, leaf: Size, rows: [Row], log: [Condition], min_size: Int) {
+  var best = copy tree
+  var most = rows_skipped(tree, tree.partition(rows).map(members => members.size), log)
+  for cut in cuts_in(log) {
+    var trial = copy tree
+    trial.add(Split { leaf, cut: cut.condition })
+    sizes: List<Int> = trial.partition(rows).map(members => members.size)
+    if sizes.any(size => size < min_size) { continue }
+    skipped = rows_skipped(trial, sizes, log)
+    if skipped > most { (best, most) = (trial, skipped) }
+  }
+
+  if best.splits.size == tree.splits.size { return }
+  tree = best
+  for side in [tree.splits.size, leaf] { grow_slowly(edit tree, side, rows, log, min_size) }
+}
+
+type MinSize = Int where 4 <= it <= 60
+
+test "the planner makes the slow model's leaves" (formulas: [Formula; 3], min_size: MinSize) {
+  rows = all_rows()
+  log = [0, 1, 2, 1].map(at => formulas[at].condition())
+  var expected = Tree.new()
+  grow_slowly(edit expected, 0, rows, log, min_size)
+  expect plan(rows, log, min_size).tree.partition(rows).sorted()
+    == expected.partition(rows).sorted()
+}
