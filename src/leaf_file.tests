@@ -1,0 +1,52 @@
+import system { FakeDisk }
+
+with Fs, Disk, FileInfo, FileControl = FakeDisk.new()
+
+fn numbered(from: Int, count: Size) -> List<Cells> {
+  List.filled_by(count, at => ["{from + at}", ""])
+}
+
+fn file_of(rows: [Cells]) -> LeafFile {
+  empty = LeafFile { path: "leaf", label: "leaf", extent: Extent {} }
+  LeafFile { ..empty, extent: empty.add(rows) }
+}
+
+fn LeafFile.rows(self) -> List<Cells> {
+  var rows = List<Cells>()
+  @each_block(block => rows.extend(block))
+  rows
+}
+
+test "rows read back in order, across blocks and additions" {
+  count = each(0, 1, 1000, 2001)
+  var file = file_of(numbered(0, count))
+  file.extent = file.add(numbered(count, 2))
+  expect file.rows() == numbered(0, count + 2)
+}
+
+test "rows that weren't committed are ignored, and then replaced" {
+  var file = file_of(numbered(0, 2))
+  _ = file.add(numbered(50, 9))
+  expect file.rows() == numbered(0, 2)
+  file.extent = file.add(numbered(2, 1))
+  expect file.rows() == numbered(0, 3) and io.read("leaf").size == file.extent.bytes
+}
+
+test "any changed byte or lost tail is noticed" {
+  file = file_of(numbered(0, 3))
+  var contents = io.read("leaf")
+  at = each(0..contents.size)
+  if each(true, false) { contents[at] ^= 0x81 } else { contents.truncate(at) }
+  io.save("leaf", contents)
+  expect file.rows() fails Damaged { .. }
+}
+
+test "another leaf's file is noticed" {
+  expect LeafFile { ..file_of(numbered(0, 3)), label: "other" }.rows() fails Damaged { .. }
+}
+
+test "nothing is added to a file that has lost its tail" {
+  file = file_of(numbered(0, 3))
+  io.save("leaf", "")
+  expect file.add(numbered(3, 1)) fails Damaged { .. }
+}
