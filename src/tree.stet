@@ -1,5 +1,6 @@
 // The tree of cuts, which sends each row to a leaf and each query to the leaves that it has to
 // read.
+import bytes { Bytes }
 import ./condition { Condition, Row }
 import ./contradiction { contradicts, narrowed }
 
@@ -11,9 +12,13 @@ pub data Split { leaf: Size, cut: Condition }
 pub type Tree { pub readonly splits: List<Split> }
   claim every at, split in @splits { split.leaf <= at }
 
+pub Tree is Bytes
+
 pub fn Tree.new() -> Tree { Tree { splits: [] } }
 
 pub fn Tree.leaf_count(self) -> Size { @splits.size + 1 }
+
+pub fn Tree.reads(self, column: Int) -> Bool { @splits.any(split => split.cut.reads(column)) }
 
 pub fn Tree.add(edit self, take split: Split) {
   require split.leaf < @leaf_count()

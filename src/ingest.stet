@@ -1,0 +1,70 @@
+// Brings the rows of a CSV file into a table.
+import csv
+import error
+import io
+import system
+import ./layout { Layout }
+import ./planner { Plan }
+import ./schema { Cells, Column, Schema }
+import ./store
+import ./tree { Tree }
+
+// Makes a table of one file, and returns how many rows it has. A column holds numbers unless one of
+// its cells isn't a number, or it's among `text_columns`.
+pub fn load(dir: Path, source: Path?, text_columns: [Text]) -> Int {
+  var input = CsvInput.open(source)
+  for name in text_columns {
+    if not input.rows.names.has(name) { fail error.other("there's no column named {name}") }
+  }
+
+  columns = input.rows.names.map(name => Column {
+    name,
+    kind: if text_columns.has(name) { :text } else { :number },
+  })
+
+  unsplit = Layout.new(0, Plan { tree: Tree.new(), sampled: [0] })
+  var table = store.create(dir, store.Manifest { schema: Schema { columns }, current: unsplit })
+  while input.next_batch() is some(rows) {
+    for at, edit column in table.manifest.schema.columns {
+      if not rows.all(cells => column.kind.accepts(cells[at])) { column.kind = :text }
+    }
+
+    table.manifest.current.add(dir, table.manifest.schema, rows)
+  }
+
+  table.commit()
+  table.manifest.current.row_count()
+}
+
+type CsvInput { lines: io.Reader, rows: csv.LineReader }
+
+// Opens the file, or standard input if there's none, and reads its header.
+fn CsvInput.open(source: Path?) -> CsvInput {
+  var input = CsvInput { lines: io.reader_or_stdin(source), rows: csv.named_line_reader(',') }
+  input.rows.max_row_bytes = system.no_limit
+  while input.rows.names.is_empty() {
+    if input.advance() is none { fail error.other("the CSV has no header") }
+  }
+
+  input
+}
+
+fn CsvInput.next_batch(edit self) -> List<Cells>? {
+  var batch = List<Cells>()
+  while batch.size < schema.rows_per_batch(@rows.names.size) and @advance() is some(step) {
+    if step is :row { batch.push(@rows.row) }
+  }
+
+  if batch.is_empty() { none } else { batch }
+}
+
+// Reads one line, or returns none at the end of the input.
+fn CsvInput.advance(edit self) -> csv.LineResult? {
+  line = @lines.read_until('\n')
+  step = if line is some(text) { @rows.add_line(concat([text, "\n"])) } else { @rows.end() }
+  if step is :invalid(reason) {
+    fail error.other("line {@rows.error_line()} of the CSV: {reason.message()}")
+  }
+
+  if line is none { none } else { step }
+}

@@ -1,0 +1,67 @@
+// A table's folder. Its manifest says which bytes of which files are the table, so a change is made
+// by writing past those bytes and then replacing the manifest, in one atomic save.
+//
+// Writers take turns by a lock on the file `lock`. They never touch committed bytes, so readers run
+// beside them. A reader shares a lock on the folder, which only keeps its files from being removed.
+import bytes { Bytes }
+import error
+import file_trees
+import io
+import ./frame
+import ./layout { Layout }
+import ./leaf_file { Damaged, LeafFile }
+import ./schema { Schema }
+
+const manifest_name = "manifest"
+const lock_name = "lock"
+
+pub data Manifest { schema: Schema, current: Layout }
+
+Manifest is Bytes { is_saved = true }
+
+// A table stays locked for as long as it's open.
+pub type Table { pub readonly dir: Path, pub manifest: Manifest, _lock: io.Lock }
+
+pub fn open_to_read(dir: Path) -> Table {
+  check_exists(dir)
+  lock = io.lock("{dir}/", shared: true)
+  Table { dir, manifest: read_manifest(dir), _lock: lock }
+}
+
+// There's no table on disk until this one is committed.
+pub fn create(dir: Path, take manifest: Manifest) -> Table {
+  io.make_folders(dir)
+  check_unused(dir, manifest.current)  // This keeps the lock file out of someone else's folder.
+  lock = io.lock("{dir}/{lock_name}")
+  check_unused(dir, manifest.current)
+  Table { dir, manifest, _lock: lock }
+}
+
+pub fn Table.commit(self) {
+  var payload = List<u8>()
+  bytes.encode_deep_to(@manifest, edit payload)
+  io.save("{@dir}/{manifest_name}", frame.wrap(payload, manifest_name))
+}
+
+pub fn Table.file(self, leaf: Size) -> LeafFile { @manifest.current.file(@dir, leaf) }
+
+fn read_manifest(dir: Path) -> Manifest {
+  framed = io.read("{dir}/{manifest_name}")
+  payload = frame.unwrap(framed, manifest_name) else fail Damaged { label: manifest_name }
+  bytes.try_decode<Manifest>(payload) else fail Damaged { label: manifest_name }
+}
+
+fn check_exists(dir: Path) {
+  if not io.exists("{dir}/{manifest_name}") { fail error.other("there's no table in that folder") }
+}
+
+// A folder is free for a new table if it has only what an unfinished load leaves.
+fn check_unused(dir: Path, first: Layout) {
+  names = io.list_names(dir)
+  if names.has(manifest_name) { fail error.other("there's already a table in that folder") }
+  if not names.all(
+    name => name == lock_name or name == first.folder_name() or file_trees.is_unfinished(name)
+  ) {
+    fail error.other("that folder isn't empty")
+  }
+}
