@@ -1,4 +1,5 @@
 // Helpers for the tests that run the real main on a simulated machine.
+import shlex
 import server/scenarios { CommandResult, run_command }
 
 pub const header = "id,source,freq,elev,limit\n"
@@ -24,4 +25,10 @@ pub fn output(arguments: Str, input: [u8] = []) -> Text {
 
 pub fn refused(message: Str) -> CommandResult {
   CommandResult { exit_code: 1, stderr: "leafcut: {message}\n" }
+}
+
+// The ids of the rows that a query finds in the table t, sorted.
+pub fn ids(condition: Str) -> Text {
+  printed = output(shlex.join(["query", "t", condition]))
+  printed.lines()[1..].map(line => line.cut(',').0).sorted().join(" ")
 }

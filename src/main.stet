@@ -1,17 +1,27 @@
 import cli
+import csv
 import io
 import printf
+import scan
+import system
 import ./display
 import ./ingest
+import ./parser
+import ./search
 import ./store
 
 // Keeps a table in files that are shaped by the queries that people ask of it.
 type Command =
   | load(folder: cli.File, csv: cli.FileOrDash, LoadOptions)  // make a table from a CSV file
+  | query(folder: cli.File, condition: Text, QueryOptions)    // print the matching rows as CSV
   | show(folder: cli.File)                                    // describe the table
 
 data LoadOptions {
   text: List<Text>,  // keep this column as text, even if it looks like numbers
+}
+
+data QueryOptions {
+  count: Bool,  // print only how many rows match
 }
 
 Command is cli.Cli
@@ -19,10 +29,27 @@ LoadOptions is cli.Cli { text as "--text COLUMN" }
 
 fn run(command: Command) {
   match command {
-    :load(folder, csv, options) =>
-      Console.print("loaded {display.rows(ingest.load(folder.path(), csv.path(), options.text))}")
+    :load(folder, source, options) => Console.print(
+      "loaded {display.rows(ingest.load(folder.path(), source.path(), options.text))}"
+    )
+    :query(folder, condition, options) => query_table(folder.path(), condition, options)
     :show(folder) => print_lines(display.overview(store.open_to_read(folder.path()).manifest))
   }
+}
+
+fn query_table(dir: Path, condition: Str, options: QueryOptions) {
+  table = store.open_to_read(dir)
+  query = parser.parse(condition, table.manifest.schema)
+  if not options.count { print_csv_row(table.manifest.schema.names()) }
+  summary = search.run(table, query, cells => if not options.count { print_csv_row(cells) })
+  if options.count { Console.print("{summary.matched}") }
+  io.print_error(display.savings(summary))
+}
+
+fn print_csv_row(cells: [Text]) {
+  var line = ""
+  csv.add_exact_row(edit line, cells, ',', :lf)
+  Console.print(line.trim_suffix("\n"))
 }
 
 // Column names and queries are other people's text, which mustn't control the terminal.
@@ -32,6 +59,15 @@ fn print_lines(lines: [Text]) {
 
 fn main() -> u8 {
   command = cli.read<Command>("leafcut") catch e { return cli.report(e) }
-  run(command) catch e { return io.report(1, "leafcut: {e}") }
+  run(command) catch e {
+    return match e {
+      scan.ParseError(mistake) => {
+        message = system.unquoted_line(mistake.message)
+        io.report(1, "leafcut: line {mistake.line}, column {mistake.column}: {message}")
+      }
+      else => io.report(1, "leafcut: {e}")
+    }
+  }
+
   0
 }

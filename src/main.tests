@@ -1,8 +1,15 @@
-import server/scenarios { check_all_or_nothing, read_file, run_command, write_file }
-import ./machine { catalog, output, refused }
+import server/scenarios { CommandResult, check_all_or_nothing, read_file, run_command, write_file }
+import ./machine { catalog, ids, output, refused }
 
 fn with_files(scene: fn()) {
   scenarios.run(main, autostart: false, files: [("catalog.csv", catalog)], scene)
+}
+
+fn with_table(scene: fn()) {
+  with_files(() => {
+    _ = output("load t catalog.csv")
+    scene()
+  })
 }
 
 test "load works out each column's kind" with scenarios {
@@ -39,5 +46,39 @@ test "load overwrites nothing" with scenarios {
 }
 
 test "whatever fails, a load makes the whole table or none" with scenarios {
-  with_files(() => check_all_or_nothing("load t catalog.csv", reads: ["show t"]))
+  with_files(() => check_all_or_nothing("load t catalog.csv", reads: ["show t", "query t id>0"]))
+}
+
+test "a query prints its rows as they were loaded" with scenarios {
+  with_table(() => {
+    expect output("query t id>0") == catalog
+    expect ids("freq = 1420.4") == "1 3"
+    expect ids("elev < limit") == "2 5 6"
+    expect ids("not elev < limit") == "1 4 8"
+    expect ids("source is blank or source = 'M33'") == "5 6 7"
+    expect run_command("query t freq>1600 --count") == CommandResult {
+      stdout: "3\n",
+      stderr: "3 rows matched; skipped 0 of 1 file and 0.0% of the rows (predicted 0.0%)\n",
+    }
+
+    expect run_command("query t flux>1")
+      == refused("line 1, column 1: there's no column named flux")
+  })
+}
+
+test "line breaks and quotes inside a cell are kept" with scenarios {
+  with_files(() => {
+    _ = output("load t -", "\u{feff}id,note\r\n1,\"a\r\n\"\"b\"\"\"\r\n\r\n2, c")
+    expect output("query t id>0") == "id,note\n1,\"a\r\n\"\"b\"\"\"\n2, c\n"
+  })
+}
+
+test "damage fails a query" with scenarios {
+  with_table(() => {
+    name = each("manifest", "layout-0/leaf-0")
+    write_file("t/{name}", "something else entirely")
+    ended = run_command("query t id>0 --count")
+    expect ended.exit_code == 1 and ended.stdout == ""
+    expect ended.stderr.contains(name) and ended.stderr.ends_with("is damaged\n")
+  })
 }
