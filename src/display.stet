@@ -1,15 +1,60 @@
 // What the commands print.
+import ./planner { Plan }
+import ./printer
+import ./schema { Schema }
 import ./search { Saving, Summary }
 import ./store { Manifest }
+import ./tree { Tree }
 
 pub fn rows(count: Int) -> Text { count.with_noun("row", "rows") }
 
 pub fn files(count: Int) -> Text { count.with_noun("file", "files") }
 
 pub fn overview(manifest: Manifest) -> List<Text> {
-  current = manifest.current
-  columns = manifest.schema.columns.map(column => "{column.name} ({column.kind.name})")
-  ["columns: {columns.join(", ")}", "{rows(current.row_count())} in {files(current.extents.size)}"]
+  Manifest { schema, current, rewrite } = manifest
+  columns = schema.columns.map(column => "{column.name} ({column.kind.name})")
+  var lines: List<Text> = ["columns: {columns.join(", ")}"]
+  lines.push("{rows(current.row_count())} in {files(current.extents.size)}")
+  lines.append(outline(current.plan.tree, schema, leaf => rows(current.extents[leaf].rows)))
+  if rewrite is some(pending) {
+    target = pending.target
+    lines.push(
+      "planned: {files(target.extents.size)}, with {rows(target.row_count())} copied so far"
+    )
+    lines.append(outline(target.plan.tree, schema, leaf => rows(target.extents[leaf].rows)))
+  }
+
+  lines
+}
+
+pub fn proposal(plan: Plan, schema: Schema, predicted: Saving) -> List<Text> {
+  var lines = outline(plan.tree, schema, leaf => "{plan.sampled[leaf]} sampled")
+  lines.push("planned {files(plan.sampled.size)} from a sample of {rows(plan.sampled.sum())}")
+  lines.push("the log's queries are predicted to skip {percent(predicted)} of the rows")
+  lines
+}
+
+// Where an outline has got to in one leaf's chain of cuts.
+data Branch { leaf: Size, depth: Size, cuts_done: Size = 0 }
+
+// Writes the tree as nested ifs, with a note on each leaf.
+fn outline(tree: Tree, schema: Schema, note: fn(Size) -> Text) -> List<Text> {
+  var chains = List.filled(tree.leaf_count(), List<Size>()), lines = List<Text>()
+  for at, split in tree.splits { chains[split.leaf].push(at) }
+
+  var pending: List<Branch> = [Branch { leaf: 0, depth: 0 }]
+  while pending.pop() is some(branch) {
+    start = "  ".repeat(branch.depth) + if branch.cuts_done > 0 { "else " } else { "" }
+    if chains[branch.leaf].get(branch.cuts_done) is some(at) {
+      lines.push("{start}if {printer.describe(tree.splits[at].cut, schema)}")
+      pending.push(Branch { ..branch, cuts_done: branch.cuts_done + 1 })
+      pending.push(Branch { leaf: at + 1, depth: branch.depth + 1 })
+    } else {
+      lines.push("{start}leaf {branch.leaf}: {note(branch.leaf)}")
+    }
+  }
+
+  lines
 }
 
 pub fn savings(summary: Summary) -> Text {

@@ -16,6 +16,14 @@ pub const catalog = header + """
 
   """
 
+pub const log = """
+  # The hydrogen line, and observations that were too low.
+  freq < 1500
+
+  freq < 1500 AND elev >= limit
+  elev < limit
+  """
+
 // Runs a command that has to succeed, and returns what it prints.
 pub fn output(arguments: Str, input: [u8] = []) -> Text {
   ended = run_command(arguments, input)

@@ -1,5 +1,6 @@
 import cli
 import csv
+import error
 import io
 import printf
 import scan
@@ -7,17 +8,29 @@ import system
 import ./display
 import ./ingest
 import ./parser
+import ./planner
+import ./query_log
+import ./rewrite
 import ./search
 import ./store
 
 // Keeps a table in files that are shaped by the queries that people ask of it.
 type Command =
   | load(folder: cli.File, csv: cli.FileOrDash, LoadOptions)  // make a table from a CSV file
+  | plan(folder: cli.File, log: cli.File, PlanOptions)        // plan a layout for a query log
   | query(folder: cli.File, condition: Text, QueryOptions)    // print the matching rows as CSV
   | show(folder: cli.File)                                    // describe the table
 
 data LoadOptions {
   text: List<Text>,  // keep this column as text, even if it looks like numbers
+}
+
+type Count = Size where it >= 1
+
+data PlanOptions {
+  sample: Count = 10_000,  // plan on a random sample of this many rows
+  min_size: Count = 100,   // leave at least this many sampled rows on each side of a cut
+  seed: u64 = 1,           // another seed draws another sample
 }
 
 data QueryOptions {
@@ -32,9 +45,20 @@ fn run(command: Command) {
     :load(folder, source, options) => Console.print(
       "loaded {display.rows(ingest.load(folder.path(), source.path(), options.text))}"
     )
+    :plan(folder, log, options) => plan_layout(folder.path(), log.path(), options)
     :query(folder, condition, options) => query_table(folder.path(), condition, options)
     :show(folder) => print_lines(display.overview(store.open_to_read(folder.path()).manifest))
   }
+}
+
+fn plan_layout(dir: Path, log_file: Path, options: PlanOptions) {
+  var table = store.open_to_write(dir)
+  log = query_log.parse(io.read_text(log_file), table.manifest.schema)
+  if log.is_empty() { fail error.other("the log has no queries") }
+  sample = rewrite.sample(table, log, options.sample, options.seed)
+  plan = planner.plan(sample, log, options.min_size)
+  rewrite.begin(edit table, plan)
+  print_lines(display.proposal(plan, table.manifest.schema, search.predict(plan, log)))
 }
 
 fn query_table(dir: Path, condition: Str, options: QueryOptions) {

@@ -1,8 +1,8 @@
 import server/scenarios { CommandResult, check_all_or_nothing, read_file, run_command, write_file }
-import ./machine { catalog, ids, output, refused }
+import ./machine { catalog, ids, log, output, refused }
 
 fn with_files(scene: fn()) {
-  scenarios.run(main, autostart: false, files: [("catalog.csv", catalog)], scene)
+  scenarios.run(main, autostart: false, files: [("catalog.csv", catalog), ("log", log)], scene)
 }
 
 fn with_table(scene: fn()) {
@@ -80,5 +80,34 @@ test "damage fails a query" with scenarios {
     ended = run_command("query t id>0 --count")
     expect ended.exit_code == 1 and ended.stdout == ""
     expect ended.stderr.contains(name) and ended.stderr.ends_with("is damaged\n")
+  })
+}
+
+// For the second cut, `elev >= limit` ties with `elev < limit`, and comes first in the log.
+test "plan prints the tree and its predicted savings, and saves it" with scenarios {
+  with_table(() => {
+    expect output("plan t log --min-size 2") == """
+      if freq < 1500
+        leaf 1: 4 sampled
+      else if elev >= limit
+        leaf 2: 2 sampled
+      else leaf 0: 2 sampled
+      planned 3 files from a sample of 8 rows
+      the log's queries are predicted to skip 41.6% of the rows
+
+      """
+    expect output("show t").contains("planned: 3 files, with 0 rows copied so far\n")
+    expect output("plan t log --min-size 2 --sample 3").contains("1 file from a sample of 3 rows")
+  })
+}
+
+test "a bad log makes no plan" with scenarios {
+  with_table(() => {
+    write_file("log", "freq < 1\n\n  flux > 2\n")
+    expect run_command("plan t log") == refused("line 3, column 3: there's no column named flux")
+    write_file("log", "# nothing yet\n")
+    expect run_command("plan t log") == refused("the log has no queries")
+    expect run_command("plan t log --min-size 0").exit_code == 2
+    expect not output("show t").contains("planned")
   })
 }

@@ -15,13 +15,15 @@ pub data Summary {
   files: Saving = Saving {},
 }
 
-pub fn predict(plan: Plan, query: Condition) -> Saving {
+pub fn predict(plan: Plan, queries: [Condition]) -> Saving {
   var skipped = 0
-  for leaf, verdict in plan.tree.route(query) {
-    if verdict is :skip(_) { skipped += plan.sampled[leaf] }
+  for query in queries {
+    for leaf, verdict in plan.tree.route(query) {
+      if verdict is :skip(_) { skipped += plan.sampled[leaf] }
+    }
   }
 
-  Saving { skipped, total: plan.sampled.sum() }
+  Saving { skipped, total: plan.sampled.sum() * queries.size }
 }
 
 pub fn run<E>(table: Table, query: Condition, on_match: fn(Cells) fails E) -> Summary {
@@ -44,7 +46,7 @@ pub fn run<E>(table: Table, query: Condition, on_match: fn(Cells) fails E) -> Su
 
   Summary {
     matched,
-    predicted: predict(layout.plan, query),
+    predicted: predict(layout.plan, [query]),
     rows: Saving { skipped: layout.row_count() - rows_read, total: layout.row_count() },
     files: Saving { skipped: layout.extents.size - files_read, total: layout.extents.size },
   }

@@ -9,13 +9,17 @@ import file_trees
 import io
 import ./frame
 import ./layout { Layout }
-import ./leaf_file { Damaged, LeafFile }
+import ./leaf_file { Damaged, Extent, LeafFile }
 import ./schema { Schema }
 
 const manifest_name = "manifest"
 const lock_name = "lock"
 
-pub data Manifest { schema: Schema, current: Layout }
+// Queries read `current` until a rewrite has finished.
+pub data Manifest { schema: Schema, current: Layout, rewrite: Rewrite? = none }
+
+// A layout that's being filled, and how much of each current file has been copied into it.
+pub data Rewrite { target: Layout, copied: List<Extent> }
 
 Manifest is Bytes { is_saved = true }
 
@@ -25,6 +29,16 @@ pub type Table { pub readonly dir: Path, pub manifest: Manifest, _lock: io.Lock 
 pub fn open_to_read(dir: Path) -> Table {
   check_exists(dir)
   lock = io.lock("{dir}/", shared: true)
+  Table { dir, manifest: read_manifest(dir), _lock: lock }
+}
+
+pub fn open_to_write(dir: Path) -> Table {
+  check_exists(dir)
+  lock = io.lock("{dir}/{lock_name}")
+
+  // The last writer may have been killed before its manifest was durable, and this one builds on
+  // it.
+  io.sync(dir)
   Table { dir, manifest: read_manifest(dir), _lock: lock }
 }
 
