@@ -22,9 +22,13 @@ pub fn Layout.file(self, dir: Path, leaf: Size) -> LeafFile {
   LeafFile { path: "{dir}/{folder}/{name}", label: "{folder}/{name}", extent: @extents[leaf] }
 }
 
+pub fn Layout.columns_cut(self, schema: Schema) -> List<Size> {
+  schema.columns_where(column => @plan.tree.reads(column))
+}
+
 // Adds each row to its leaf's file. The rows don't count until this layout is committed.
 pub fn Layout.add(edit self, dir: Path, schema: Schema, rows: [Cells]) {
-  wanted = schema.columns_where(column => @plan.tree.reads(column))
+  wanted = @columns_cut(schema)
   leaves = @plan.tree.partition(rows.map(cells => schema.values_of(cells, wanted)))
   io.make_folders("{dir}/{@folder_name()}")
   for leaf, members in leaves {

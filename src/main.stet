@@ -5,6 +5,7 @@ import io
 import printf
 import scan
 import system
+import ./audit
 import ./display
 import ./ingest
 import ./parser
@@ -20,6 +21,7 @@ type Command =
   | plan(folder: cli.File, log: cli.File, PlanOptions)        // plan a layout for a query log
   | query(folder: cli.File, condition: Text, QueryOptions)    // print the matching rows as CSV
   | show(folder: cli.File)                                    // describe the table
+  | verify(folder: cli.File)                                  // check every file and row
 
 data LoadOptions {
   text: List<Text>,  // keep this column as text, even if it looks like numbers
@@ -48,6 +50,7 @@ fn run(command: Command) {
     :plan(folder, log, options) => plan_layout(folder.path(), log.path(), options)
     :query(folder, condition, options) => query_table(folder.path(), condition, options)
     :show(folder) => print_lines(display.overview(store.open_to_read(folder.path()).manifest))
+    :verify(folder) => verify_table(folder.path())
   }
 }
 
@@ -68,6 +71,12 @@ fn query_table(dir: Path, condition: Str, options: QueryOptions) {
   summary = search.run(table, query, cells => if not options.count { print_csv_row(cells) })
   if options.count { Console.print("{summary.matched}") }
   io.print_error(display.savings(summary))
+}
+
+fn verify_table(dir: Path) {
+  table = store.open_to_read(dir)
+  audit.verify(dir, table.manifest.schema, table.manifest.current)
+  Console.print("verified {display.rows(table.manifest.current.row_count())}")
 }
 
 fn print_csv_row(cells: [Text]) {

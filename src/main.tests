@@ -73,11 +73,12 @@ test "line breaks and quotes inside a cell are kept" with scenarios {
   })
 }
 
-test "damage fails a query" with scenarios {
+test "damage fails a query, and verify" with scenarios {
   with_table(() => {
+    expect output("verify t") == "verified 8 rows\n"
     name = each("manifest", "layout-0/leaf-0")
     write_file("t/{name}", "something else entirely")
-    ended = run_command("query t id>0 --count")
+    ended = run_command(each("query t id>0 --count", "verify t"))
     expect ended.exit_code == 1 and ended.stdout == ""
     expect ended.stderr.contains(name) and ended.stderr.ends_with("is damaged\n")
   })
