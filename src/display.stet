@@ -1,6 +1,8 @@
 // What the commands print.
+import ./layout { Layout }
 import ./planner { Plan }
 import ./printer
+import ./rewrite { Progress }
 import ./schema { Schema }
 import ./search { Saving, Summary }
 import ./store { Manifest }
@@ -55,6 +57,14 @@ fn outline(tree: Tree, schema: Schema, note: fn(Size) -> Text) -> List<Text> {
   }
 
   lines
+}
+
+pub fn progress(made: Progress, current: Layout) -> Text {
+  match made {
+    :copied(count) => "copied {count} of {rows(current.row_count())}"
+    :finished => "finished: {rows(current.row_count())} in {files(current.extents.size)}"
+    :nothing_planned => "no rewrite is planned"
+  }
 }
 
 pub fn savings(summary: Summary) -> Text {

@@ -7,7 +7,7 @@ import ./schema { Cells, Schema }
 pub data Layout { number: Size, plan: Plan, extents: List<Extent> }
   where extents.size == plan.tree.leaf_count() and extents.size == plan.sampled.size
 
-pub const folder_prefix = "layout-"
+const folder_prefix = "layout-"
 
 pub fn Layout.new(number: Size, take plan: Plan) -> Layout {
   Layout { number, extents: List.filled(plan.tree.leaf_count(), Extent {}), plan }
@@ -16,6 +16,10 @@ pub fn Layout.new(number: Size, take plan: Plan) -> Layout {
 pub fn Layout.row_count(self) -> Int { @extents.sum(extent => extent.rows) }
 
 pub fn Layout.folder_name(self) -> Text { "{folder_prefix}{@number}" }
+
+pub fn number_in(folder_name: Str) -> Size? {
+  Size.of(try (try folder_name.strip_prefix(folder_prefix)).to_u64())
+}
 
 pub fn Layout.file(self, dir: Path, leaf: Size) -> LeafFile {
   (folder, name) = (@folder_name(), "leaf-{leaf}")

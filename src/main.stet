@@ -12,6 +12,7 @@ import ./parser
 import ./planner
 import ./query_log
 import ./rewrite
+import ./schema
 import ./search
 import ./store
 
@@ -19,6 +20,7 @@ import ./store
 type Command =
   | load(folder: cli.File, csv: cli.FileOrDash, LoadOptions)  // make a table from a CSV file
   | plan(folder: cli.File, log: cli.File, PlanOptions)        // plan a layout for a query log
+  | rewrite(folder: cli.File, RewriteOptions)                 // start or resume the planned rewrite
   | query(folder: cli.File, condition: Text, QueryOptions)    // print the matching rows as CSV
   | show(folder: cli.File)                                    // describe the table
   | verify(folder: cli.File)                                  // check every file and row
@@ -33,6 +35,12 @@ data PlanOptions {
   sample: Count = 10_000,  // plan on a random sample of this many rows
   min_size: Count = 100,   // leave at least this many sampled rows on each side of a cut
   seed: u64 = 1,           // another seed draws another sample
+  discard: Bool,           // give up a rewrite that's partly done
+}
+
+data RewriteOptions {
+  steps: Count?,      // stop after this many steps
+  step_rows: Count?,  // copy about this many rows in each step
 }
 
 data QueryOptions {
@@ -48,6 +56,7 @@ fn run(command: Command) {
       "loaded {display.rows(ingest.load(folder.path(), source.path(), options.text))}"
     )
     :plan(folder, log, options) => plan_layout(folder.path(), log.path(), options)
+    :rewrite(folder, options) => rewrite_table(folder.path(), options)
     :query(folder, condition, options) => query_table(folder.path(), condition, options)
     :show(folder) => print_lines(display.overview(store.open_to_read(folder.path()).manifest))
     :verify(folder) => verify_table(folder.path())
@@ -56,12 +65,31 @@ fn run(command: Command) {
 
 fn plan_layout(dir: Path, log_file: Path, options: PlanOptions) {
   var table = store.open_to_write(dir)
+  if table.manifest.rewrite is some(pending)
+      and pending.target.row_count() > 0
+      and not options.discard {
+    fail error.other("a rewrite is partly done: finish it, or pass --discard")
+  }
+
   log = query_log.parse(io.read_text(log_file), table.manifest.schema)
   if log.is_empty() { fail error.other("the log has no queries") }
   sample = rewrite.sample(table, log, options.sample, options.seed)
   plan = planner.plan(sample, log, options.min_size)
   rewrite.begin(edit table, plan)
   print_lines(display.proposal(plan, table.manifest.schema, search.predict(plan, log)))
+}
+
+fn rewrite_table(dir: Path, options: RewriteOptions) {
+  var table = store.open_to_write(dir), steps_taken = 0
+  row_limit = options.step_rows else schema.rows_per_batch(table.manifest.schema.columns.size)
+  while steps_taken != options.steps {
+    progress = rewrite.step(edit table, row_limit)
+    Console.print(display.progress(progress, table.manifest.current))
+    if progress is not :copied(_) { break }
+    steps_taken += 1
+  }
+
+  table.sweep()
 }
 
 fn query_table(dir: Path, condition: Str, options: QueryOptions) {

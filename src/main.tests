@@ -1,4 +1,7 @@
-import server/scenarios { CommandResult, check_all_or_nothing, read_file, run_command, write_file }
+import server/scenarios {
+  CommandResult, check_all_or_nothing, check_concurrent, read_file, read_file_bytes, run_command,
+  write_file,
+}
 import ./machine { catalog, ids, log, output, refused }
 
 fn with_files(scene: fn()) {
@@ -11,6 +14,15 @@ fn with_table(scene: fn()) {
     scene()
   })
 }
+
+fn with_plan(scene: fn()) {
+  with_table(() => {
+    _ = output("plan t log --min-size 2")
+    scene()
+  })
+}
+
+const every_row = "query t id>0"
 
 test "load works out each column's kind" with scenarios {
   with_files(() => {
@@ -46,12 +58,12 @@ test "load overwrites nothing" with scenarios {
 }
 
 test "whatever fails, a load makes the whole table or none" with scenarios {
-  with_files(() => check_all_or_nothing("load t catalog.csv", reads: ["show t", "query t id>0"]))
+  with_files(() => check_all_or_nothing("load t catalog.csv", reads: ["show t", every_row]))
 }
 
 test "a query prints its rows as they were loaded" with scenarios {
   with_table(() => {
-    expect output("query t id>0") == catalog
+    expect output(every_row) == catalog
     expect ids("freq = 1420.4") == "1 3"
     expect ids("elev < limit") == "2 5 6"
     expect ids("not elev < limit") == "1 4 8"
@@ -110,5 +122,61 @@ test "a bad log makes no plan" with scenarios {
     expect run_command("plan t log") == refused("the log has no queries")
     expect run_command("plan t log --min-size 0").exit_code == 2
     expect not output("show t").contains("planned")
+  })
+}
+
+test "a rewrite goes on where it stopped, and then queries skip files" with scenarios {
+  with_plan(() => {
+    expect output("rewrite t --steps 1") == "copied 8 of 8 rows\n"
+    expect output(every_row) == catalog
+    expect output("rewrite t") == "finished: 8 rows in 3 files\n"
+    expect output("rewrite t") == "no rewrite is planned\n"
+    expect read_file_bytes("t/layout-0/leaf-0") is none
+    expect ids("id > 0") == "1 2 3 4 5 6 7 8" and ids("freq is blank") == "5"
+
+    // A skipped file really isn't read.
+    write_file("t/layout-1/leaf-1", "")
+    expect run_command("query t freq>1600 --count") == CommandResult {
+      stdout: "3\n",
+      stderr: "3 rows matched; skipped 1 of 3 files and 50.0% of the rows (predicted 50.0%)\n",
+    }
+  })
+}
+
+// The table has three files, and one of them has been copied into a layout of two.
+fn with_partial_rewrite(scene: fn()) {
+  with_plan(() => {
+    write_file("later", "id <= 4")
+    for command in ["rewrite t", "plan t later --min-size 1"] { _ = output(command) }
+    expect output("rewrite t --steps 1 --step-rows 1") == "copied 2 of 8 rows\n"
+    scene()
+  })
+}
+
+test "whatever fails in a rewrite, no row is lost or doubled" with scenarios {
+  with_partial_rewrite(() => check_all_or_nothing("rewrite t --step-rows 1", reads: [
+    every_row,
+    "verify t",
+  ]))
+}
+
+test "a query beside a rewrite sees every row" with scenarios {
+  (first, second) =
+    each((every_row, "rewrite t"), ("rewrite t", every_row), ("rewrite t", "rewrite t"))
+  with_partial_rewrite(() => check_concurrent(first, second, reads: [every_row, "show t"]))
+}
+
+test "a damaged new file never replaces the old ones" with scenarios {
+  with_plan(() => {
+    _ = output("rewrite t --steps 1")
+    write_file("t/layout-1/leaf-2", "")
+    expect run_command("rewrite t") == refused("the table's file layout-1/leaf-2 is damaged")
+    expect output(every_row) == catalog
+
+    expect run_command("plan t log")
+      == refused("a rewrite is partly done: finish it, or pass --discard")
+    _ = output("plan t log --min-size 4 --discard")
+    expect read_file_bytes("t/layout-1/leaf-2") is none
+    expect output("rewrite t") == "copied 8 of 8 rows\nfinished: 8 rows in 2 files\n"
   })
 }

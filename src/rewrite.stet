@@ -1,9 +1,11 @@
-// Moves a table to a new layout.
+// Moves a table to a new layout, in steps that are each committed.
+import ./audit
 import ./condition { Condition, Row }
 import ./layout { Layout }
 import ./leaf_file { Extent }
 import ./planner { Plan }
 import ./reservoir { Reservoir }
+import ./schema { Cells }
 import ./store { Rewrite, Table }
 
 // The sample has only the columns that the log asks about.
@@ -23,10 +25,46 @@ pub fn sample(table: Table, log: [Condition], size: Size, seed: u64) -> List<Row
 // Saves the plan, in place of any earlier one. No rows move yet.
 pub fn begin(edit table: Table, plan: Plan) {
   current = table.manifest.current
+  latest = table.manifest.rewrite?.target.number else current.number
   table.manifest.rewrite = Rewrite {
-    target: Layout.new(current.number + 1, plan),
+    target: Layout.new(latest + 1, plan),
     copied: List.filled(current.extents.size, Extent {}),
   }
 
+  table.commit()
+  table.sweep()
+}
+
+pub type Progress = copied(rows: Int) | finished | nothing_planned
+
+// Copies about `row_limit` rows, or switches to the new layout if they've all been copied.
+pub fn step(edit table: Table, row_limit: Int) -> Progress {
+  var pending = table.manifest.rewrite.take() else return :nothing_planned
+  if pending.copied == table.manifest.current.extents {
+    switch_to(edit table, pending.target)
+    return :finished
+  }
+
+  var rows = List<Cells>()
+  for leaf, edit done in pending.copied {
+    while rows.size < row_limit and table.file(leaf).next_block(edit done) is some(block) {
+      rows.append(block)
+    }
+  }
+
+  pending.target.add(table.dir, table.manifest.schema, rows)
+  copied = pending.target.row_count()
+  table.manifest.rewrite = pending
+  table.commit()
+  :copied(copied)
+}
+
+// The new files may have lain on disk for days, and they're about to be the only copy.
+fn switch_to(edit table: Table, take target: Layout) {
+  claim before Table.commit(saved) { audit.verify(layout: saved.manifest.current) returned _ }
+
+  if target.row_count() != table.manifest.current.row_count() { panic("the rewrite miscounted") }
+  audit.verify(table.dir, table.manifest.schema, target)
+  table.manifest.current = target
   table.commit()
 }

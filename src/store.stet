@@ -57,6 +57,16 @@ pub fn Table.commit(self) {
   io.save("{@dir}/{manifest_name}", frame.wrap(payload, manifest_name))
 }
 
+// Removes the layouts that the manifest no longer names, once their last reader has finished.
+pub fn Table.sweep(self) {
+  for name in io.list_names(@dir) {
+    number = layout.number_in(name) else continue
+    if number == @manifest.current.number or number == @manifest.rewrite?.target.number { continue }
+    _no_readers = io.lock("{@dir}/")
+    io.remove_tree("{@dir}/{name}")
+  }
+}
+
 pub fn Table.file(self, leaf: Size) -> LeafFile { @manifest.current.file(@dir, leaf) }
 
 fn read_manifest(dir: Path) -> Manifest {
