@@ -24,7 +24,7 @@ pub fn load(dir: Path, source: Path?, text_columns: [Text]) -> Int {
 
   unsplit = Layout.new(0, Plan { tree: Tree.new(), sampled: [0] })
   var table = store.create(dir, store.Manifest { schema: Schema { columns }, current: unsplit })
-  while input.next_batch() is some(rows) {
+  while input.next_batch(required: []) is some(rows) {
     for at, edit column in table.manifest.schema.columns {
       if not rows.all(cells => column.kind.accepts(cells[at])) { column.kind = :text }
     }
@@ -34,6 +34,23 @@ pub fn load(dir: Path, source: Path?, text_columns: [Text]) -> Int {
 
   table.commit()
   table.manifest.current.row_count()
+}
+
+// Adds each row to its leaf, and returns how many there were. A rewrite that's under way finds them
+// there, since it goes on until it has copied each file to its end.
+pub fn append(dir: Path, source: Path?) -> Int {
+  var input = CsvInput.open(source), table = store.open_to_write(dir), added = 0
+  if input.rows.names != table.manifest.schema.names() {
+    fail error.other("the CSV's header isn't the same as the table's")
+  }
+
+  while input.next_batch(required: table.manifest.schema.columns) is some(rows) {
+    table.manifest.current.add(dir, table.manifest.schema, rows)
+    added += rows.size
+  }
+
+  table.commit()
+  added
 }
 
 type CsvInput { lines: io.Reader, rows: csv.LineReader }
@@ -49,10 +66,18 @@ fn CsvInput.open(source: Path?) -> CsvInput {
   input
 }
 
-fn CsvInput.next_batch(edit self) -> List<Cells>? {
+// `required` has the kinds that the cells must fit, and is empty while those aren't settled.
+fn CsvInput.next_batch(edit self, required: [Column]) -> List<Cells>? {
   var batch = List<Cells>()
   while batch.size < schema.rows_per_batch(@rows.names.size) and @advance() is some(step) {
-    if step is :row { batch.push(@rows.row) }
+    if step is not :row { continue }
+    for at, column in required {
+      if not column.kind.accepts(@rows.row[at]) {
+        fail error.other("line {@rows.line} of the CSV: {column.name} has to be a number")
+      }
+    }
+
+    batch.push(@rows.row)
   }
 
   if batch.is_empty() { none } else { batch }

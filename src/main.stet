@@ -19,6 +19,7 @@ import ./store
 // Keeps a table in files that are shaped by the queries that people ask of it.
 type Command =
   | load(folder: cli.File, csv: cli.FileOrDash, LoadOptions)  // make a table from a CSV file
+  | append(folder: cli.File, csv: cli.FileOrDash)             // add a CSV file's rows
   | plan(folder: cli.File, log: cli.File, PlanOptions)        // plan a layout for a query log
   | rewrite(folder: cli.File, RewriteOptions)                 // start or resume the planned rewrite
   | query(folder: cli.File, condition: Text, QueryOptions)    // print the matching rows as CSV
@@ -55,6 +56,8 @@ fn run(command: Command) {
     :load(folder, source, options) => Console.print(
       "loaded {display.rows(ingest.load(folder.path(), source.path(), options.text))}"
     )
+    :append(folder, source) =>
+      Console.print("appended {display.rows(ingest.append(folder.path(), source.path()))}")
     :plan(folder, log, options) => plan_layout(folder.path(), log.path(), options)
     :rewrite(folder, options) => rewrite_table(folder.path(), options)
     :query(folder, condition, options) => query_table(folder.path(), condition, options)

@@ -2,10 +2,17 @@ import server/scenarios {
   CommandResult, check_all_or_nothing, check_concurrent, read_file, read_file_bytes, run_command,
   write_file,
 }
-import ./machine { catalog, ids, log, output, refused }
+import ./machine { catalog, header, ids, log, output, refused }
+
+const more = header + "9,W3,1665,50,20\n0.5,M31,1420,,\n"
 
 fn with_files(scene: fn()) {
-  scenarios.run(main, autostart: false, files: [("catalog.csv", catalog), ("log", log)], scene)
+  scenarios.run(
+    main,
+    autostart: false,
+    files: [("catalog.csv", catalog), ("log", log), ("more.csv", more)],
+    scene,
+  )
 }
 
 fn with_table(scene: fn()) {
@@ -153,17 +160,31 @@ fn with_partial_rewrite(scene: fn()) {
   })
 }
 
-test "whatever fails in a rewrite, no row is lost or doubled" with scenarios {
-  with_partial_rewrite(() => check_all_or_nothing("rewrite t --step-rows 1", reads: [
+table Action | arguments: Str {
+  rewrite    | "rewrite t --step-rows 1"
+  append     | "append t more.csv"
+  replan     | "plan t log --min-size 4 --discard"
+  query      | "query t id>0"
+}
+
+test "whatever fails in a rewrite or an append, no row is lost or doubled" with scenarios {
+  action = each(Action.rewrite, Action.append)
+  with_partial_rewrite(() => check_all_or_nothing(action.arguments, reads: [every_row, "verify t"]))
+}
+
+test "whatever fails, a plan is replaced whole or not at all" with scenarios {
+  with_partial_rewrite(() => check_all_or_nothing(Action.replan.arguments, reads: [
     every_row,
-    "verify t",
+    "show t",
   ]))
 }
 
-test "a query beside a rewrite sees every row" with scenarios {
-  (first, second) =
-    each((every_row, "rewrite t"), ("rewrite t", every_row), ("rewrite t", "rewrite t"))
-  with_partial_rewrite(() => check_concurrent(first, second, reads: [every_row, "show t"]))
+test "two commands at once act as if one ran after the other" (first: Action, second: Action)
+    with scenarios {
+  with_partial_rewrite(() => check_concurrent(first.arguments, second.arguments, reads: [
+    every_row,
+    "show t",
+  ]))
 }
 
 test "a damaged new file never replaces the old ones" with scenarios {
@@ -178,5 +199,24 @@ test "a damaged new file never replaces the old ones" with scenarios {
     _ = output("plan t log --min-size 4 --discard")
     expect read_file_bytes("t/layout-1/leaf-2") is none
     expect output("rewrite t") == "copied 8 of 8 rows\nfinished: 8 rows in 2 files\n"
+  })
+}
+
+test "rows that are appended during a rewrite are in both layouts" with scenarios {
+  with_partial_rewrite(() => {
+    expect output("append t more.csv") == "appended 2 rows\n"
+    expect ids("freq = 1665 or freq = 1420") == "0.5 9"
+    expect output("rewrite t") == "copied 10 of 10 rows\nfinished: 10 rows in 2 files\n"
+    expect ids("id > 0") == "0.5 1 2 3 4 5 6 7 8 9"
+  })
+}
+
+test "an append with one bad row adds nothing" with scenarios {
+  with_table(() => {
+    expect run_command("append t -", more + "10,M1,high,1,1\n")
+      == refused("line 4 of the CSV: freq has to be a number")
+    expect run_command("append t -", "id\n9\n")
+      == refused("the CSV's header isn't the same as the table's")
+    expect output(every_row) == catalog
   })
 }
