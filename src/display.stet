@@ -1,4 +1,6 @@
 // What the commands print.
+import unicode
+import ./condition { Condition }
 import ./layout { Layout }
 import ./planner { Plan }
 import ./printer
@@ -70,6 +72,47 @@ pub fn progress(made: Progress, current: Layout) -> Text {
 pub fn savings(summary: Summary) -> Text {
   "{rows(summary.matched)} matched; skipped {summary.files.skipped} of {files(summary.files.total)}"
     + " and {percent(summary.rows)} of the rows (predicted {percent(summary.predicted)})"
+}
+
+// A line for each query and one for them all. "ideal" is the share of rows that don't match.
+pub fn report(runs: [(Condition, Summary)], schema: Schema) -> Text {
+  var lines: List<List<Text>> = [
+    ["matched", "files skipped", "predicted", "actual", "ideal", "query"],
+  ]
+  var total = Summary {}
+  for (query, summary) in runs {
+    lines.push(report_line(summary, printer.describe(query, schema)))
+    total = total.plus(summary)
+  }
+
+  lines.push(report_line(total, "(total)"))
+  unicode.format_table(lines, [:right, :right, :right, :right, :right]).trim_end()
+}
+
+fn report_line(summary: Summary, label: Str) -> List<Text> {
+  ideal = Saving { skipped: summary.rows.total - summary.matched, total: summary.rows.total }
+  [
+    "{summary.matched}",
+    "{summary.files.skipped}/{summary.files.total}",
+    percent(summary.predicted),
+    percent(summary.rows),
+    percent(ideal),
+    label,
+  ]
+}
+
+pub fn explanation(query: Condition, manifest: Manifest) -> List<Text> {
+  tree = manifest.current.plan.tree
+  var lines = List<Text>()
+  for leaf, verdict in tree.route(query) {
+    file = "leaf {leaf} ({rows(manifest.current.extents[leaf].rows)})"
+    lines.push(match verdict {
+      :visit(_) => "read {file}"
+      :skip(turn) => "skip {file}, where {printer.describe(tree.fact(turn), manifest.schema)}"
+    })
+  }
+
+  lines
 }
 
 // This rounds down, so that 100% means everything.

@@ -19,12 +19,14 @@ import ./store
 // Keeps a table in files that are shaped by the queries that people ask of it.
 type Command =
   | load(folder: cli.File, csv: cli.FileOrDash, LoadOptions)  // make a table from a CSV file
-  | append(folder: cli.File, csv: cli.FileOrDash)             // add a CSV file's rows
-  | plan(folder: cli.File, log: cli.File, PlanOptions)        // plan a layout for a query log
-  | rewrite(folder: cli.File, RewriteOptions)                 // start or resume the planned rewrite
-  | query(folder: cli.File, condition: Text, QueryOptions)    // print the matching rows as CSV
-  | show(folder: cli.File)                                    // describe the table
-  | verify(folder: cli.File)                                  // check every file and row
+  | append(folder: cli.File, csv: cli.FileOrDash)  // add a CSV file's rows
+  | plan(folder: cli.File, log: cli.File, PlanOptions)  // plan a layout for a query log
+  | rewrite(folder: cli.File, RewriteOptions)  // start or resume the planned rewrite
+  | query(folder: cli.File, condition: Text, QueryOptions)  // print the matching rows as CSV
+  | explain(folder: cli.File, condition: Text)  // say which files a query skips, and why
+  | report(folder: cli.File, log: cli.File)  // run a log, and compare predicted and actual savings
+  | show(folder: cli.File)  // describe the table
+  | verify(folder: cli.File)  // check every file and row
 
 data LoadOptions {
   text: List<Text>,  // keep this column as text, even if it looks like numbers
@@ -61,6 +63,8 @@ fn run(command: Command) {
     :plan(folder, log, options) => plan_layout(folder.path(), log.path(), options)
     :rewrite(folder, options) => rewrite_table(folder.path(), options)
     :query(folder, condition, options) => query_table(folder.path(), condition, options)
+    :explain(folder, condition) => explain_query(folder.path(), condition)
+    :report(folder, log) => report_savings(folder.path(), log.path())
     :show(folder) => print_lines(display.overview(store.open_to_read(folder.path()).manifest))
     :verify(folder) => verify_table(folder.path())
   }
@@ -102,6 +106,18 @@ fn query_table(dir: Path, condition: Str, options: QueryOptions) {
   summary = search.run(table, query, cells => if not options.count { print_csv_row(cells) })
   if options.count { Console.print("{summary.matched}") }
   io.print_error(display.savings(summary))
+}
+
+fn explain_query(dir: Path, condition: Str) {
+  table = store.open_to_read(dir)
+  print_lines(display.explanation(parser.parse(condition, table.manifest.schema), table.manifest))
+}
+
+fn report_savings(dir: Path, log_file: Path) {
+  table = store.open_to_read(dir)
+  log = query_log.parse(io.read_text(log_file), table.manifest.schema)
+  runs = log.map(query => (query, search.run(table, query, _ => {})))
+  Console.print(display.report(runs, table.manifest.schema))
 }
 
 fn verify_table(dir: Path) {

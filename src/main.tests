@@ -220,3 +220,29 @@ test "an append with one bad row adds nothing" with scenarios {
     expect output(every_row) == catalog
   })
 }
+
+test "explain names the step of the path that rules each file out" with scenarios {
+  with_plan(() => {
+    _ = output("rewrite t")
+    expect output("explain t 'freq > 1600 and limit < elev'") == """
+      skip leaf 0 (2 rows), where elev < limit OR elev IS BLANK OR limit IS BLANK
+      skip leaf 1 (4 rows), where freq < 1500
+      read leaf 2 (2 rows)
+
+      """
+  })
+}
+
+test "the report's actual savings follow the table, and its predictions the sample" with scenarios {
+  with_plan(() => {
+    for command in ["rewrite t", "append t more.csv"] { _ = output(command) }
+    expect output("report t log") == """
+      matched  files skipped  predicted  actual  ideal  query
+            5            2/3      50.0%   50.0%  50.0%  freq < 1500
+            1            2/3      50.0%   50.0%  90.0%  freq < 1500 AND elev >= limit
+            3            1/3      25.0%   30.0%  70.0%  elev < limit
+            9            5/9      41.6%   43.3%  70.0%  (total)
+
+      """
+  })
+}

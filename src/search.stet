@@ -15,6 +15,19 @@ pub data Summary {
   files: Saving = Saving {},
 }
 
+fn Saving.plus(self, other: Saving) -> Saving {
+  Saving { skipped: @skipped + other.skipped, total: @total + other.total }
+}
+
+pub fn Summary.plus(self, other: Summary) -> Summary {
+  Summary {
+    matched: @matched + other.matched,
+    predicted: @predicted.plus(other.predicted),
+    rows: @rows.plus(other.rows),
+    files: @files.plus(other.files),
+  }
+}
+
 pub fn predict(plan: Plan, queries: [Condition]) -> Saving {
   var skipped = 0
   for query in queries {
