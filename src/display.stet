@@ -63,7 +63,7 @@ fn outline(tree: Tree, schema: Schema, note: fn(Size) -> Text) -> List<Text> {
 
 pub fn progress(made: Progress, current: Layout) -> Text {
   match made {
-    :copied(count) => "copied {count} of {rows(current.row_count())}"
+    :copied(count) => "copied {count.with_commas()} of {rows(current.row_count())}"
     :finished => "finished: {rows(current.row_count())} in {files(current.extents.size)}"
     :nothing_planned => "no rewrite is planned"
   }

@@ -32,7 +32,7 @@ data LoadOptions {
   text: List<Text>,  // keep this column as text, even if it looks like numbers
 }
 
-type Count = Size where it >= 1
+type Count = Int where it >= 1
 
 data PlanOptions {
   sample: Count = 10_000,  // plan on a random sample of this many rows

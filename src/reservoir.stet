@@ -1,9 +1,9 @@
 // A uniform random sample of items that arrive one at a time.
 import random
 
-pub type Reservoir<T> { pub readonly items: List<T>, capacity: Size, seen: Size, rng: random.Rng }
+pub type Reservoir<T> { pub readonly items: List<T>, capacity: Int, seen: Size, rng: random.Rng }
 
-pub fn Reservoir.new(capacity: Size, seed: u64) -> Reservoir<T> {
+pub fn Reservoir.new(capacity: Int, seed: u64) -> Reservoir<T> {
   Reservoir { items: [], capacity, seen: 0, rng: random.new(seed) }
 }
 

@@ -9,7 +9,7 @@ import ./schema { Cells }
 import ./store { Rewrite, Table }
 
 // The sample has only the columns that the log asks about.
-pub fn sample(table: Table, log: [Condition], size: Size, seed: u64) -> List<Row> {
+pub fn sample(table: Table, log: [Condition], size: Int, seed: u64) -> List<Row> {
   schema = table.manifest.schema
   wanted = schema.columns_where(column => log.any(query => query.reads(column)))
   var kept = Reservoir<Row>.new(size, seed)

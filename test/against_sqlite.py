@@ -1,0 +1,82 @@
+#!/usr/bin/env python3
+"""Takes a large catalog through its whole life, and compares each answer with SQLite's."""
+import csv
+import os
+import random
+import sqlite3
+import subprocess
+import sys
+from pathlib import Path
+
+PROGRAM = os.environ["PROGRAM"]
+SURVEY = Path(__file__).resolve().parent.parent / "demo" / "survey.py"
+ROWS = 300_000  # A load or a rewrite of these takes three batches.
+NUMBERS = ["freq", "elevation", "horizon", "tsys", "flux", "noise"]
+rng = random.Random(7)
+
+
+def leafcut(*arguments):
+    return subprocess.run([PROGRAM, *arguments], capture_output=True, text=True, check=True).stdout
+
+
+def random_query(depth):
+    if depth > 0:
+        parts = [random_query(rng.randrange(depth)) for _ in range(rng.randint(2, 3))]
+        return rng.choice(["", "", "NOT "]) + f"({rng.choice([' AND ', ' OR ']).join(parts)})"
+
+    peers = rng.choice([NUMBERS, NUMBERS, ["source", "flag"]])
+    column = rng.choice(peers)
+    cells = (row[header.index(column)] or "0" for row in rng.sample(rows, 2))
+    one, other = (cell if peers is NUMBERS else f"'{cell}'" for cell in cells)
+    operator, negation = rng.choice(["<", "<=", "=", "!=", ">=", ">"]), rng.choice(["", "NOT "])
+    return rng.choice([
+        f"{column} {operator} {one}",
+        f"{one} {operator} {column}",
+        f"{column} {operator} {rng.choice(peers)}",
+        f"{column} {negation}BETWEEN {one} AND {other}",
+        f"{column} {negation}IN ({one}, {other})",
+        f"{column} IS {negation}NULL",
+    ])
+
+
+def compare(queries):
+    for query in queries:
+        expected = [lines[id] for id, in database.execute(f"SELECT id FROM t WHERE {query}")]
+        assert sorted(leafcut("query", "t", query).splitlines()[1:]) == sorted(expected), query
+
+
+subprocess.run([sys.executable, SURVEY, str(ROWS), "1000"], check=True)
+log = Path("queries.log").read_text().splitlines()
+first_line, *lines = Path("catalog.csv").read_text().splitlines()
+header, *rows = csv.reader([first_line, *lines])
+database = sqlite3.connect(":memory:")
+columns = (f"{name} {'TEXT' if name in ('source', 'flag') else 'NUMERIC'}" for name in header)
+database.execute(f"CREATE TABLE t ({', '.join(columns)})")
+database.executemany(
+    f"INSERT INTO t VALUES ({', '.join('?' * len(header))})",
+    ([cell or None for cell in row] for row in rows),
+)
+
+leafcut("load", "t", "catalog.csv")
+leafcut("plan", "t", "queries.log")
+assert leafcut("rewrite", "t", "--steps", "1", "--step-rows", "50000") == (
+    "copied 50,000 of 300,000 rows\n"
+)
+compare(["id >= 0", *log[:3]])
+leafcut("rewrite", "t")
+compare(["id >= 0", *log[:15]])
+
+# The layout pays, and by about as much as was predicted.
+Path("some.log").write_text("\n".join(log[:50]))
+total = leafcut("report", "t", "some.log").splitlines()[-1]
+predicted, actual = (float(word.rstrip("%")) for word in total.split()[2:4])
+assert actual > 70 and abs(predicted - actual) < 2, total
+
+# A second layout, for queries of every shape, is rewritten from the first one's many files.
+tangled = [random_query(rng.randrange(4)) for _ in range(40)]
+Path("tangled.log").write_text("\n".join(tangled[:30]))
+leafcut("plan", "t", "tangled.log", "--min-size", "30")
+leafcut("rewrite", "t")
+compare(["id >= 0", *tangled])
+assert leafcut("verify", "t") == "verified 300,000 rows\n"
+assert sorted(os.listdir("t")) == ["layout-2", "lock", "manifest"]
