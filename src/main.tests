@@ -246,3 +246,18 @@ test "the report's actual savings follow the table, and its predictions the samp
       """
   })
 }
+
+test "a table with no rows can be planned, rewritten and added to" with scenarios {
+  with_files(() => {
+    _ = output("load t - --text source", header)
+    expect output("plan t log").contains("planned 1 file from a sample of 0 rows")
+    expect output("rewrite t") == "finished: 0 rows in 1 file\n"
+    expect output(every_row) == header
+    _ = output("append t catalog.csv")
+    expect output(every_row) == catalog
+  })
+}
+
+test "of two loads at once, one makes the table" with scenarios {
+  with_files(() => check_concurrent("load t catalog.csv", "load t more.csv", reads: [every_row]))
+}

@@ -32,7 +32,7 @@ pub fn parse(text: Str, schema: Schema) -> Condition {
 }
 
 fn parse_any(edit input: Scanner, schema: Schema) -> Condition {
-  max_depth 200
+  max_depth 100  // Any query has to fit in the manifest as a cut, and its format limits nesting.
 
   var parts: List<Condition> = [parse_all(edit input, schema)]
   while eat_keyword(edit input, "or") { parts.push(parse_all(edit input, schema)) }

@@ -62,7 +62,7 @@ test "a mistake is reported with its place" {
   expect refusal("a < 1x") == "5: that isn't a number"
   expect refusal("source = 'M31") == "10: this quote isn't closed"
   expect refusal("a like 1") == "3: expected a comparison, BETWEEN, IN or IS"
-  expect refusal("(".repeat(500)) == "201: the parentheses are nested too deeply"
+  expect refusal("(".repeat(500)) == "101: the parentheses are nested too deeply"
   expect refusal(each("a < 1 b", "(a < 1", "a in ()", "a is", "a between 1 or 2")) != "accepted"
 }
 

@@ -19,3 +19,10 @@ test "what's printed reads back with the same meaning" (formula: Formula) {
   again = query(describe(condition, columns))
   expect all_rows().all(row => again.matches(row) == condition.matches(row))
 }
+
+test "a name that could be misread is quoted" {
+  name = each("not", "21cm", "", `say "when"`, "δ")
+  odd = Schema { columns: [schema.Column { name, kind: :number }] }
+  condition = query("a < 1")
+  expect parser.parse(describe(condition, odd), odd) == condition
+}
