@@ -59,12 +59,29 @@ pub fn Table.commit(self) {
 
 // Removes the layouts that the manifest no longer names, once their last reader has finished.
 pub fn Table.sweep(self) {
-  for name in io.list_names(@dir) {
-    number = layout.number_in(name) else continue
-    if number == @manifest.current.number or number == @manifest.rewrite?.target.number { continue }
-    _no_readers = io.lock("{@dir}/")
-    io.remove_tree("{@dir}/{name}")
+  // It goes by the manifest on disk, since the one in memory may not have been committed.
+  claim before remove_layout(_, name) {
+    last read_manifest returned saved
+      and layout.number_in(name) is some(number)
+      and number != saved.current.number
+      and not (saved.rewrite is some(pending) and pending.target.number == number)
   }
+
+  committed = read_manifest(@dir)
+  for name in io.list_names(@dir) {
+    if layout.number_in(name) is some(number) and not committed.needs(number) {
+      remove_layout(@dir, name)
+    }
+  }
+}
+
+fn Manifest.needs(self, layout_number: Size) -> Bool {
+  layout_number == @current.number or layout_number == @rewrite?.target.number
+}
+
+fn remove_layout(dir: Path, name: Str) {
+  _no_readers = io.lock("{dir}/")
+  io.remove_tree("{dir}/{name}")
 }
 
 pub fn Table.file(self, leaf: Size) -> LeafFile { @manifest.current.file(@dir, leaf) }
