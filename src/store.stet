@@ -57,7 +57,7 @@ pub fn Table.commit(self) {
   io.save("{@dir}/{manifest_name}", frame.wrap(payload, manifest_name))
 }
 
-// Removes the layouts that the manifest no longer names, once their last reader has finished.
+// Removes the layouts that the manifest no longer names.
 pub fn Table.sweep(self) {
   // It goes by the manifest on disk, since the one in memory may not have been committed.
   claim before remove_layout(_, name) {
@@ -79,8 +79,12 @@ fn Manifest.needs(self, layout_number: Size) -> Bool {
   layout_number == @current.number or layout_number == @rewrite?.target.number
 }
 
+// A reader that's stuck, as behind a pager, mustn't hold up every writer.
 fn remove_layout(dir: Path, name: Str) {
-  _no_readers = io.lock("{dir}/")
+  _no_readers = io.lock("{dir}/", wait: 10s) catch io.Error { reason: :busy, .. } {
+    return io.print_error("the table is being read, so {name} is left for the next plan or rewrite")
+  }
+
   io.remove_tree("{dir}/{name}")
 }
 

@@ -28,3 +28,18 @@ expect_text err 'no such file or folder'
 expect_exit 2 "$PROGRAM" load
 expect_exit 0 "$PROGRAM" --help
 expect_text out usage
+
+# A query that's stuck behind a full pipe keeps its files, and doesn't hold up a rewrite.
+{ echo id; seq 200000; } > long.csv
+echo 'id < 50000' > log
+"$PROGRAM" load long long.csv
+"$PROGRAM" plan long log
+"$PROGRAM" query long 'id > 0' | {
+  read -r header
+  expect_exit 0 "$PROGRAM" rewrite long < /dev/null
+  expect_text out 'finished: 200,000 rows in 2 files'
+  expect_text err 'layout-0 is left'
+  { echo "$header"; cat; } | cmp - long.csv
+}
+expect_exit 0 "$PROGRAM" rewrite long
+test ! -e long/layout-0
