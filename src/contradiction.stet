@@ -16,8 +16,7 @@ pub fn contradicts(fact: Condition, query: Condition) -> Bool {
   }
 }
 
-// Drops the query's alternatives that the fact rules out, so that later facts can rule out the
-// rest.
+// Drops the query's alternatives that the fact rules out, leaving the rest for later facts.
 pub fn narrowed(query: Condition, fact: Condition) -> Condition {
   claim every row: Row {
     if fact.holds(row) { result.holds(row) == query.holds(row) }

@@ -39,8 +39,7 @@ pub fn plan(sample: [Row], log: [Condition], min_size: Int) -> Plan {
     var parent = open.pop() else break
     leaf = parent.leaf
 
-    // A side only shrinks further down the tree, so a cut that's too small here is dropped for
-    // good.
+    // Sides only shrink further down, so a cut that's too small here is dropped for good.
     parent.candidates.retain(candidate => draft.allows(leaf, candidate.matching))
     best = parent.best_cut(cuts, draft.leaves[leaf].size) else continue
     if not draft.accept(Split { leaf, cut: cuts[best].condition }) {

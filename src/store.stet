@@ -36,8 +36,7 @@ pub fn open_to_write(dir: Path) -> Table {
   check_exists(dir)
   lock = io.lock("{dir}/{lock_name}")
 
-  // The last writer may have been killed before its manifest was durable, and this one builds on
-  // it.
+  // This writer builds on the manifest, and the last may have been killed before that was durable.
   io.sync(dir)
   Table { dir, manifest: read_manifest(dir), _lock: lock }
 }

@@ -1,5 +1,4 @@
-// The tree of cuts, which sends each row to a leaf and each query to the leaves that it has to
-// read.
+// The tree of cuts, which sends each row to a leaf and each query to the leaves that it needs.
 import bytes { Bytes }
 import ./condition { Condition, Row }
 import ./contradiction { contradicts, narrowed }
@@ -69,8 +68,7 @@ pub fn Tree.fact(self, turn: Turn) -> Condition {
   if turn.is_match { cut } else { cut.complement() }
 }
 
-// A leaf is read for what's left of the query, or skipped from the turn that ruled out the last of
-// it.
+// A leaf is read for what's left of the query, or skipped at the turn that left nothing of it.
 pub type Verdict = visit(Condition) | skip(Turn)
 
 // Returns a verdict for each leaf.

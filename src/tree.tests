@@ -1,7 +1,6 @@
 import ./small { Formula, all_rows, number, query }
 
-// Leaf 2 has a < 2 and b < c, leaf 1 the rest of a < 2, leaf 3 a blank a, and leaf 0 all the
-// others.
+// Leaf 2 has a < 2 and b < c, leaf 1 the rest of a < 2, leaf 3 a blank a, and leaf 0 the others.
 fn example() -> Tree {
   var tree = Tree.new()
   tree.add(Split { leaf: 0, cut: query("a < 2") })
