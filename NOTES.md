@@ -15,3 +15,28 @@
    and queries give the same rows before, during and after it.
 5. A damaged file is reported, and never read as if it held other rows.
 6. The actual savings that are reported are the rows and files that really weren't read.
+
+## Other rules
+- A CSV is UTF-8, with commas and a header. One bad row refuses the whole load or append.
+- Cells come back as they were loaded, but rows come back in the order of the files.
+- A column holds numbers if every cell at `load` is a number or blank, and otherwise text.
+  `--text COLUMN` forces text. `append` needs the same header, and can't change a column's kind.
+- A cell is blank if it's empty or only white space, or NaN in a column of numbers. So `= ''`
+  matches nothing.
+- Text is compared by its bytes, and never with a number. Case matters in a column's name, but not
+  in a keyword.
+- Parentheses nest 99 deep, so that any query can be saved as a cut.
+- One bad line refuses a whole log. A query that's in it twice counts twice.
+- A cut is one of the log's comparisons, or one of its ORs or INs as a whole. Rows that don't match
+  it, blanks among them, take the `else` side. A cut has to save something by itself, and a tie
+  goes to the one that's first in the log.
+- Each step of a path is set against the query by itself. So a contradiction that takes a chain,
+  such as `a < 1` and `b > 2` against `a > b`, is missed, and that file is read.
+- `explain` names the step that ruled out the last of the query's alternatives.
+- Savings are shares of rows, rounded down. Predictions come from the plan's sample, so they drift
+  as rows are appended. The same table, log and `--seed` give the same plan.
+- A new plan replaces one that hasn't begun, and needs `--discard` to replace one that has.
+- A step copies whole blocks of up to 1,000 rows, so it may go over `--step-rows`. The switch to the
+  new files is a step of its own.
+- Commands that write take turns, and queries run beside them. Old files wait up to 10 seconds for
+  their readers, and are otherwise left for the next `plan` or `rewrite` to remove.
