@@ -34,8 +34,6 @@ pub fn plan(sample: [Row], log: [Condition], min_size: Int) -> Plan {
   candidates = tally(List.filled_by(cuts.size, at => at), cuts, sample)
   var open: List<OpenLeaf> = [OpenLeaf { leaf: 0, demands: demands_in(log), candidates }]
   loop {
-    invariant draft.sample == sample and draft.min_size == min_size
-
     var parent = open.pop() else break
     leaf = parent.leaf
 

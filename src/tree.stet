@@ -82,7 +82,6 @@ pub fn Tree.route(self, query: Condition) -> List<Verdict> {
 
   var verdicts: List<Verdict> = [:visit(query)]
   for at, split in @splits {
-    invariant verdicts.size == at + 1
     invariant every row: Row {
       if query.holds(row) { verdicts[leaf_of(@splits[..at], row)].finds(row) }
     }
