@@ -45,7 +45,7 @@ SQL's NULL: it matches `IS BLANK` (or `IS NULL`), and no comparison. Numbers are
 - A plan with any cuts has at least the minimum size of the sample in every leaf, and its count for
   each leaf is right.
 - A rewrite switches to the new files only after `verify`'s check has passed on them, and the
-  clean-up never removes a layout that the saved manifest names.
+  clean-up never removes a layout whose number is in the saved manifest.
 
 ## What's only tested
 
@@ -53,6 +53,7 @@ SQL's NULL: it matches `IS BLANK` (or `IS NULL`), and no comparison. Numbers are
   compared with SQLite's on 300,000 rows.
 - That files do get skipped, that the planner takes the best cut (against a slow model), the
   sampling, and the savings that are reported.
+- What `verify` finds, and reading a layout's number from its folder's name.
 - That no row is lost or doubled by a kill, a power cut, a failing disk or two commands at once.
 
 Checksums are checked on every read. The row count, and each row's leaf, are checked before every
