@@ -1,0 +1,19 @@
+// first_format/ is a table that the first release saved, halfway through a rewrite. Its one file
+// has two blocks, of the ids 1 and 2 and then 3 and 4, and the first has been copied.
+import server/scenarios { write_file }
+import ./machine { ids, output }
+import ./main
+
+const saved = embed "first_format/"
+
+test "a table that the first release saved can be read, added to and rewritten" with scenarios {
+  scenarios.run(main.main, autostart: false, () => {
+    for (name, contents) in saved { write_file("t/{name}", contents) }
+    expect output("verify t") == "verified 4 rows\n"
+    expect output("append t -", "id,freq\n5,327\n") == "appended 1 row\n"
+    expect ids("freq < 1500") == "1 4 5"
+    expect output("rewrite t") == "copied 5 of 5 rows\nfinished: 5 rows in 2 files\n"
+    expect output("query t id>0") == "id,freq\n2,1665\n3,\n1,1420\n4,1421\n5,327\n"
+    expect output("verify t") == "verified 5 rows\n"
+  })
+}
