@@ -1,13 +1,25 @@
 // A leaf's file, which is a run of blocks of rows. Blocks are only ever added at its end.
 import bytes { Bytes }
 import io
+import xxh
 import ./frame
 import ./schema { Cells }
 
 const rows_per_block = 1000
 
-// So much of a file, from its start.
-pub data Extent { rows: Size = 0, bytes: Size = 0 }
+// So much of a file, from its start. A block's checksum only shows that it's sound, so the seal
+// says which blocks these are: it's a hash of their headers, in order. It's none if there are no
+// blocks, or if the file was begun before there were seals.
+pub data Extent { rows: Size = 0, bytes: Size = 0, seal: u64? = none }
+
+fn Extent.plus_block(self, rows: Size, framed: [u8]) -> Extent {
+  seal = if @bytes == 0 or @seal is not none { sealed(@seal, framed) } else { none }
+  Extent { rows: @rows + rows, bytes: @bytes + framed.size, seal }
+}
+
+fn sealed(earlier: u64?, header: [u8]) -> u64 {
+  xxh.xxh64(header[..frame.header_size], seed: earlier else 0)
+}
 
 // Only `extent` counts. Anything after it was left by a command that never committed.
 pub data LeafFile { path: Path, label: Text, extent: Extent }
@@ -33,15 +45,33 @@ pub fn LeafFile.add(self, rows: [Cells]) -> Extent {
   if size < @extent.bytes { fail Damaged { label: @label } }
   if size > @extent.bytes { file.resize(@extent.bytes) }
 
-  var blocks = List<u8>()
+  var blocks = List<u8>(), grown = @extent
   for chunk in rows.chunks(rows_per_block) {
-    payload = bytes.encode(Block { rows: chunk })
-    blocks.append(frame.wrap(payload, @place(@extent.bytes + blocks.size)))
+    invariant grown.rows + _rest.remaining().sum(left => left.size) == @extent.rows + rows.size
+
+    framed = frame.wrap(bytes.encode(Block { rows: chunk }), @place(grown.bytes))
+    grown = grown.plus_block(chunk.size, framed)
+    blocks.append(framed)
   }
 
   file.write_at(@extent.bytes, blocks)
   file.sync()
-  Extent { rows: @extent.rows + rows.size, bytes: @extent.bytes + blocks.size }
+  grown
+}
+
+// Fails unless these are the blocks that were committed, and not those of another table, or of a
+// copy of this one that has gone its own way. It reads only their headers.
+pub fn LeafFile.check_seal(self) {
+  if @extent.seal is none { return }
+  file = io.open(@path)
+  var offset = 0, seal: u64? = none
+  while offset < @extent.bytes {
+    header = file.read_exact(offset, frame.header_size) else fail Damaged { label: @label }
+    offset += @frame_size(offset, header) else fail Damaged { label: @label }
+    seal = sealed(seal, header)
+  }
+
+  if seal != @extent.seal { fail Damaged { label: @label } }
 }
 
 // Returns the rows of the block that follows `done` and moves `done` past it, or none at the end.
@@ -50,20 +80,33 @@ pub fn LeafFile.next_block(self, edit done: Extent) -> List<Cells>? {
   framed = @read_frame(done.bytes) else fail Damaged { label: @label }
   payload = frame.unwrap(framed, @place(done.bytes)) else fail Damaged { label: @label }
   block = bytes.try_decode<Block>(payload) else fail Damaged { label: @label }
-  done = Extent { rows: done.rows + block.rows.size, bytes: done.bytes + framed.size }
+  done = done.plus_block(block.rows.size, framed)
+  if @extent.seal is none { done.seal = none }
+
+  // The file may have been replaced since its seal was checked.
+  if done.bytes == @extent.bytes and done != @extent { fail Damaged { label: @label } }
   block.rows
 }
 
 pub fn LeafFile.each_block<E>(self, visit: fn([Cells]) fails E) {
+  // No row is handed on until the file is known to be the right one.
+  claim before LeafFile.next_block(_, _) { LeafFile.check_seal(self) returned _ } except [visit]
+
+  @check_seal()
   var done = Extent {}
   while @next_block(edit done) is some(rows) { visit(rows) }
 }
 
 fn LeafFile.read_frame(self, offset: Size) -> List<u8>? {
   file = io.open(@path)
-  size = try frame.size_of(try file.read_exact(offset, frame.header_size))
-  if size > @extent.bytes - offset { return none }
-  file.read_exact(offset, size)
+  header = try file.read_exact(offset, frame.header_size)
+  file.read_exact(offset, try @frame_size(offset, header))
+}
+
+// Returns none unless the frame ends within the extent.
+fn LeafFile.frame_size(self, offset: Size, header: [u8]) -> Int? {
+  size = try frame.size_of(header)
+  if size <= @extent.bytes - offset { size } else { none }
 }
 
 fn LeafFile.place(self, offset: Int) -> Text { "{@label} {offset}" }

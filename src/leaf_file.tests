@@ -45,6 +45,31 @@ test "another leaf's file is noticed" {
   expect LeafFile { ..file_of(numbered(0, 3)), label: "other" }.rows() fails Damaged { .. }
 }
 
+// Writes three blocks over whatever was there. The file's size doesn't depend on `odd_one`.
+fn three_blocks(odd_one: Int?) -> LeafFile {
+  var file = file_of([])
+  for block in 0..3 {
+    file.extent = file.add(numbered(if block == odd_one { 7 } else { 1 }, 2))
+  }
+
+  file
+}
+
+test "a file with one block of another table's gives no rows at all" {
+  file = three_blocks(none)
+  expect three_blocks(each(0..3)).extent.bytes == file.extent.bytes
+  expect file.each_block(_ => panic("rows were handed on")) fails Damaged { .. }
+}
+
+test "a file that's replaced while it's being read is noticed by its end" {
+  file = three_blocks(none)
+  var done = Extent {}
+  _ = file.next_block(edit done)
+  _ = three_blocks(each(1, 2))
+  _ = file.next_block(edit done)
+  expect file.next_block(edit done) fails Damaged { .. }
+}
+
 test "nothing is added to a file that has lost its tail" {
   file = file_of(numbered(0, 3))
   io.save("leaf", "")

@@ -103,6 +103,42 @@ test "damage fails a query, and verify" with scenarios {
   })
 }
 
+fn copy_file(from: Str, to: Str) {
+  write_file(to, read_file_bytes(from) else panic("{from} is missing"))
+}
+
+test "another table's file of the same name and size is damage" with scenarios {
+  with_files(() => {
+    _ = output("load a -", "id,freq\n1,1420\n2,1665\n")
+    _ = output("load b -", "id,freq\n7,4829\n8,6668\n")
+    name = each("layout-0/leaf-0", "manifest")
+    copy_file("b/{name}", "a/{name}")
+    damaged = refused("the table's file layout-0/leaf-0 is damaged")
+    expect run_command("verify a") == damaged
+    expect run_command("query a id>0") == CommandResult { ..damaged, stdout: "id,freq\n" }
+  })
+}
+
+test "a rewrite copies nothing from a wrong file, and goes on once that's put right"
+    with scenarios {
+  with_plan(() => {
+    for name in ["manifest", "layout-0/leaf-0"] { copy_file("t/{name}", "fork/{name}") }
+    _ = output("append t more.csv")
+    _ = output("append fork -", more.replace("W3", "W4"))
+    if each(true, false) {
+      expect output("rewrite t --steps 1 --step-rows 1") == "copied 8 of 10 rows\n"
+    }
+
+    copy_file("t/layout-0/leaf-0", "backup")
+    copy_file("fork/layout-0/leaf-0", "t/layout-0/leaf-0")
+    expect run_command("rewrite t --step-rows 1")
+      == refused("the table's file layout-0/leaf-0 is damaged")
+    copy_file("backup", "t/layout-0/leaf-0")
+    expect output("rewrite t") == "copied 10 of 10 rows\nfinished: 10 rows in 3 files\n"
+    expect ids("source = 'W3'") == "8 9"
+  })
+}
+
 // For the second cut, `elev >= limit` ties with `elev < limit`, and comes first in the log.
 test "plan prints the tree and its predicted savings, and saves it" with scenarios {
   with_table(() => {

@@ -35,6 +35,15 @@ pub fn begin(edit table: Table, plan: Plan) {
   table.sweep()
 }
 
+// A step that copied a wrong file's rows would spoil the rewrite for good, so this comes first. It
+// isn't part of each step, since it visits every block of the files that are left.
+pub fn check_sources(table: Table) {
+  pending = table.manifest.rewrite else return
+  for leaf, done in pending.copied {
+    if done != table.manifest.current.extents[leaf] { table.file(leaf).check_seal() }
+  }
+}
+
 pub type Progress = copied(rows: Int) | finished | nothing_planned
 
 // Copies about `row_limit` rows, or switches to the new layout if they've all been copied.
