@@ -15,7 +15,7 @@ pub fn rows(count: Int) -> Text { count.with_noun("row", "rows") }
 pub fn files(count: Int) -> Text { count.with_noun("file", "files") }
 
 pub fn overview(manifest: Manifest) -> List<Text> {
-  Manifest { schema, current, rewrite } = manifest
+  Manifest { schema, current, rewrite, .. } = manifest
   columns = schema.columns.map(column => "{column.name} ({column.kind.name})")
   var lines: List<Text> = ["columns: {columns.join(", ")}"]
   lines.push("{rows(current.row_count())} in {files(current.extents.size)}")

@@ -23,13 +23,14 @@ pub fn load(dir: Path, source: Path?, text_columns: [Text]) -> Int {
   })
 
   unsplit = Layout.new(0, Plan { tree: Tree.new(), sampled: [0] })
-  var table = store.create(dir, store.Manifest { schema: Schema { columns }, current: unsplit })
+  empty = store.Manifest { schema: Schema { columns }, current: unsplit, fingerprint: 0 }
+  var table = store.create(dir, empty)
   while input.next_batch(required: []) is some(rows) {
     for at, edit column in table.manifest.schema.columns {
       if not rows.all(cells => column.kind.accepts(cells[at])) { column.kind = :text }
     }
 
-    table.manifest.current.add(dir, table.manifest.schema, rows)
+    table.add(rows)
   }
 
   table.commit()
@@ -45,7 +46,7 @@ pub fn append(dir: Path, source: Path?) -> Int {
   }
 
   while input.next_batch(required: table.manifest.schema.columns) is some(rows) {
-    table.manifest.current.add(dir, table.manifest.schema, rows)
+    table.add(rows)
     added += rows.size
   }
 

@@ -123,7 +123,7 @@ fn report_savings(dir: Path, log_file: Path) {
 
 fn verify_table(dir: Path) {
   table = store.open_to_read(dir)
-  audit.verify(dir, table.manifest.schema, table.manifest.current)
+  _ = audit.verify(dir, table.manifest.schema, table.manifest.current, table.manifest.fingerprint)
   Console.print("verified {display.rows(table.manifest.current.row_count())}")
 }
 

@@ -2,6 +2,7 @@ import server/scenarios {
   CommandResult, check_all_or_nothing, check_concurrent, read_file, read_file_bytes, run_command,
   write_file,
 }
+import system { FakeDisk }
 import ./machine { catalog, header, ids, log, output, refused }
 
 const more = header + "9,W3,1665,50,20\n0.5,M31,1420,,\n"
@@ -137,6 +138,16 @@ test "a rewrite copies nothing from a wrong file, and goes on once that's put ri
     expect output("rewrite t") == "copied 10 of 10 rows\nfinished: 10 rows in 3 files\n"
     expect ids("source = 'W3'") == "8 9"
   })
+}
+
+test "verify finds a row that was never loaded"
+    with Fs, Disk, FileInfo, FileControl = FakeDisk.new() {
+  io.save("in.csv", "id\n1\n")
+  _ = ingest.load("t", "in.csv", [])
+  var table = store.open_to_write("t")
+  table.manifest.current.add("t", table.manifest.schema, [["2"]])
+  table.commit()
+  expect verify_table("t") fails audit.WrongRows { folder: "layout-0" }
 }
 
 // For the second cut, `elev >= limit` ties with `elev < limit`, and comes first in the log.

@@ -6,7 +6,7 @@ import ./leaf_file { Extent }
 import ./planner { Plan }
 import ./reservoir { Reservoir }
 import ./schema { Cells }
-import ./store { Rewrite, Table }
+import ./store { Manifest, Rewrite, Table }
 
 // The sample has only the columns that the log asks about.
 pub fn sample(table: Table, log: [Condition], size: Int, seed: u64) -> List<Row> {
@@ -72,8 +72,17 @@ pub fn step(edit table: Table, row_limit: Int) -> Progress {
 fn switch_to(edit table: Table, take target: Layout) {
   claim before Table.commit(saved) { audit.verify(layout: saved.manifest.current) returned _ }
 
-  if target.row_count() != table.manifest.current.row_count() { panic("the rewrite miscounted") }
-  audit.verify(table.dir, table.manifest.schema, target)
+  // They're held to the fingerprint of the rows that came in, and that isn't changed.
+  claim before Table.commit(saved) {
+    saved.manifest.fingerprint is some(loaded)
+      and audit.verify(layout: saved.manifest.current, expected: some(loaded)) returned _
+      and (old table.manifest.fingerprint is none or old table.manifest.fingerprint == loaded)
+  }
+
+  Manifest { schema, current, fingerprint, .. } = table.manifest
+  if target.row_count() != current.row_count() { panic("the rewrite miscounted") }
+  loaded = fingerprint else audit.verify(table.dir, schema, current, expected: none)
+  table.manifest.fingerprint = audit.verify(table.dir, schema, target, expected: loaded)
   table.manifest.current = target
   table.commit()
 }

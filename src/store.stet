@@ -7,16 +7,25 @@ import bytes { Bytes }
 import error
 import file_trees
 import io
+import ./fingerprint { Fingerprint }
 import ./frame
 import ./layout { Layout }
 import ./leaf_file { Damaged, Extent, LeafFile }
-import ./schema { Schema }
+import ./schema { Cells, Schema }
 
 const manifest_name = "manifest"
 const lock_name = "lock"
 
 // Queries read `current` until a rewrite has finished.
-pub data Manifest { schema: Schema, current: Layout, rewrite: Rewrite? = none }
+pub data Manifest {
+  schema: Schema,
+  current: Layout,
+  rewrite: Rewrite? = none,
+
+  // Of all the rows, as they came in. A table from before these were kept has none until it's
+  // rewritten.
+  fingerprint: Fingerprint? = none,
+}
 
 // A layout that's being filled, and how much of each current file has been copied into it.
 pub data Rewrite { target: Layout, copied: List<Extent> }
@@ -48,6 +57,12 @@ pub fn create(dir: Path, take manifest: Manifest) -> Table {
   lock = io.lock("{dir}/{lock_name}")
   check_unused(dir, manifest.current)
   Table { dir, manifest, _lock: lock }
+}
+
+// Takes in new rows, which don't count until they're committed.
+pub fn Table.add(edit self, rows: [Cells]) {
+  @manifest.current.add(@dir, @manifest.schema, rows)
+  @manifest.fingerprint = @manifest.fingerprint.map(sum => fingerprint.with_rows(sum, rows))
 }
 
 pub fn Table.commit(self) {
