@@ -219,6 +219,51 @@ test "whatever fails in a rewrite or an append, no row is lost or doubled" with 
   with_partial_rewrite(() => check_all_or_nothing(action.arguments, reads: [every_row, "verify t"]))
 }
 
+// Each append adds a block, so the one file has three, and each takes a step to copy.
+fn with_three_blocks(scene: fn()) {
+  with_plan(() => {
+    _ = output("append t more.csv")
+    _ = output("append t -", header + "10,M1,1421,70,20\n11,M1,4830,5,20\n")
+    scene()
+  })
+}
+
+test "a rewrite stops between two blocks of a file, and goes on from there" with scenarios {
+  with_three_blocks(() => {
+    before = output(every_row)
+    for copied in [8, 10, 12] {
+      expect output("rewrite t --steps 1 --step-rows 1") == "copied {copied} of 12 rows\n"
+      expect output(every_row) == before
+    }
+
+    expect output("rewrite t") == "finished: 12 rows in 3 files\n"
+    expect output(every_row).lines().sorted() == before.lines().sorted()
+  })
+}
+
+test "whatever fails between two blocks of a file, no row is lost or doubled" with scenarios {
+  set_time_limit(120s)
+  with_three_blocks(() => check_all_or_nothing(Action.rewrite.arguments, reads: [
+    every_row,
+    "verify t",
+  ]))
+}
+
+// The first step reads two of three blocks, and writes two to one leaf, so its write can be torn
+// between them.
+test "whatever fails in a step of several full blocks, no row is lost or doubled" with scenarios {
+  set_time_limit(120s)
+  with_files(() => {
+    _ = output("load t -", "id\n" + List.filled_by(2001, at => "{at + 1}\n").join(""))
+    write_file("log", "id <= 1001")
+    _ = output("plan t log")
+    check_all_or_nothing("rewrite t --step-rows 1001", reads: [
+      "query t id>1995 --count",
+      "verify t",
+    ])
+  })
+}
+
 test "whatever fails, a plan is replaced whole or not at all" with scenarios {
   with_partial_rewrite(() => check_all_or_nothing(Action.replan.arguments, reads: [
     every_row,

@@ -1,0 +1,60 @@
+#!/usr/bin/env python3
+"""Kills real rewrites of a table of many blocks, and tries loads and appends of several batches."""
+import os
+import random
+import subprocess
+import time
+from pathlib import Path
+
+PROGRAM = os.environ["PROGRAM"]
+rng = random.Random(3)
+
+
+def leafcut(*arguments, check=True):
+    return subprocess.run([PROGRAM, *arguments], capture_output=True, text=True, check=check)
+
+
+def write_csv(name, header, lines):
+    Path(name).write_text("\n".join([header, *lines, ""]))
+
+
+def rows_of(table):
+    return sorted(leafcut("query", table, "id >= 0").stdout.splitlines()[1:])
+
+
+lines = [f"{at},{rng.choice(['', *range(9)])}" for at in range(60_000)]
+write_csv("in.csv", "id,band", lines)
+leafcut("load", "t", "in.csv")
+
+# Each run gets through one step, and is killed at some point in the next few.
+for log in ["band < 3\nband = 7\n", "id < 20000\nband IS BLANK\n"]:
+    Path("log").write_text(log)
+    leafcut("plan", "t", "log")
+    progress = ""
+    while progress != "no rewrite is planned\n":
+        command = [PROGRAM, "rewrite", "t", "--step-rows", "1"]
+        with subprocess.Popen(command, stdout=subprocess.PIPE, text=True) as run:
+            progress = run.stdout.readline()
+            time.sleep(rng.uniform(0, 0.02))
+            run.kill()
+        assert progress, "the rewrite failed"
+        assert rows_of("t") == sorted(lines), progress
+    assert leafcut("verify", "t").stdout == "verified 60,000 rows\n"
+
+# A batch has a million cells, so the last of these rows comes after some have been written.
+header = ",".join(["id", *(f"c{at}" for at in range(999))])
+lines = [f"{at}{',1' * 999}" for at in range(1_100)]
+late_text = f"1100{',x' * 999}"
+write_csv("numbers.csv", header, lines)
+write_csv("mixed.csv", header, [*lines, late_text])
+
+leafcut("load", "mixed", "mixed.csv")
+assert leafcut("query", "mixed", "c0 > '1'").stdout.splitlines()[1:] == [late_text]
+
+leafcut("load", "wide", "numbers.csv")
+refusal = leafcut("append", "wide", "mixed.csv", check=False)
+assert refusal.returncode == 1 and "line 1102 of the CSV" in refusal.stderr, refusal
+assert rows_of("wide") == sorted(lines)
+leafcut("append", "wide", "numbers.csv")
+assert rows_of("wide") == sorted(lines * 2)
+assert leafcut("verify", "wide").stdout == "verified 2,200 rows\n"
