@@ -168,6 +168,27 @@ test "plan prints the tree and its predicted savings, and saves it" with scenari
   })
 }
 
+// Its cuts and counts depend on just which 40 of the 300 rows are drawn.
+fn plan_of(table: Str, options: Str) -> Text {
+  output("plan {table} log --sample 40 --min-size 2 {options}")
+}
+
+test "the same table, log and seed give the same plan, and another seed gives another"
+    with scenarios {
+  with_files(() => {
+    write_file("in.csv", "id\n" + List.filled_by(300, at => "{at}\n").join(""))
+    write_file("log", List.filled_by(9, at => "id < {30 * (at + 1)}\n").join(""))
+    for table in ["t", "twin"] { _ = output("load {table} in.csv") }
+
+    options = ["--seed 0", "--seed 1", "--seed 2", "--seed 18446744073709551615"]
+    plans = options.map(seed => plan_of("t", seed))
+    expect Set.of(plans).size == options.size
+    expect options.map(seed => plan_of("t", seed)) == plans
+    expect options.map(seed => plan_of("twin", seed)) == plans
+    expect plan_of("t", "") == plans[1]
+  })
+}
+
 test "a bad log makes no plan" with scenarios {
   with_table(() => {
     write_file("log", "freq < 1\n\n  flux > 2\n")

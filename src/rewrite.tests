@@ -5,13 +5,13 @@ import ./parser
 
 with Fs, Disk, FileInfo, FileControl = FakeDisk.new()
 
-// The ids 1 to 4, with a plan that puts 1 and 2 in a leaf of their own.
-fn planned_table() -> Table {
-  io.save("in.csv", "id\n1\n2\n3\n4\n")
+// The ids from 1 to `count`, with a plan for the queries.
+fn planned_table(count: Size = 4, queries: [Str] = ["id < 3"]) -> Table {
+  io.save("in.csv", "id\n" + List.filled_by(count, at => "{at + 1}\n").join(""))
   _ = ingest.load("t", "in.csv", [])
   var table = store.open_to_write("t")
-  log = [parser.parse("id < 3", table.manifest.schema)]
-  begin(edit table, planner.plan(sample(table, log, 4, seed: 1), log, min_size: 1))
+  log = queries.map(text => parser.parse(text, table.manifest.schema))
+  begin(edit table, planner.plan(sample(table, log, count, seed: 1), log, min_size: 1))
   table
 }
 
@@ -39,4 +39,26 @@ test "a table with no fingerprint gets one from its rewrite" {
   loaded = table.manifest.fingerprint.take()
   expect step(edit table, 4) == :copied(4) and step(edit table, 4) == :finished
   expect loaded is not none and saved().fingerprint == loaded
+}
+
+test "a rewritten table's sample is drawn evenly from all of its files and blocks" {
+  var table = planned_table(16, ["id <= 1", "id <= 5"])
+  while step(edit table, 16) is :copied(_) {}
+  table.add([["17"], ["18"], ["19"], ["20"]])
+  expect table.manifest.current.extents.map(extent => extent.rows).sorted() == [1, 4, 15]
+
+  log = [parser.parse("id > 0", table.manifest.schema)]
+  var times_drawn = Map<Row, Int>()
+  for seed in 0..1000 {
+    drawn = sample(table, log, 5, u64(seed))
+    expect drawn.size == 5 and Set.of(drawn).size == 5
+    for row in drawn { times_drawn.increment(row) }
+  }
+
+  // Each is expected 250 times, and this allows three standard deviations.
+  expect times_drawn.size == 20 and times_drawn.all((_, times) => 209 <= times <= 291)
+
+  // A sample that has room for the whole table has each row once.
+  whole = sample(table, log, each(20, 21), seed: 1)
+  expect whole.size == 20 and Set.of(whole).size == 20
 }
