@@ -1,3 +1,5 @@
+import big
+
 fn number(text: Str) -> Value { of_number(text) else panic("that's a number") }
 
 test "numbers sort by their size, however they're written" {
@@ -18,6 +20,53 @@ test "numbers compare as integers do" (a: i16, a_shift: Shift, b: i16, b_shift: 
   right = Int(b) * Int(10).pow(6 - b_shift)
   expect (number("{a}e-{a_shift}") < number("{b}e-{b_shift}")) == (left < right)
   expect (number("{a}e-{a_shift}") == number("{b}e-{b_shift}")) == (left == right)
+}
+
+type Digit = Int where 0 <= it <= 9
+type Places = Int where 0 <= it <= 40
+
+// One way to write a number whose digits start with some that it shares with another.
+data Spelling { is_negative: Bool, zeros: Shift, tail: List<Digit>, places: Places, shift: Shift }
+
+fn Spelling.digits(self, head: Str) -> Text { head + @tail.map(digit => "{digit}").join("") }
+
+// The number is its digits, times 10 to the power of `exponent + @shift`.
+fn Spelling.text(self, head: Str, exponent: Int) -> Text {
+  digits = "0".repeat(@zeros) + @digits(head)
+  point = max(digits.size - @places, 0)
+  sign = if @is_negative { "-" } else { "" }
+  "{sign}{digits[..point]}.{digits[point..]}e{exponent + @shift + digits.size - point}"
+}
+
+// The same number for an exponent of 0, by a library's arithmetic.
+fn Spelling.exact(self, head: Str) -> big.Integer {
+  size = big.Integer.parse_decimal(@digits(head) + "0".repeat(@shift)) else panic("it's all digits")
+  if @is_negative { size.neg() } else { size }
+}
+
+test "long numbers that nearly tie compare as big integers do, at any exponent" (
+  start: u64,
+  repeats: Shift,
+  a: Spelling,
+  b: Spelling,
+) {
+  head = "{start}".repeat(repeats + 1)
+  exponent = each(-2_147_483_648, -65_536, -300, -30, 0, 250, 2_147_483_600)
+  (left, right) = (number(a.text(head, exponent)), number(b.text(head, exponent)))
+  expected = a.exact(head).compare(b.exact(head))
+  expect (left < right) == (expected < 0) and (left == right) == (expected == 0)
+}
+
+test "far exponents outweigh the digits" (a: i32, b: i32) {
+  (low, high) = ("9.99999999999999999999e{min(a, b)}", "1e{max(a, b)}")
+  expect (number(low) < number(high)) == (a != b)
+  expect (number("-{high}") < number("-{low}")) == (a != b)
+  expect number("-{low}") < number("0") and number("0") < number(high)
+}
+
+test "an exponent has to fit in 32 bits" {
+  expect number("1e-2147483648") < number("1e2147483647")
+  expect not Kind.number.accepts(each("1e2147483648", "1e-2147483649", "1e99999999999999999999"))
 }
 
 test "what isn't a number" {
