@@ -104,7 +104,29 @@ pub fn Condition.complement(self) -> Condition {
   }
 }
 
+pub spec fn Condition.mentions(self, column: Int) -> Bool {
+  match self {
+    :compare(comparison) =>
+      comparison.column == column or (comparison.operand is :column(other) and other == column)
+    :all_of(parts) | :any_of(parts) => any part in parts { part.mentions(column) }
+  }
+}
+
+pub proof fn other_columns_are_ignored(condition: Condition, one: Row, other: Row) {
+  require one.size == other.size
+  require every at in 0..one.size { not condition.mentions(at) or one[at] == other[at] }
+  claim condition.holds(one) == condition.holds(other)
+
+  if condition is :all_of(parts) | :any_of(parts) {
+    prove every part in parts { part.holds(one) == part.holds(other) } by {
+      other_columns_are_ignored(part, one, other)
+    }
+  }
+}
+
 pub fn Condition.reads(self, column: Int) -> Bool {
+  claim result == @mentions(column)
+
   match self {
     :compare(comparison) => comparison.column == column or comparison.other_column() == column
     :all_of(parts) | :any_of(parts) => parts.any(part => part.reads(column))

@@ -1,5 +1,5 @@
-import ./condition { Row }
-import ./value { Kind }
+import ./condition { Condition, Row }
+import ./value { Kind, Value }
 
 // A row as it was loaded, with the text of each cell.
 pub type Cells = List<Text>
@@ -11,10 +11,51 @@ pub fn Schema.find(self, name: Str) -> Size? { @columns.find_where(column => col
 
 pub fn Schema.names(self) -> List<Text> { @columns.map(column => column.name) }
 
+// The value of every cell. Claims about stored rows are in these terms.
+pub spec fn Schema.row_of(self, cells: Cells) -> Row {
+  opaque
+
+  claim result.size == @columns.size
+
+  range_list(0, @columns.size).map(at => @value_at(cells, at))
+}
+
+spec fn Schema.value_at(self, cells: Cells, at: Int) -> Value? {
+  if @columns.get(at) is some(column) and cells.get(at) is some(cell) {
+    column.kind.meaning(cell)
+  } else {
+    none
+  }
+}
+
+// Whether the condition asks about no column but these.
+pub spec fn Schema.covers(self, wanted: [Size], condition: Condition) -> Bool {
+  every at in 0..@columns.size { not condition.mentions(at) or wanted.has(at) }
+}
+
 // Only the `wanted` columns are read, since that's most of a scan's work. The rest are left blank.
 pub fn Schema.values_of(self, cells: Cells, wanted: [Size]) -> Row {
+  // That changes no answer.
+  claim every asked: Condition {
+    if @covers(wanted, asked) { asked.holds(result) == asked.holds(@row_of(cells)) }
+  }
+
   var row: Row = List.filled(@columns.size, none)
-  for at in wanted { row[at] = @columns[at].kind.value_of(cells[at]) }
+  for done, at in wanted {
+    invariant row.size == @columns.size
+    invariant every column in wanted[..done] {
+      column < row.size and row[column] == @value_at(cells, column)
+    }
+
+    row[at] = @columns[at].kind.value_of(cells[at])
+  }
+
+  prove every asked: Condition {
+    if @covers(wanted, asked) { asked.holds(row) == asked.holds(@row_of(cells)) }
+  } by {
+    condition.other_columns_are_ignored(asked, row, @row_of(cells))
+  }
+
   row
 }
 

@@ -7,8 +7,22 @@ pub type Value = List<u8>
 
 pub type Kind = number | text
 
+// What a cell stands for in a column of this kind.
+pub spec fn Kind.meaning(self, cell: Str) -> Value? {
+  opaque
+
+  if cell.is_blank() { return none }
+  match self {
+    :number if cell.trim().equals_no_case_ascii("nan") => none
+    :number => if read_numeral(cell.trim()) is some(numeral) { numeral.encoding() } else { none }
+    :text => cell.bytes
+  }
+}
+
 // Returns none if the cell is blank.
 pub fn Kind.value_of(self, cell: Str) -> Value? {
+  claim result == @meaning(cell)
+
   match self {
     :number if is_blank_number(cell) => none
     :number => of_number(cell.trim()) else panic("cells are checked before they're stored")
@@ -96,6 +110,8 @@ pub proof fn values_sort_as_numbers(left: Str, right: Str, scale: Int) {
 
 fn read_numeral(text: Str) -> Numeral? {
   claim if result is some(numeral) { numeral.is_written_as(text) }
+  claim never panics
+  claim terminates
 
   unsigned = text.strip_prefix("-") else text.trim_prefix("+")
   mark = unsigned.find_in(exponent_marks) else unsigned.size
