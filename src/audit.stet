@@ -16,7 +16,6 @@ pub WrongRows is Shown {
 pub fn verify(dir: Path, schema: Schema, layout: Layout, expected: Fingerprint?) -> Fingerprint {
   claim if succeeds and expected is some(loaded) { result == loaded }
 
-  wanted = layout.columns_cut(schema)
   var sum: Fingerprint = 0
   for leaf, extent in layout.extents {
     file = layout.file(dir, leaf)
@@ -24,9 +23,7 @@ pub fn verify(dir: Path, schema: Schema, layout: Layout, expected: Fingerprint?)
     file.each_block(rows => {
       found += rows.size
       sum = fingerprint.with_rows(sum, rows)
-      belonging += layout.plan.tree.partition(
-        rows.map(cells => schema.values_of(cells, wanted))
-      )[leaf].size
+      belonging += layout.place(schema, rows)[leaf].size
     })
 
     if found != extent.rows or belonging != found { fail Damaged { label: file.label } }

@@ -1,8 +1,12 @@
 // One arrangement of a table's rows: a tree, and a folder with a file for each of its leaves.
+part proofs/layout
+
 import io
+import ./condition { Row }
 import ./leaf_file { Extent, LeafFile }
 import ./planner { Plan }
 import ./schema { Cells, Schema }
+import ./tree { Split, leaf_of, positions_in }
 
 pub data Layout { number: Size, plan: Plan, extents: List<Extent> }
   where extents.size == plan.tree.leaf_count() and extents.size == plan.sampled.size
@@ -26,18 +30,98 @@ pub fn Layout.file(self, dir: Path, leaf: Size) -> LeafFile {
   LeafFile { path: "{dir}/{folder}/{name}", label: "{folder}/{name}", extent: @extents[leaf] }
 }
 
-pub fn Layout.columns_cut(self, schema: Schema) -> List<Size> {
+fn Layout.columns_cut(self, schema: Schema) -> List<Size> {
+  claim every split in @plan.tree.splits { schema.covers(result, split.cut) }
+
   schema.columns_where(column => @plan.tree.reads(column))
+}
+
+// Those of the rows that belong in the leaf, in order.
+pub spec fn rows_for(leaf: Int, splits: [Split], schema: Schema, rows: [Cells]) -> [Cells] {
+  rows.filter(cells => leaf_of(splits, schema.row_of(cells)) == leaf)
+}
+
+// Returns the positions of each leaf's rows.
+pub fn Layout.place(self, schema: Schema, rows: [Cells]) -> List<List<Size>> {
+  claim result.size == @extents.size
+  claim every leaf, members in result {
+    (every at in members { at < rows.size })
+      and members.map(at => rows[at]) == rows_for(leaf, @plan.tree.splits, schema, rows)
+  }
+
+  wanted = @columns_cut(schema)
+  values = rows.map(cells => schema.values_of(cells, wanted))
+  prove every at in 0..rows.size {
+    leaf_of(@plan.tree.splits, values[at]) == leaf_of(@plan.tree.splits, schema.row_of(rows[at]))
+  } by {
+    cuts_decide_leaf(@plan.tree.splits, values[at], schema.row_of(rows[at]))
+  }
+
+  prove every leaf in 0..@extents.size {
+    positions_in(leaf, @plan.tree.splits, values, rows.size).map(at => rows[at])
+      == rows_for(leaf, @plan.tree.splits, schema, rows)
+  } by {
+    positions_give_rows(leaf, @plan.tree.splits, schema, rows, values, rows.size)
+  }
+
+  @plan.tree.partition(values)
 }
 
 // Adds each row to its leaf's file. The rows don't count until this layout is committed.
 pub fn Layout.add(edit self, dir: Path, schema: Schema, rows: [Cells]) {
-  wanted = @columns_cut(schema)
-  leaves = @plan.tree.partition(rows.map(cells => schema.values_of(cells, wanted)))
-  io.make_folders("{dir}/{@folder_name()}")
-  for leaf, members in leaves {
-    if not members.is_empty() {
-      @extents[leaf] = @file(dir, leaf).add(members.map(at => rows[at]))
+  spec splits = old @plan.tree.splits
+  claim @number == old @number and @plan == old @plan
+  claim never uses files except [io.make_folders, Layout.add_to_leaf]
+
+  // A leaf's file gets just the rows that belong there, and gets them once.
+  claim before Layout.add_to_leaf(_, to, leaf, added) {
+    identical(to, dir)
+      and added == rows_for(leaf, splits, schema, rows)
+      and not Layout.add_to_leaf(leaf: leaf) called
+  }
+
+  // No row is left out.
+  claim if succeeds {
+    every cells in rows {
+      Layout.add_to_leaf(leaf: leaf_of(splits, schema.row_of(cells))) returned _
     }
   }
+
+  claim if succeeds { @row_count() == old @row_count() + rows.size }
+
+  leaves = @place(schema, rows)
+  prove every cells in rows { not leaves[leaf_of(splits, schema.row_of(cells))].is_empty() } by {
+    prove rows_for(leaf_of(splits, schema.row_of(cells)), splits, schema, rows).has(cells)
+  }
+
+  io.make_folders("{dir}/{@folder_name()}")
+  for leaf, members in leaves {
+    invariant @number == old @number and @plan == old @plan
+    invariant every Layout.add_to_leaf(_, _, earlier, _) returned _ { earlier < leaf }
+    invariant Layout.add_to_leaf never failed
+    invariant every earlier in 0..leaf {
+      leaves[earlier].is_empty() or Layout.add_to_leaf(leaf: earlier) returned _
+    }
+
+    invariant @extents.sum(extent => extent.rows)
+      == (old @extents).sum(extent => extent.rows)
+        + rows.count(cells => leaf_of(splits, schema.row_of(cells)) < leaf)
+
+    proof one_more_leaf(leaf, splits, schema, rows)
+    if not members.is_empty() { @add_to_leaf(dir, leaf, members.map(at => rows[at])) }
+  }
+}
+
+fn Layout.add_to_leaf(edit self, dir: Path, leaf: Size, rows: [Cells]) {
+  claim never uses files except [LeafFile.add]
+  claim before LeafFile.add(file, added) {
+    identical(file, (old self).file(dir, leaf)) and added == rows and not LeafFile.add called
+  }
+
+  // What's recorded for the leaf is what its file now holds.
+  claim if succeeds {
+    last LeafFile.add returned grown and @extents == (old @extents).with_item_at(leaf, grown)
+  }
+
+  @extents[leaf] = @file(dir, leaf).add(rows)
 }

@@ -1,4 +1,6 @@
 // The tree of cuts, which sends each row to a leaf and each query to the leaves that it needs.
+part proofs/tree
+
 import bytes { Bytes }
 import ./condition { Condition, Row }
 import ./contradiction { contradicts, narrowed }
@@ -17,7 +19,11 @@ pub fn Tree.new() -> Tree { Tree { splits: [] } }
 
 pub fn Tree.leaf_count(self) -> Size { @splits.size + 1 }
 
-pub fn Tree.reads(self, column: Int) -> Bool { @splits.any(split => split.cut.reads(column)) }
+pub fn Tree.reads(self, column: Int) -> Bool {
+  claim result == any split in @splits { split.cut.mentions(column) }
+
+  @splits.any(split => split.cut.reads(column))
+}
 
 pub fn Tree.add(edit self, take split: Split) {
   require split.leaf < @leaf_count()
@@ -44,16 +50,46 @@ pub spec fn is_partition(members: [List<Size>], splits: [Split], rows: [Row]) ->
   }
 }
 
+// The positions of those of the first `count` rows that belong in the leaf, in order.
+pub spec fn positions_in(leaf: Int, splits: [Split], rows: [Row], count: Size) -> [Size] {
+  opaque
+
+  require count <= rows.size
+  claim every at in result { at < count }
+
+  if count == 0 { return [] }
+  earlier = positions_in(leaf, splits, rows, count - 1)
+  if leaf_of(splits, rows[count - 1]) == leaf { earlier + [count - 1] } else { earlier }
+}
+
 // Returns the positions of each leaf's rows.
 pub fn Tree.partition(self, rows: [Row]) -> List<List<Size>> {
   claim is_partition(result, @splits, rows)
+  claim every leaf, positions in result {
+    positions == positions_in(leaf, @splits, rows, rows.size)
+  }
 
   var members: List<List<Size>> = [List.filled_by(rows.size, at => at)]
+  proof unsplit(rows, rows.size)
   for done, split in @splits {
-    invariant is_partition(members, @splits[..done], rows)
+    invariant members.size == done + 1
+    invariant every leaf, positions in members {
+      positions == positions_in(leaf, @splits[..done], rows, rows.size)
+    }
 
+    proof splitting(@splits[..done], split, rows, rows.size)
+    prove @splits[..done + 1] == @splits[..done] + [split]
     members.push(members[split.leaf].filter(at => split.cut.matches(rows[at])))
     members[split.leaf].retain(at => not split.cut.matches(rows[at]))
+  }
+
+  prove every leaf in 0..members.size {
+    every at: Int {
+      members[leaf].count(member => member == at)
+        == if 0 <= at < rows.size and leaf_of(@splits, rows[at]) == leaf { 1 } else { 0 }
+    }
+  } by {
+    listed_once(leaf, @splits, rows, rows.size)
   }
 
   members
