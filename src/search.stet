@@ -1,8 +1,10 @@
 // Runs a query on the files that it can't skip, and measures what was saved.
-import ./condition { Condition }
+import ./condition { Condition, Row }
+import ./leaf_file { LeafFile }
 import ./planner { Plan }
-import ./schema { Cells }
+import ./schema { Cells, Schema }
 import ./store { Table }
+import ./tree { leaf_of }
 
 // How many rows, or files, were skipped.
 pub data Saving { skipped: Int = 0, total: Int = 0 }
@@ -40,21 +42,42 @@ pub fn predict(plan: Plan, queries: [Condition]) -> Saving {
 }
 
 pub fn run<E>(table: Table, query: Condition, on_match: fn(Cells) fails E) -> Summary {
+  spec tree = table.manifest.current.plan.tree
+  claim never uses files except [scan_leaf, on_match]
+
+  // A file is read once at most, and only if the tree says to visit it.
+  claim before scan_leaf(from, leaf, asked, _, _) {
+    identical(from, table)
+      and asked == query
+      and leaf < tree.leaf_count()
+      and tree.route(query)[leaf] is :visit(_)
+      and not scan_leaf(leaf: leaf) called
+  } except [on_match]
+
+  // A query reads the file of every row that it could ask for.
+  claim if succeeds {
+    every row: Row {
+      not query.holds(row) or scan_leaf(leaf: leaf_of(tree.splits, row)) returned _
+    }
+  }
+
   schema = table.manifest.schema
   layout = table.manifest.current
   wanted = schema.columns_where(column => query.reads(column))
+  verdicts = layout.plan.tree.route(query)
   var matched = 0, rows_read = 0, files_read = 0
-  for leaf, verdict in layout.plan.tree.route(query) {
+  for leaf, verdict in verdicts {
+    invariant every scan_leaf(_, earlier, _, _, _) returned _ { earlier < leaf }
+    invariant scan_leaf never failed
+    invariant every earlier in 0..leaf {
+      verdicts[earlier] is :skip(_) or scan_leaf(leaf: earlier) returned _
+    }
+
     if verdict is :skip(_) { continue }
+    scan = scan_leaf(table, leaf, query, wanted, on_match)
     files_read += 1
-    table.file(leaf).each_block(rows => {
-      rows_read += rows.size
-      for cells in rows {
-        if not query.matches(schema.values_of(cells, wanted)) { continue }
-        matched += 1
-        on_match(cells)
-      }
-    })
+    rows_read += scan.rows
+    matched += scan.matched
   }
 
   Summary {
@@ -64,3 +87,76 @@ pub fn run<E>(table: Table, query: Condition, on_match: fn(Cells) fails E) -> Su
     files: Saving { skipped: layout.extents.size - files_read, total: layout.extents.size },
   }
 }
+
+// How many rows were read from a file, and how many of them matched.
+data Scan { rows: Int = 0, matched: Int = 0 }
+
+fn scan_leaf<E>(
+  table: Table,
+  leaf: Size,
+  query: Condition,
+  wanted: [Size],
+  on_match: fn(Cells) fails E,
+) -> Scan {
+  spec schema = table.manifest.schema
+  proved require schema.covers(wanted, query)
+  claim never uses files except [LeafFile.check_seal, LeafFile.next_block, on_match]
+  claim before LeafFile.next_block(file, _) {
+    identical(file, table.file(leaf)) and LeafFile.check_seal(file) returned _
+  } except [on_match]
+
+  // The file is read to its end, and each of its blocks is searched once.
+  claim if succeeds { result.rows == table.manifest.current.extents[leaf].rows }
+  claim before scan_block(rows, kinds, asked, _, _) {
+    kinds == schema
+      and asked == query
+      and scan_block.calls.size + 1 == LeafFile.next_block.calls.size
+      and last LeafFile.next_block returned some(block)
+      and block == rows
+  } except [on_match]
+
+  claim if succeeds { scan_block.calls.size + 1 == LeafFile.next_block.calls.size } except [
+    on_match,
+  ]
+
+  var scan = Scan {}
+  table.file(leaf).each_block(rows => {
+    scan.rows += rows.size
+    scan.matched += scan_block(rows, table.manifest.schema, query, wanted, on_match)
+  })
+
+  scan
+}
+
+// Returns how many of the rows matched.
+fn scan_block<E>(
+  rows: [Cells],
+  schema: Schema,
+  query: Condition,
+  wanted: [Size],
+  on_match: fn(Cells) fails E,
+) -> Int {
+  proved require schema.covers(wanted, query)
+
+  // Just the rows that match are handed on, each once and in order.
+  spec answers = rows.filter(cells => query.holds(schema.row_of(cells)))
+  claim before hand_on(cells, _) { answers.get(hand_on.calls.size) == cells } except [on_match]
+  claim if succeeds {
+    result == answers.size and hand_on.calls.size == answers.size
+  } except [on_match]
+
+  var matched = 0
+  for at, cells in rows {
+    invariant matched == hand_on.calls.size
+    invariant matched == rows[..at].count(earlier => query.holds(schema.row_of(earlier)))
+
+    if not query.matches(schema.values_of(cells, wanted)) { continue }
+    matched += 1
+    hand_on(cells, on_match)
+  }
+
+  matched
+}
+
+// A claim can name this function's calls, but not a callback's.
+fn hand_on<E>(cells: Cells, on_match: fn(Cells) fails E) { on_match(cells) }
