@@ -115,9 +115,17 @@ pub fn explanation(query: Condition, manifest: Manifest) -> List<Text> {
   lines
 }
 
-// This rounds down, so that 100% means everything.
 fn percent(saving: Saving) -> Text {
-  if saving.total == 0 { return "0.0%" }
-  tenths = saving.skipped * 1000 / saving.total
+  tenths = thousandths(saving)
   "{tenths / 10}.{tenths % 10}%"
+}
+
+// This rounds down, so that 100% means everything.
+fn thousandths(saving: Saving) -> Int {
+  claim if saving.total == 0 { result == 0 }
+  claim if saving.total > 0 and saving.skipped >= 0 {
+    result * saving.total <= saving.skipped * 1000 < (result + 1) * saving.total
+  }
+
+  if saving.total == 0 { 0 } else { saving.skipped * 1000 / saving.total }
 }

@@ -4,7 +4,7 @@ import ./leaf_file { LeafFile }
 import ./planner { Plan }
 import ./schema { Cells, Schema }
 import ./store { Table }
-import ./tree { leaf_of }
+import ./tree { Verdict, leaf_of }
 
 // How many rows, or files, were skipped.
 pub data Saving { skipped: Int = 0, total: Int = 0 }
@@ -30,10 +30,27 @@ pub fn Summary.plus(self, other: Summary) -> Summary {
   }
 }
 
+// The sum of the sizes of the leaves that are skipped.
+spec fn skipped_of(sizes: [Size], verdicts: [Verdict]) -> Int {
+  last = verdicts.last() else return 0
+  earlier = skipped_of(sizes, verdicts[..verdicts.size - 1])
+  if last is :skip(_) { earlier + (sizes.get(verdicts.size - 1) else 0) } else { earlier }
+}
+
 pub fn predict(plan: Plan, queries: [Condition]) -> Saving {
+  claim result.total == plan.sampled.sum() * queries.size
+  claim result.skipped == queries.sum(query => skipped_of(plan.sampled, plan.tree.route(query)))
+
   var skipped = 0
-  for query in queries {
-    for leaf, verdict in plan.tree.route(query) {
+  for done, query in queries {
+    invariant skipped
+      == queries[..done].sum(earlier => skipped_of(plan.sampled, plan.tree.route(earlier)))
+
+    spec before = skipped
+    verdicts = plan.tree.route(query)
+    for leaf, verdict in verdicts {
+      invariant skipped == before + skipped_of(plan.sampled, verdicts[..leaf])
+
       if verdict is :skip(_) { skipped += plan.sampled[leaf] }
     }
   }
@@ -61,6 +78,24 @@ pub fn run<E>(table: Table, query: Condition, on_match: fn(Cells) fails E) -> Su
     }
   }
 
+  // What's reported as skipped is what wasn't read.
+  spec sizes = table.manifest.current.extents.map(extent => extent.rows)
+  claim if succeeds {
+    result.files.total == sizes.size
+      and result.files.skipped == sizes.size - scan_leaf.calls.size
+      and result.rows.total == sizes.sum()
+      and result.rows.skipped == sizes.sum() - scan_leaf.calls.sum(call => call.result?.rows else 0)
+      and result.matched == scan_leaf.calls.sum(call => call.result?.matched else 0)
+  } except [on_match]
+
+  // That's all that the tree rules out, and the prediction is the sample's share of the same
+  // leaves.
+  claim if succeeds {
+    result.files.skipped == tree.route(query).count(verdict => verdict is :skip(_))
+      and result.rows.skipped == skipped_of(sizes, tree.route(query))
+      and result.predicted == predict(table.manifest.current.plan, [query])
+  }
+
   schema = table.manifest.schema
   layout = table.manifest.current
   wanted = schema.columns_where(column => query.reads(column))
@@ -69,6 +104,11 @@ pub fn run<E>(table: Table, query: Condition, on_match: fn(Cells) fails E) -> Su
   for leaf, verdict in verdicts {
     invariant every scan_leaf(_, earlier, _, _, _) returned _ { earlier < leaf }
     invariant scan_leaf never failed
+    invariant files_read == scan_leaf.calls.size
+    invariant files_read + verdicts[..leaf].count(earlier => earlier is :skip(_)) == leaf
+    invariant rows_read == scan_leaf.calls.sum(call => call.result?.rows else 0)
+    invariant matched == scan_leaf.calls.sum(call => call.result?.matched else 0)
+    invariant rows_read + skipped_of(sizes, verdicts[..leaf]) == sizes[..leaf].sum()
     invariant every earlier in 0..leaf {
       verdicts[earlier] is :skip(_) or scan_leaf(leaf: earlier) returned _
     }
@@ -118,6 +158,8 @@ fn scan_leaf<E>(
   claim if succeeds { scan_block.calls.size + 1 == LeafFile.next_block.calls.size } except [
     on_match,
   ]
+
+  claim if succeeds { result.matched == hand_on.calls.size } except [on_match]
 
   var scan = Scan {}
   table.file(leaf).each_block(rows => {
