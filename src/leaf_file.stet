@@ -40,6 +40,30 @@ pub fn LeafFile.add(self, rows: [Cells]) -> Extent {
     io.File.sync returned _ and result.rows == @extent.rows + rows.size
   }
 
+  // Committed bytes are never written over or cut off.
+  claim never uses files except [
+    files.read,
+    io.open_to_write,
+    io.File.resize,
+    io.File.write_at,
+    io.File.sync,
+  ]
+  claim before io.File.resize(_, kept) { kept == @extent.bytes }
+  claim before io.File.write_at(file, at, _) {
+    file.name == @path.display() and at == @extent.bytes
+  }
+
+  // All that the new extent takes in was written, and then synced.
+  claim if succeeds {
+    any io.File.write_at(_, _, written) returned _ { result.bytes == @extent.bytes + written.size }
+  }
+
+  claim if succeeds {
+    after io.File.write_at(written, _, _) returned _ {
+      any io.File.sync(synced) returned _ { synced.name == written.name }
+    }
+  }
+
   file = io.open_to_write(@path, create: @extent.bytes == 0)
   size = file.size()
   if size < @extent.bytes { fail Damaged { label: @label } }
@@ -48,6 +72,7 @@ pub fn LeafFile.add(self, rows: [Cells]) -> Extent {
   var blocks = List<u8>(), grown = @extent
   for chunk in rows.chunks(rows_per_block) {
     invariant grown.rows + _rest.remaining().sum(left => left.size) == @extent.rows + rows.size
+    invariant grown.bytes == @extent.bytes + blocks.size
 
     framed = frame.wrap(bytes.encode(Block { rows: chunk }), @place(grown.bytes))
     grown = grown.plus_block(chunk.size, framed)
@@ -76,6 +101,9 @@ pub fn LeafFile.check_seal(self) {
 
 // Returns the rows of the block that follows `done` and moves `done` past it, or none at the end.
 pub fn LeafFile.next_block(self, edit done: Extent) -> List<Cells>? {
+  claim if succeeds and result is none { done == @extent and done == old done }
+  claim if succeeds and result is some(rows) { done.rows == old done.rows + rows.size }
+
   if done == @extent { return none }
   framed = @read_frame(done.bytes) else fail Damaged { label: @label }
   payload = frame.unwrap(framed, @place(done.bytes)) else fail Damaged { label: @label }

@@ -2,7 +2,7 @@
 import ./audit
 import ./condition { Condition, Row }
 import ./layout { Layout }
-import ./leaf_file { Extent }
+import ./leaf_file { Extent, LeafFile }
 import ./planner { Plan }
 import ./reservoir { Reservoir }
 import ./schema { Cells }
@@ -24,6 +24,16 @@ pub fn sample(table: Table, log: [Condition], size: Int, seed: u64) -> List<Row>
 
 // Saves the plan, in place of any earlier one. No rows move yet.
 pub fn begin(edit table: Table, plan: Plan) {
+  // The table stays as it is, and the new layout gets a folder of its own.
+  claim before Table.commit(saved) {
+    saved.manifest.current == old table.manifest.current
+      and saved.manifest.fingerprint == old table.manifest.fingerprint
+      and saved.manifest.rewrite is some(fresh)
+      and fresh.target.number
+        > (old table.manifest.rewrite?.target.number else old table.manifest.current.number)
+      and is_balanced(fresh)
+  }
+
   current = table.manifest.current
   latest = table.manifest.rewrite?.target.number else current.number
   table.manifest.rewrite = Rewrite {
@@ -44,28 +54,83 @@ pub fn check_sources(table: Table) {
   }
 }
 
+// Whether the new files hold as many rows as have been taken from the old ones.
+spec fn is_balanced(pending: Rewrite) -> Bool {
+  pending.target.extents.sum(extent => extent.rows) == pending.copied.sum(extent => extent.rows)
+}
+
 pub type Progress = copied(rows: Int) | finished | nothing_planned
 
 // Copies about `row_limit` rows, or switches to the new layout if they've all been copied.
 pub fn step(edit table: Table, row_limit: Int) -> Progress {
+  // Queries go on reading the same files, until the new ones have been verified.
+  claim before Table.commit(saved) {
+    saved.manifest.current == old table.manifest.current
+      or audit.verify(layout: saved.manifest.current) returned _
+  }
+
+  // The rows that are added to the new files are those that were just read, each of them once.
+  claim before Layout.add(target, _, _, added) {
+    target == old table.manifest.rewrite?.target
+      and last read_on returned read
+      and added == read
+      and read_on.calls.size == 1
+      and not Layout.add called
+  }
+
+  // The saved progress is never ahead of the new files, or behind them.
+  claim before Table.commit(saved) {
+    if old table.manifest.rewrite is some(was)
+        and is_balanced(was)
+        and saved.manifest.rewrite is some(now) {
+      is_balanced(now)
+    }
+  }
+
   var pending = table.manifest.rewrite.take() else return :nothing_planned
   if pending.copied == table.manifest.current.extents {
     switch_to(edit table, pending.target)
     return :finished
   }
 
-  var rows = List<Cells>()
-  for leaf, edit done in pending.copied {
-    while rows.size < row_limit and table.file(leaf).next_block(edit done) is some(block) {
-      rows.append(block)
-    }
-  }
-
+  rows = read_on(table, edit pending.copied, row_limit)
   pending.target.add(table.dir, table.manifest.schema, rows)
   copied = pending.target.row_count()
   table.manifest.rewrite = pending
   table.commit()
   :copied(copied)
+}
+
+// Returns about `row_limit` of the rows that follow `copied`, and moves `copied` past them.
+fn read_on(table: Table, edit copied: List<Extent>, row_limit: Int) -> List<Cells> {
+  claim if succeeds {
+    result == rows_read()
+      and copied.sum(done => done.rows) == (old copied).sum(done => done.rows) + result.size
+  }
+
+  var rows = List<Cells>()
+  for leaf, edit done in copied {
+    invariant rows == rows_read()
+    invariant copied.sum(extent => extent.rows)
+      == (old copied).sum(extent => extent.rows) + rows.size
+
+    spec start = done.rows - rows.size
+    while rows.size < row_limit and table.file(leaf).next_block(edit done) is some(block) {
+      invariant rows == rows_read() and done.rows == start + rows.size
+
+      rows.append(block)
+    }
+  }
+
+  rows
+}
+
+spec fn rows_read() -> [Cells] {
+  LeafFile.next_block.calls.flat_map(call => if call.result is some(some(block)) {
+    block
+  } else {
+    []
+  })
 }
 
 // The new files may have lain on disk for days, and they're about to be the only copy.
