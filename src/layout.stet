@@ -25,6 +25,11 @@ pub fn number_in(folder_name: Str) -> Size? {
   Size.of(try (try folder_name.strip_prefix(folder_prefix)).to_u64())
 }
 
+// The clean-up knows a layout's folder by its name, so it never takes one for another.
+pub proof fn folder_gives_number(layout: Layout) {
+  claim number_in(layout.folder_name()) == layout.number
+}
+
 pub fn Layout.file(self, dir: Path, leaf: Size) -> LeafFile {
   (folder, name) = (@folder_name(), "leaf-{leaf}")
   LeafFile { path: "{dir}/{folder}/{name}", label: "{folder}/{name}", extent: @extents[leaf] }

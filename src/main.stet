@@ -8,6 +8,8 @@ import system
 import ./audit
 import ./display
 import ./ingest
+import ./layout
+import ./leaf_file
 import ./parser
 import ./planner
 import ./query_log
@@ -15,6 +17,19 @@ import ./rewrite
 import ./schema
 import ./search
 import ./store
+
+// These are the only ways in which a table's files change, so their claims hold for every command.
+claim never uses files except [
+  files.read,
+  io.lock,
+  io.make_folders,
+  io.sync,
+  leaf_file.LeafFile.add,
+  store.Table.commit,
+  store.Table.sweep,
+]
+
+claim never uses leaf_file.LeafFile.add except [layout.Layout.add]
 
 // Keeps a table in files that are shaped by the queries that people ask of it.
 type Command =
