@@ -70,6 +70,27 @@ test "a file that's replaced while it's being read is noticed by its end" {
   expect file.next_block(edit done) fails Damaged { .. }
 }
 
+test "a damaged block gives no rows, whether or not its file has a seal" {
+  var file = three_blocks(odd_one: 1)
+  if each(true, false) { file.extent.seal = none }
+  (rows, sound) = (file.rows(), io.read("leaf"))
+  size = sound.size / 3
+  (first, second, third) = (sound[..size], sound[size..2 * size], sound[2 * size..])
+  var flipped = copy second
+  flipped[each(0..size)] ^= 0x10
+
+  for damaged in [
+    concat([first, flipped, third]),
+    concat([first, first, third]),
+    concat([first, third, second]),
+  ] {
+    io.save("leaf", damaged)
+    var given = List<Cells>()
+    expect file.each_block(block => given.extend(block)) fails Damaged { .. }
+    expect given.is_empty() or given == rows[..2]
+  }
+}
+
 test "nothing is added to a file that has lost its tail" {
   file = file_of(numbered(0, 3))
   io.save("leaf", "")

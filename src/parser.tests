@@ -36,6 +36,7 @@ test "shorthands and precedence" {
   expect mean_the_same("a NOT BETWEEN 1 and 3", "a < 1 or a > 3")
   expect mean_the_same("2 between a and b", "a <= 2 and b >= 2")
   expect mean_the_same("a in (1, b)", "a = 1 or a = b")
+  expect mean_the_same("a in (1)", "a = 1")
   expect mean_the_same("a not in (1, 3)", "a != 1 and a != 3")
   expect mean_the_same("a = 1 or b = 1 and c = 1", "a = 1 or (b = 1 and c = 1)")
   expect mean_the_same("not a = 1 and b = 1", "a != 1 and b = 1")
@@ -59,6 +60,7 @@ test "a mistake is reported with its place" {
   expect refusal("a < 1 and d < 2") == "11: there's no column named d"
   expect refusal("a < source") == "5: a number can't be compared with text"
   expect refusal("1 < 2") == "1: expected a column"
+  expect refusal("1 is blank") == "1: expected a column"
   expect refusal("a < 1x") == "5: that isn't a number"
   expect refusal("source = 'M31") == "10: this quote isn't closed"
   expect refusal("a like 1") == "3: expected a comparison, BETWEEN, IN or IS"

@@ -16,3 +16,13 @@ test "the deepest query that parses can be saved as a cut, and read back" {
   create("t", Manifest { schema: columns, current }).commit()
   expect read_manifest("t").current == current
 }
+
+test "any changed byte or lost tail of the manifest is noticed" {
+  current = Layout.new(0, Plan { tree: Tree.new(), sampled: [1] })
+  create("t", Manifest { schema: columns, current, fingerprint: 0 }).commit()
+  var contents = io.read("t/manifest")
+  at = each(0..contents.size)
+  if each(true, false) { contents[at] ^= 1 } else { contents.truncate(at) }
+  io.save("t/manifest", contents)
+  expect read_manifest("t") fails Damaged { label: "manifest" }
+}
