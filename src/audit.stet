@@ -25,11 +25,7 @@ pub fn verify(dir: Path, schema: Schema, layout: Layout, expected: Fingerprint?)
   }
 
   var sum: Fingerprint = 0
-  for leaf in 0..layout.extents.size {
-    invariant every earlier in 0..leaf { verify_leaf(leaf: earlier) returned _ }
-
-    verify_leaf(dir, schema, layout, leaf, edit sum)
-  }
+  for leaf in 0..layout.extents.size { verify_leaf(dir, schema, layout, leaf, edit sum) }
 
   if expected is some(loaded) and sum != loaded { fail WrongRows { folder: layout.folder_name() } }
   sum

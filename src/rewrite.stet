@@ -114,10 +114,7 @@ fn read_on(table: Table, edit copied: List<Extent>, row_limit: Int) -> List<Cell
     invariant copied.sum(extent => extent.rows)
       == (old copied).sum(extent => extent.rows) + rows.size
 
-    spec start = done.rows - rows.size
     while rows.size < row_limit and table.file(leaf).next_block(edit done) is some(block) {
-      invariant rows == rows_read() and done.rows == start + rows.size
-
       rows.append(block)
     }
   }

@@ -42,7 +42,6 @@ pub fn Schema.values_of(self, cells: Cells, wanted: [Size]) -> Row {
 
   var row: Row = List.filled(@columns.size, none)
   for done, at in wanted {
-    invariant row.size == @columns.size
     invariant every column in wanted[..done] {
       column < row.size and row[column] == @value_at(cells, column)
     }

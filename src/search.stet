@@ -42,10 +42,7 @@ pub fn predict(plan: Plan, queries: [Condition]) -> Saving {
   claim result.skipped == queries.sum(query => skipped_of(plan.sampled, plan.tree.route(query)))
 
   var skipped = 0
-  for done, query in queries {
-    invariant skipped
-      == queries[..done].sum(earlier => skipped_of(plan.sampled, plan.tree.route(earlier)))
-
+  for query in queries {
     spec before = skipped
     verdicts = plan.tree.route(query)
     for leaf, verdict in verdicts {

@@ -78,7 +78,6 @@ pub fn Tree.partition(self, rows: [Row]) -> List<List<Size>> {
     }
 
     proof splitting(@splits[..done], split, rows, rows.size)
-    prove @splits[..done + 1] == @splits[..done] + [split]
     members.push(members[split.leaf].filter(at => split.cut.matches(rows[at])))
     members[split.leaf].retain(at => not split.cut.matches(rows[at]))
   }

@@ -143,7 +143,6 @@ pub fn of_number(text: Str) -> Value? {
 
   var value = concat([[2], u64(place + (1 << 62)).be_bytes(), digits[first..=last]])
   spec core = numeral.significand()
-  prove core.place == place and core.digits == digits[first..=last]
   prove u64(place + (1 << 62)).be_bytes() == big_endian_bytes(place + (1 << 62), 8) by {
     eight_bytes(u64(place + (1 << 62)))
   }

@@ -24,7 +24,6 @@ proof fn positions_give_rows(
 
   if count > 0 {
     positions_give_rows(leaf, splits, schema, rows, values, count - 1)
-    prove rows[..count] == rows[..count - 1] + [rows[count - 1]]
   }
 }
 

@@ -40,11 +40,7 @@ proof fn worth_is_bounded(digits: [u8], places: Int) {
   claim 0 <= worth(digits, places) < pow10(places)
   claim if digits.size > 0 and digits[digits.size - 1] != '0' { worth(digits, places) > 0 }
 
-  if digits.size > 0 {
-    worth_is_bounded(digits[1..], places - 1)
-    scaling_keeps_order(Int(digits[0]) - 48, 10, pow10(places - 1))
-    scaling_keeps_order(0, Int(digits[0]) - 48, pow10(places - 1))
-  }
+  if digits.size > 0 { worth_is_bounded(digits[1..], places - 1) }
 }
 
 proof fn zeros_are_worthless(digits: [u8], from: Int, to: Int, places: Int) {
@@ -62,13 +58,10 @@ proof fn digits_sort_by_worth(a: [u8], b: [u8], places: Int) {
   require is_trimmed(a), is_trimmed(b), a.size <= places, b.size <= places
   claim a.less(b) == (worth(a, places) < worth(b, places))
 
-  worth_is_bounded(a, places)
-  worth_is_bounded(b, places)
   if a.size > 0 and b.size > 0 {
     digits_sort_by_worth(a[1..], b[1..], places - 1)
     worth_is_bounded(a[1..], places - 1)
     worth_is_bounded(b[1..], places - 1)
-    scaling_keeps_order(Int(a[0]) - 48, Int(b[0]) - 48, pow10(places - 1))
   }
 }
 
@@ -79,7 +72,6 @@ proof fn place_outweighs_digits(a: Significand, b: Significand, scale: Int) {
   worth_is_bounded(a.digits, a.place + scale)
   worth_is_bounded(b.digits[1..], b.place + scale - 1)
   pow10_grows(a.place + scale, b.place + scale - 1)
-  scaling_keeps_order(1, Int(b.digits[0]) - 48, pow10(b.place + scale - 1))
 }
 
 proof fn bytes_sort_by_worth(a: Significand, b: Significand, scale: Int) {
@@ -87,22 +79,13 @@ proof fn bytes_sort_by_worth(a: Significand, b: Significand, scale: Int) {
   claim a.bytes().less(b.bytes())
     == (worth(a.digits, a.place + scale) < worth(b.digits, b.place + scale))
 
-  prove pow256(8) == 1 << 64
-  prove big_endian(a.bytes()[..8]) == a.place + (1 << 62)
-  prove big_endian(b.bytes()[..8]) == b.place + (1 << 62)
-
   big_endian_order(a.bytes()[..8], b.bytes()[..8])
   if a.place == b.place {
-    less_past(a.bytes(), b.bytes(), 8)
-    prove a.bytes()[8..] == a.digits and b.bytes()[8..] == b.digits
     digits_sort_by_worth(a.digits, b.digits, a.place + scale)
+  } else if a.place < b.place {
+    place_outweighs_digits(a, b, scale)
   } else {
-    less_before(a.bytes(), b.bytes(), 8)
-    if a.place < b.place {
-      place_outweighs_digits(a, b, scale)
-    } else {
-      place_outweighs_digits(b, a, scale)
-    }
+    place_outweighs_digits(b, a, scale)
   }
 }
 
@@ -113,10 +96,7 @@ proof fn flipping_reverses_order(a: [u8], b: [u8], head: Int) {
   claim flipped(a).less(flipped(b)) == b.less(a)
   decreases a.size
 
-  if a.size > 0 and b.size > 0 {
-    flipping_reverses_order(a[1..], b[1..], max(head - 1, 0))
-    prove flipped(a)[1..] == flipped(a[1..]) and flipped(b)[1..] == flipped(b[1..])
-  }
+  if a.size > 0 and b.size > 0 { flipping_reverses_order(a[1..], b[1..], max(head - 1, 0)) }
 }
 
 proof fn significand_keeps_worth(numeral: Numeral, scale: Int) {
@@ -129,12 +109,9 @@ proof fn significand_keeps_worth(numeral: Numeral, scale: Int) {
 
   digits = numeral.whole + numeral.fraction
   places = numeral.whole.size + numeral.exponent + scale
-  prove are_digits(digits)
   if digits.find_where(digit => digit != '0') is some(first) {
     last = digits.find_last_where(digit => digit != '0') else first
     zeros_are_worthless(digits, first, last + 1, places)
-  } else {
-    zeros_are_worthless(digits, 0, 0, places)
   }
 }
 
