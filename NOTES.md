@@ -23,6 +23,7 @@
   `--text COLUMN` forces text. `append` needs the same header, and can't change a column's kind.
 - A cell is blank if it's empty or only white space, or NaN in a column of numbers. So `= ''`
   matches nothing.
+- A number may have any count of digits, but its exponent has to fit in 32 bits, or it's text.
 - Text is compared by its bytes, and never with a number. Case matters in a column's name, but not
   in a keyword.
 - Parentheses nest 99 deep, so that any query can be saved as a cut.
@@ -40,3 +41,9 @@
   new files is a step of its own.
 - Commands that write take turns, and queries run beside them. Old files wait up to 10 seconds for
   their readers, and are otherwise left for the next `plan` or `rewrite` to remove.
+- A file from another table, or from a copy of this one that has gone its own way, counts as
+  damaged. A rewrite copies nothing from it, and goes on once it's put right.
+- `append` doesn't look for damage, beyond a file that's too short. `verify` leaves the new files of
+  an unfinished rewrite for the switch to check.
+- A table from the first release still works, but another table's file isn't noticed in it until
+  it has been rewritten. The first release can't read a table that this one has written to.

@@ -40,24 +40,52 @@ SQL's NULL: it matches `IS BLANK` (or `IS NULL`), and no comparison. Numbers are
 
 ## What's proved
 
-- The tree puts each row that it's given in exactly one leaf, including rows with blanks.
-- Routing never skips a leaf in which a row that matches the query could belong.
-- A plan with any cuts has at least the minimum size of the sample in every leaf, and its count for
-  each leaf is right.
-- A rewrite switches to the new files only after `verify`'s check has passed on them, and the
-  clean-up never removes a layout whose number is in the saved manifest.
+- **Each row goes to one leaf.** The tree puts each row in exactly one leaf, including rows with
+  blanks. A batch of rows is added to the files of those leaves, each row once, and no command
+  writes rows in any other way.
+- **A query misses nothing.** It reads to the end of every file in which a matching row could
+  belong. Of the rows that it reads, it hands on just those that match, once each. Reading only the
+  columns that a query or the tree asks about changes no answer, and no row's leaf.
+- **Numbers compare exactly.** Two numbers that are accepted compare as the decimals that were
+  written, whatever their length, exponent or spelling.
+- **No cut is too small.** A plan with any cuts has at least the minimum size of the sample in every
+  leaf, and its count for each leaf is right.
+- **Until its switch, a rewrite saves no change to the layout that queries read.** Adding to a file
+  never overwrites or cuts off its committed bytes, and syncs what it wrote. A step adds only the
+  rows that it has just read, and saves progress that counts as many rows as the new files do.
+- **The switch comes only after `verify`'s check** has passed on the new files. That check reads
+  each file to its end, and passes only if every row is in its own leaf. The clean-up never removes
+  the folder of a layout that's in the saved manifest.
+- **A query's savings are real.** The files and rows that it counts as skipped are just those that
+  it didn't read. Its prediction is the sample's share of the same leaves, and shares are rounded
+  down.
+
+These proofs start at parsed queries and rows of cells, and stop at the calls that write and read a
+file's blocks. They don't say that a command succeeds, or what a disk keeps after a crash.
+
+## What's checked as it runs
+
+- A block's checksum, on every read of it, and the manifest's.
+- A file's seal, which says that its blocks are the ones that this table committed. It's checked
+  before a query, a plan or `verify` takes any of the file's rows, when a rewrite starts or resumes,
+  and again at the file's last block.
+- The number of rows and their fingerprint, before every switch and by `verify`. The fingerprint is
+  a hash of all the rows as they came in, so it shows one that's lost, doubled or changed.
+
+These are hashes of 32 and 64 bits, which guard against accidents and not against forgery. A table
+from before there were seals and fingerprints gets them from its next rewrite.
 
 ## What's only tested
 
-- Reading CSV, numbers and queries, and carrying rows to and from the files. Whole answers are
-  compared with SQLite's on 300,000 rows.
-- That files do get skipped, that the planner takes the best cut (against a slow model), the
-  sampling, and the savings that are reported.
-- What `verify` finds, and reading a layout's number from its folder's name.
+- Reading CSV and queries, which cells count as numbers, and all that's printed, including
+  `report`'s totals and `explain`'s reasons. Whole answers are compared with SQLite's on 300,000
+  rows. Answers and exact savings are compared with a plain list's, over generated commands.
+- That a file gives back the rows that were added to it, and that the checks above notice damage.
+- That files do get skipped, and that the planner takes the best cut (against a slow model).
+- That the sample is drawn evenly from every file, and that the same seed gives the same plan.
 - That no row is lost or doubled by a kill, a power cut, a failing disk or two commands at once.
-
-Checksums are checked on every read. The row count, and each row's leaf, are checked before every
-switch.
+  Those are simulated, with kills and faults between the blocks of a file too, and the real program
+  is also killed.
 
 ## Size
 
