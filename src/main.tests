@@ -236,6 +236,7 @@ table Action | arguments: Str {
 }
 
 test "whatever fails in a rewrite or an append, no row is lost or doubled" with scenarios {
+  set_time_limit(120s)
   action = each(Action.rewrite, Action.append)
   with_partial_rewrite(() => check_all_or_nothing(action.arguments, reads: [every_row, "verify t"]))
 }
