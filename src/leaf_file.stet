@@ -53,6 +53,9 @@ pub fn LeafFile.add(self, rows: [Cells]) -> Extent {
     file.name == @path.display() and at == @extent.bytes
   }
 
+  // Nothing is cut off a file until it's known to be the right one.
+  claim before io.File.resize(_, _) { LeafFile.check_seal(self) returned _ }
+
   // All that the new extent takes in was written, and then synced.
   claim if succeeds {
     any io.File.write_at(_, _, written) returned _ { result.bytes == @extent.bytes + written.size }

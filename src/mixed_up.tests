@@ -42,3 +42,39 @@ test "an append cuts no rows off a file that's under the wrong name" with scenar
     expect ended == refused("the table's file layout-1/leaf-1 is damaged")
   })
 }
+
+// The rewrite that's under way has filled part of both of its files.
+const swappable = [
+  "t/layout-1/leaf-0",
+  "t/layout-1/leaf-1",
+  "t/layout-1/leaf-2",
+  "t/layout-2/leaf-0",
+  "t/layout-2/leaf-1",
+]
+
+test "whichever files change places, a command leaves every row for when they're put back"
+    with scenarios {
+  with_rewritten_table(() => {
+    write_file("later", "id <= 4")
+    for command in ["plan t later --min-size 1", "rewrite t --steps 1 --step-rows 1"] {
+      _ = output(command)
+    }
+
+    _ = output("load other -", catalog.replace("M31", "M32"))
+    leaf = each(0..swappable.size)
+    (one, other) = each(
+      (swappable[leaf], swappable[each(0..swappable.size)]),
+      (swappable[leaf], "other/layout-0/leaf-0"),
+      ("t/manifest", "old_manifest"),
+      ("t/manifest", "other/manifest"),
+    )
+
+    swap_files(one, other)
+    command = each("append t more.csv", "rewrite t", "plan t log --discard", "load t more.csv")
+    is_appended = run_command(command).exit_code == 0 and command.starts_with("append")
+    if [one, other].all(path => read_file_bytes(path) is not none) { swap_files(one, other) }
+
+    _ = output("rewrite t")
+    expect ids("id > 0") == "1 2 3 4 5 6 7 8" + if is_appended { " 9" } else { "" }
+  })
+}

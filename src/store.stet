@@ -81,6 +81,13 @@ pub fn Table.sweep(self) {
       and not (saved.rewrite is some(pending) and pending.target.number == number)
   }
 
+  // Nothing goes until the files that stay are known to be there.
+  claim before remove_layout(_, _) {
+    last read_manifest returned saved and every leaf in 0..saved.current.extents.size {
+      LeafFile.check_seal(saved.current.file(@dir, leaf)) returned _
+    }
+  }
+
   committed = read_manifest(@dir)
   for name in io.list_names(@dir) {
     if layout.number_in(name) is some(number) and not committed.needs(number) {
