@@ -42,8 +42,9 @@
 - Commands that write take turns, and queries run beside them. Old files wait up to 10 seconds for
   their readers, and are otherwise left for the next `plan` or `rewrite` to remove.
 - A file from another table, or from a copy of this one that has gone its own way, counts as
-  damaged. A rewrite copies nothing from it, and goes on once it's put right.
-- `append` doesn't look for damage, beyond a file that's too short. `verify` leaves the new files of
-  an unfinished rewrite for the switch to check.
+  damaged. A rewrite copies nothing from it or to it, and goes on once it's put right.
+- If any of the files that queries read is missing, cut short or the wrong one, `append` is refused
+  and no old layout is removed. Damage inside a block is only found when its rows are read.
+- `verify` leaves the new files of an unfinished rewrite for the switch to check.
 - A table from the first release still works, but another table's file isn't noticed in it until
   it has been rewritten. The first release can't read a table that this one has written to.

@@ -45,6 +45,7 @@ pub fn append(dir: Path, source: Path?) -> Int {
     fail error.other("the CSV's header isn't the same as the table's")
   }
 
+  table.manifest.current.check_seals(dir)  // Rows that went into a wrong file would be lost.
   while input.next_batch(required: table.manifest.schema.columns) is some(rows) {
     table.add(rows)
     added += rows.size

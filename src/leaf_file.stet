@@ -70,7 +70,10 @@ pub fn LeafFile.add(self, rows: [Cells]) -> Extent {
   file = io.open_to_write(@path, create: @extent.bytes == 0)
   size = file.size()
   if size < @extent.bytes { fail Damaged { label: @label } }
-  if size > @extent.bytes { file.resize(@extent.bytes) }
+  if size > @extent.bytes {
+    @check_seal()
+    file.resize(@extent.bytes)
+  }
 
   var blocks = List<u8>(), grown = @extent
   for chunk in rows.chunks(rows_per_block) {
@@ -88,9 +91,10 @@ pub fn LeafFile.add(self, rows: [Cells]) -> Extent {
 }
 
 // Fails unless these are the blocks that were committed, and not those of another table, or of a
-// copy of this one that has gone its own way. It reads only their headers.
+// copy of this one that has gone its own way. It reads only their headers. With no seal to go by,
+// they only have to be there.
 pub fn LeafFile.check_seal(self) {
-  if @extent.seal is none { return }
+  if @extent.bytes == 0 { return }
   file = io.open(@path)
   var offset = 0, seal: u64? = none
   while offset < @extent.bytes {
@@ -99,7 +103,7 @@ pub fn LeafFile.check_seal(self) {
     seal = sealed(seal, header)
   }
 
-  if seal != @extent.seal { fail Damaged { label: @label } }
+  if @extent.seal is not none and seal != @extent.seal { fail Damaged { label: @label } }
 }
 
 // Returns the rows of the block that follows `done` and moves `done` past it, or none at the end.

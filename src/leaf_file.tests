@@ -91,6 +91,14 @@ test "a damaged block gives no rows, whether or not its file has a seal" {
   }
 }
 
+test "a file with no seal fails its check if it's cut short" {
+  var file = file_of(numbered(0, 3))
+  file.extent.seal = none
+  file.check_seal()
+  io.save("leaf", "")
+  expect file.check_seal() fails Damaged { .. }
+}
+
 test "nothing is added to a file that has lost its tail" {
   file = file_of(numbered(0, 3))
   io.save("leaf", "")

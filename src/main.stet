@@ -104,7 +104,7 @@ fn plan_layout(dir: Path, log_file: Path, options: PlanOptions) {
 fn rewrite_table(dir: Path, options: RewriteOptions) {
   var table = store.open_to_write(dir), steps_taken = 0
   row_limit = options.step_rows else schema.rows_per_batch(table.manifest.schema.columns.size)
-  rewrite.check_sources(table)
+  rewrite.check_files(table)
   while steps_taken != options.steps {
     progress = rewrite.step(edit table, row_limit)
     Console.print(display.progress(progress, table.manifest.current))

@@ -45,10 +45,11 @@ pub fn begin(edit table: Table, plan: Plan) {
   table.sweep()
 }
 
-// A step that copied a wrong file's rows would spoil the rewrite for good, so this comes first. It
-// isn't part of each step, since it visits every block of the files that are left.
-pub fn check_sources(table: Table) {
+// A step that copied from a wrong file, or to one, would spoil the rewrite for good, so this comes
+// first. It isn't part of each step, since it visits every block of those files.
+pub fn check_files(table: Table) {
   pending = table.manifest.rewrite else return
+  pending.target.check_seals(table.dir)
   for leaf, done in pending.copied {
     if done != table.manifest.current.extents[leaf] { table.file(leaf).check_seal() }
   }

@@ -91,6 +91,7 @@ pub fn Table.sweep(self) {
   committed = read_manifest(@dir)
   for name in io.list_names(@dir) {
     if layout.number_in(name) is some(number) and not committed.needs(number) {
+      committed.current.check_seals(@dir)  // It may be an old manifest, or another table's.
       remove_layout(@dir, name)
     }
   }
