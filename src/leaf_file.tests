@@ -70,6 +70,17 @@ test "a file that's replaced while it's being read is noticed by its end" {
   expect file.next_block(edit done) fails Damaged { .. }
 }
 
+test "a file that's replaced while it's being read gives none of the other's rows" {
+  file = three_blocks(none)
+  var given = List<Cells>()
+  expect file.each_block(block => {
+    given.extend(block)
+    _ = three_blocks(odd_one: 1)
+  }) fails Damaged { .. }
+
+  expect given == numbered(1, 2)
+}
+
 test "a damaged block gives no rows, whether or not its file has a seal" {
   var file = three_blocks(odd_one: 1)
   if each(true, false) { file.extent.seal = none }
