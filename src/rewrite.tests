@@ -1,6 +1,7 @@
 import io
 import system { FakeDisk }
 import ./ingest
+import ./leaf_file { Damaged }
 import ./parser
 
 with Fs, Disk, FileInfo, FileControl = FakeDisk.new()
@@ -61,4 +62,49 @@ test "a rewritten table's sample is drawn evenly from all of its files and block
   // A sample that has room for the whole table has each row once.
   whole = sample(table, log, each(20, 21), seed: 1)
   expect whole.size == 20 and Set.of(whole).size == 20
+}
+
+// The file has a block for each id, and `odd_one` has another id of the same size in its place.
+fn table_of_blocks(dir: Path, odd_one: Int?) -> Table {
+  io.save("in.csv", "id\n")
+  _ = ingest.load(dir, "in.csv", [])
+  var table = store.open_to_write(dir)
+  for id in 0..4 { table.add([["{if id == odd_one { 9 } else { id }}"]]) }
+  log = [parser.parse("id < 2", table.manifest.schema)]
+  begin(edit table, planner.plan(sample(table, log, 4, seed: 1), log, min_size: 1))
+  table
+}
+
+test "whenever a file is replaced, and wherever the other differs, none of its rows is read" {
+  (blocks_read, odd_one) = (each(1..4), each(0..4))
+  _ = table_of_blocks("fork", odd_one)
+  table = table_of_blocks("t", none)
+  wrong = io.read("fork/layout-0/leaf-0")
+
+  var seen = 0
+  table.file(0).each_block(rows => {
+    expect rows == [["{seen}"]]
+    seen += 1
+    if seen == blocks_read { io.save("t/layout-0/leaf-0", wrong) }
+  }) catch _ {}
+
+  expect seen == if odd_one >= blocks_read { odd_one } else { 4 }
+}
+
+test "whenever a file is replaced, a rewrite stops at the wrong block, and can go on later" {
+  odd_one = each(0..4)
+  _ = table_of_blocks("fork", odd_one)
+  var table = table_of_blocks("t", none)
+  right = io.read("t/layout-0/leaf-0")
+
+  check_files(table)
+  blocks_read = each(0..=odd_one)
+  for _ in 0..blocks_read { _ = step(edit table, 1) }
+  io.copy_file("fork/layout-0/leaf-0", "t/layout-0/leaf-0")
+  for _ in blocks_read..odd_one { _ = step(edit table, 1) }
+  expect step(edit table, 1) fails Damaged { label: "layout-0/leaf-0" }
+
+  io.save("t/layout-0/leaf-0", right)
+  table.manifest = saved()
+  expect step(edit table, 4) == :copied(4) and step(edit table, 4) == :finished
 }
