@@ -43,6 +43,7 @@
   their readers, and are otherwise left for the next `plan` or `rewrite` to remove.
 - A file from another table, or from a copy of this one that has gone its own way, counts as
   damaged. A rewrite copies nothing from it or to it, and goes on once it's put right.
+  But a file that's replaced while a command is adding to it is only noticed when it's next read.
 - If any of the files that queries read is missing, cut short or the wrong one, `append` is refused
   and no old layout is removed. Damage inside a block is only found when its rows are read.
 - `verify` leaves the new files of an unfinished rewrite for the switch to check.

@@ -68,7 +68,7 @@ file's blocks. They don't say that a command succeeds, or what a disk keeps afte
 - A block's checksum, on every read of it, and the manifest's.
 - A file's seal, which says that its blocks are the ones that this table committed. It's checked
   before a query, a plan or `verify` takes any of the file's rows, when an append or a rewrite starts
-  or resumes, before an old layout is removed, and again at the file's last block.
+  or resumes, before an old layout is removed, and again at each block that's read.
 - The number of rows and their fingerprint, before every switch and by `verify`. The fingerprint is
   a hash of all the rows as they came in, so it shows one that's lost, doubled or changed.
 

@@ -32,14 +32,14 @@ pub fn verify(dir: Path, schema: Schema, layout: Layout, expected: Fingerprint?)
 }
 
 fn verify_leaf(dir: Path, schema: Schema, layout: Layout, leaf: Size, edit sum: Fingerprint) {
-  claim before LeafFile.next_block(file, _) {
+  claim before LeafFile.next_block(file, _, _) {
     identical(file, layout.file(dir, leaf)) and LeafFile.check_seal(file) returned _
   }
 
   // The file is read to its end, and each row that's found there belongs there.
   claim if succeeds { last LeafFile.next_block returned none }
   claim if succeeds {
-    every LeafFile.next_block(_, _) returned block {
+    every LeafFile.next_block(_, _, _) returned block {
       if block is some(rows) { all_belong(leaf, layout, schema, rows) }
     }
   }

@@ -38,7 +38,7 @@ pub fn Layout.file(self, dir: Path, leaf: Size) -> LeafFile {
 // Fails if a file is missing or isn't this layout's. That visits every block, so a command does it
 // once, and not for each batch.
 pub fn Layout.check_seals(self, dir: Path) {
-  for leaf in 0..@extents.size { @file(dir, leaf).check_seal() }
+  for leaf in 0..@extents.size { _ = @file(dir, leaf).check_seal() }
 }
 
 fn Layout.columns_cut(self, schema: Schema) -> List<Size> {

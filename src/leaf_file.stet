@@ -21,6 +21,10 @@ fn sealed(earlier: u64?, header: [u8]) -> u64 {
   xxh.xxh64(header[..frame.header_size], seed: earlier else 0)
 }
 
+// The seal up to each block of the files that have been checked. A file may be replaced after its
+// check, so every block is held to these as it's read.
+pub type Seals = Set<u64>
+
 // Only `extent` counts. Anything after it was left by a command that never committed.
 pub data LeafFile { path: Path, label: Text, extent: Extent }
 
@@ -71,7 +75,7 @@ pub fn LeafFile.add(self, rows: [Cells]) -> Extent {
   size = file.size()
   if size < @extent.bytes { fail Damaged { label: @label } }
   if size > @extent.bytes {
-    @check_seal()
+    _ = @check_seal()
     file.resize(@extent.bytes)
   }
 
@@ -93,23 +97,29 @@ pub fn LeafFile.add(self, rows: [Cells]) -> Extent {
 // Fails unless these are the blocks that were committed, and not those of another table, or of a
 // copy of this one that has gone its own way. It reads only their headers. With no seal to go by,
 // they only have to be there.
-pub fn LeafFile.check_seal(self) {
-  if @extent.bytes == 0 { return }
+pub fn LeafFile.check_seal(self) -> Seals {
+  if @extent.bytes == 0 { return Set() }
   file = io.open(@path)
-  var offset = 0, seal: u64? = none
+  var offset = 0, seal: u64? = none, seals: Seals = Set()
   while offset < @extent.bytes {
     header = file.read_exact(offset, frame.header_size) else fail Damaged { label: @label }
     offset += @frame_size(offset, header) else fail Damaged { label: @label }
-    seal = sealed(seal, header)
+    next = sealed(seal, header)
+    seals.add(next)
+    seal = next
   }
 
   if @extent.seal is not none and seal != @extent.seal { fail Damaged { label: @label } }
+  seals
 }
 
 // Returns the rows of the block that follows `done` and moves `done` past it, or none at the end.
-pub fn LeafFile.next_block(self, edit done: Extent) -> List<Cells>? {
+pub fn LeafFile.next_block(self, edit done: Extent, checked: Seals) -> List<Cells>? {
   claim if succeeds and result is none { done == @extent and done == old done }
   claim if succeeds and result is some(rows) { done.rows == old done.rows + rows.size }
+
+  // Rows only come from a block that was there when the file was checked.
+  claim if succeeds and result is not none and done.seal is some(seal) { checked.has(seal) }
 
   if done == @extent { return none }
   framed = @read_frame(done.bytes) else fail Damaged { label: @label }
@@ -117,19 +127,18 @@ pub fn LeafFile.next_block(self, edit done: Extent) -> List<Cells>? {
   block = bytes.try_decode<Block>(payload) else fail Damaged { label: @label }
   done = done.plus_block(block.rows.size, framed)
   if @extent.seal is none { done.seal = none }
-
-  // The file may have been replaced since its seal was checked.
+  if done.seal is some(seal) and not checked.has(seal) { fail Damaged { label: @label } }
   if done.bytes == @extent.bytes and done != @extent { fail Damaged { label: @label } }
   block.rows
 }
 
 pub fn LeafFile.each_block<E>(self, visit: fn([Cells]) fails E) {
   // No row is handed on until the file is known to be the right one.
-  claim before LeafFile.next_block(_, _) { LeafFile.check_seal(self) returned _ } except [visit]
+  claim before LeafFile.next_block(_, _, _) { LeafFile.check_seal(self) returned _ } except [visit]
 
-  @check_seal()
+  checked = @check_seal()
   var done = Extent {}
-  while @next_block(edit done) is some(rows) { visit(rows) }
+  while @next_block(edit done, checked) is some(rows) { visit(rows) }
 }
 
 fn LeafFile.read_frame(self, offset: Size) -> List<u8>? {

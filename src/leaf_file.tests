@@ -61,13 +61,14 @@ test "a file with one block of another table's gives no rows at all" {
   expect file.each_block(_ => panic("rows were handed on")) fails Damaged { .. }
 }
 
-test "a file that's replaced while it's being read is noticed by its end" {
-  file = three_blocks(none)
+test "a file that's replaced while it's being read is noticed at the first wrong block" {
+  (file, odd_one) = (three_blocks(none), each(1, 2))
+  checked = file.check_seal()
   var done = Extent {}
-  _ = file.next_block(edit done)
-  _ = three_blocks(each(1, 2))
-  _ = file.next_block(edit done)
-  expect file.next_block(edit done) fails Damaged { .. }
+  _ = file.next_block(edit done, checked)
+  _ = three_blocks(odd_one)
+  for _ in 1..odd_one { _ = file.next_block(edit done, checked) }
+  expect file.next_block(edit done, checked) fails Damaged { .. }
 }
 
 test "a file that's replaced while it's being read gives none of the other's rows" {
@@ -105,7 +106,7 @@ test "a damaged block gives no rows, whether or not its file has a seal" {
 test "a file with no seal fails its check if it's cut short" {
   var file = file_of(numbered(0, 3))
   file.extent.seal = none
-  file.check_seal()
+  _ = file.check_seal()
   io.save("leaf", "")
   expect file.check_seal() fails Damaged { .. }
 }

@@ -104,9 +104,9 @@ fn plan_layout(dir: Path, log_file: Path, options: PlanOptions) {
 fn rewrite_table(dir: Path, options: RewriteOptions) {
   var table = store.open_to_write(dir), steps_taken = 0
   row_limit = options.step_rows else schema.rows_per_batch(table.manifest.schema.columns.size)
-  rewrite.check_files(table)
+  sources = rewrite.check_files(table)
   while steps_taken != options.steps {
-    progress = rewrite.step(edit table, row_limit)
+    progress = rewrite.step(edit table, sources, row_limit)
     Console.print(display.progress(progress, table.manifest.current))
     if progress is not :copied(_) { break }
     steps_taken += 1

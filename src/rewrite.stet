@@ -2,7 +2,7 @@
 import ./audit
 import ./condition { Condition, Row }
 import ./layout { Layout }
-import ./leaf_file { Extent, LeafFile }
+import ./leaf_file { Extent, LeafFile, Seals }
 import ./planner { Plan }
 import ./reservoir { Reservoir }
 import ./schema { Cells }
@@ -47,12 +47,17 @@ pub fn begin(edit table: Table, plan: Plan) {
 
 // A step that copied from a wrong file, or to one, would spoil the rewrite for good, so this comes
 // first. It isn't part of each step, since it visits every block of those files.
-pub fn check_files(table: Table) {
-  pending = table.manifest.rewrite else return
+pub fn check_files(table: Table) -> Seals {
+  pending = table.manifest.rewrite else return Set()
   pending.target.check_seals(table.dir)
+  var sources: Seals = Set()
   for leaf, done in pending.copied {
-    if done != table.manifest.current.extents[leaf] { table.file(leaf).check_seal() }
+    if done != table.manifest.current.extents[leaf] {
+      sources.add_all(table.file(leaf).check_seal())
+    }
   }
+
+  sources
 }
 
 // Whether the new files hold as many rows as have been taken from the old ones.
@@ -63,7 +68,7 @@ spec fn is_balanced(pending: Rewrite) -> Bool {
 pub type Progress = copied(rows: Int) | finished | nothing_planned
 
 // Copies about `row_limit` rows, or switches to the new layout if they've all been copied.
-pub fn step(edit table: Table, row_limit: Int) -> Progress {
+pub fn step(edit table: Table, sources: Seals, row_limit: Int) -> Progress {
   // Queries go on reading the same files, until the new ones have been verified.
   claim before Table.commit(saved) {
     saved.manifest.current == old table.manifest.current
@@ -94,7 +99,7 @@ pub fn step(edit table: Table, row_limit: Int) -> Progress {
     return :finished
   }
 
-  rows = read_on(table, edit pending.copied, row_limit)
+  rows = read_on(table, sources, edit pending.copied, row_limit)
   pending.target.add(table.dir, table.manifest.schema, rows)
   copied = pending.target.row_count()
   table.manifest.rewrite = pending
@@ -103,7 +108,7 @@ pub fn step(edit table: Table, row_limit: Int) -> Progress {
 }
 
 // Returns about `row_limit` of the rows that follow `copied`, and moves `copied` past them.
-fn read_on(table: Table, edit copied: List<Extent>, row_limit: Int) -> List<Cells> {
+fn read_on(table: Table, sources: Seals, edit copied: List<Extent>, row_limit: Int) -> List<Cells> {
   claim if succeeds {
     result == rows_read()
       and copied.sum(done => done.rows) == (old copied).sum(done => done.rows) + result.size
@@ -115,7 +120,7 @@ fn read_on(table: Table, edit copied: List<Extent>, row_limit: Int) -> List<Cell
     invariant copied.sum(extent => extent.rows)
       == (old copied).sum(extent => extent.rows) + rows.size
 
-    while rows.size < row_limit and table.file(leaf).next_block(edit done) is some(block) {
+    while rows.size < row_limit and table.file(leaf).next_block(edit done, sources) is some(block) {
       rows.append(block)
     }
   }

@@ -31,20 +31,23 @@ test "there's no switch to files that have lost one row and doubled another of i
     pending.copied = before.current.extents
   }
 
-  expect step(edit table, 1) fails audit.WrongRows { folder: "layout-1" }
+  sources = check_files(table)
+  expect step(edit table, sources, 1) fails audit.WrongRows { folder: "layout-1" }
   expect saved() == before
 }
 
 test "a table with no fingerprint gets one from its rewrite" {
   var table = planned_table()
   loaded = table.manifest.fingerprint.take()
-  expect step(edit table, 4) == :copied(4) and step(edit table, 4) == :finished
+  sources = check_files(table)
+  expect step(edit table, sources, 4) == :copied(4) and step(edit table, sources, 4) == :finished
   expect loaded is not none and saved().fingerprint == loaded
 }
 
 test "a rewritten table's sample is drawn evenly from all of its files and blocks" {
   var table = planned_table(16, ["id <= 1", "id <= 5"])
-  while step(edit table, 16) is :copied(_) {}
+  sources = check_files(table)
+  while step(edit table, sources, 16) is :copied(_) {}
   table.add([["17"], ["18"], ["19"], ["20"]])
   expect table.manifest.current.extents.map(extent => extent.rows).sorted() == [1, 4, 15]
 
@@ -97,14 +100,14 @@ test "whenever a file is replaced, a rewrite stops at the wrong block, and can g
   var table = table_of_blocks("t", none)
   right = io.read("t/layout-0/leaf-0")
 
-  check_files(table)
+  sources = check_files(table)
   blocks_read = each(0..=odd_one)
-  for _ in 0..blocks_read { _ = step(edit table, 1) }
+  for _ in 0..blocks_read { _ = step(edit table, sources, 1) }
   io.copy_file("fork/layout-0/leaf-0", "t/layout-0/leaf-0")
-  for _ in blocks_read..odd_one { _ = step(edit table, 1) }
-  expect step(edit table, 1) fails Damaged { label: "layout-0/leaf-0" }
+  for _ in blocks_read..odd_one { _ = step(edit table, sources, 1) }
+  expect step(edit table, sources, 1) fails Damaged { label: "layout-0/leaf-0" }
 
   io.save("t/layout-0/leaf-0", right)
   table.manifest = saved()
-  expect step(edit table, 4) == :copied(4) and step(edit table, 4) == :finished
+  expect step(edit table, sources, 4) == :copied(4) and step(edit table, sources, 4) == :finished
 }

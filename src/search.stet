@@ -138,7 +138,7 @@ fn scan_leaf<E>(
   spec schema = table.manifest.schema
   proved require schema.covers(wanted, query)
   claim never uses files except [LeafFile.check_seal, LeafFile.next_block, on_match]
-  claim before LeafFile.next_block(file, _) {
+  claim before LeafFile.next_block(file, _, _) {
     identical(file, table.file(leaf)) and LeafFile.check_seal(file) returned _
   } except [on_match]
 
