@@ -93,6 +93,14 @@ test "line breaks and quotes inside a cell are kept" with scenarios {
   })
 }
 
+test "an empty line is a row with a blank, if there's only one column" with scenarios {
+  with_files(() => {
+    expect output("load t -", "flag\nok\n\nrfi\n") == "loaded 3 rows\n"
+    expect output("append t -", "flag\r\n\r\nwind\r\n") == "appended 2 rows\n"
+    expect output("query t 'flag is blank' --count") == "2\n"
+  })
+}
+
 test "damage fails a query, and verify" with scenarios {
   with_table(() => {
     expect output("verify t") == "verified 8 rows\n"
