@@ -1,0 +1,44 @@
+import system { FakeDisk }
+
+with Fs, Disk, FileInfo, FileControl = FakeDisk.new()
+
+type Width = Int where 1 <= it <= 3
+
+// What cells are made of, which is mostly what CSV treats specially.
+table Piece | text: Str {
+  digit     | "7"
+  letter    | "é"
+  space     | " "
+  comma     | ","
+  quote     | "\""
+  line      | "\n"
+  carriage  | "\r"
+  mark      | "\u{feff}"
+}
+
+// Quotes a cell only where RFC 4180 says that it has to.
+fn line_of(cells: [Text]) -> Text {
+  cells
+    .map(cell => if cell.find_in(ascii_set(",\"\r\n")) is none {
+      cell
+    } else {
+      `"` + cell.replace(`"`, `""`) + `"`
+    })
+    .join(",")
+}
+
+test "a table holds just the rows of its CSV" (
+  width: Width,
+  drawn: List<[List<Piece>; 3]>,
+  is_crlf: Bool,
+) {
+  header: Cells = List.filled_by(width, at => "c{at}")
+  rows = drawn.map(row => row[..width].map(cell => cell.map(piece => piece.text).join("")))
+  ending = if is_crlf { "\r\n" } else { "\n" }
+  io.save("in.csv", ([header] + rows).map(cells => line_of(cells) + ending).join(""))
+  expect load("t", "in.csv", []) == rows.size and append("t", "in.csv") == rows.size
+
+  var stored = List<Cells>()
+  store.open_to_read("t").file(0).each_block(block => stored.extend(block))
+  expect stored == rows + rows
+}
