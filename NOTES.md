@@ -18,6 +18,8 @@
 
 ## Other rules
 - A CSV is UTF-8, with commas and a header. One bad row refuses the whole load or append.
+- An empty line in a CSV is skipped, unless there's only one column. Then it's a row with a blank,
+  even at the end of the file.
 - Cells come back as they were loaded, but rows come back in the order of the files.
 - A column holds numbers if every cell at `load` is a number or blank, and otherwise text.
   `--text COLUMN` forces text. `append` needs the same header, and can't change a column's kind.

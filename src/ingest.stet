@@ -88,10 +88,16 @@ fn CsvInput.next_batch(edit self, required: [Column]) -> List<Cells>? {
 // Reads one line, or returns none at the end of the input.
 fn CsvInput.advance(edit self) -> csv.LineResult? {
   line = @lines.read_until('\n')
-  step = if line is some(text) { @rows.add_line(concat([text, "\n"])) } else { @rows.end() }
+  step = if line is some(text) { @add_line(text) } else { @rows.end() }
   if step is :invalid(reason) {
     fail error.other("line {@rows.error_line()} of the CSV: {reason.message()}")
   }
 
   if line is none { none } else { step }
+}
+
+// The reader skips empty lines, but with one column, that's how a blank cell is written.
+fn CsvInput.add_line(edit self, text: [u8]) -> csv.LineResult {
+  is_blank_cell = @rows.names.size == 1 and not @rows.is_mid_row() and (text == "" or text == "\r")
+  if is_blank_cell { @rows.add_line("\"\"\n") } else { @rows.add_line(concat([text, "\n"])) }
 }
