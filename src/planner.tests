@@ -22,6 +22,10 @@ test "two columns, a blank and a list can each be a cut" {
   expect cuts_for(["a in (1, 3)"], 1) == "0: a = 1 OR a = 3"
 }
 
+test "an OR with a list inside it can be a cut" {
+  expect cuts_for(["a in (1, 3) and b < 2 or c = 0"], 1) == "0: (a = 1 OR a = 3) AND b < 2 OR c = 0"
+}
+
 test "either side may have exactly the minimum size, and no less" {
   cut = each("a = 1", "a IS NOT BLANK")
   expect cuts_for([cut], 36) == "0: {cut}"
