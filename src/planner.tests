@@ -80,3 +80,19 @@ test "the planner makes the slow model's leaves" (formulas: [Formula; 3], min_si
   expect plan(rows, log, min_size).tree.partition(rows).sorted()
     == expected.partition(rows).sorted()
 }
+
+// This counts the rows themselves, so it doesn't rely on what the tree finds contradictory.
+test "a tree that's made for one query lets it skip every row that it doesn't match" (
+  formulas: [Formula; 4],
+) {
+  [a, b, c, d] = formulas
+  asked =
+    each(a, :either(a, :both(b, :either(c, d))), :both(:either(a, b), :either(c, d))).condition()
+  rows = all_rows()
+  matching = rows.count(row => asked.matches(row))
+  if matching == 0 { return }  // No cut may leave a side empty.
+
+  made = plan(rows, [asked], 1)
+  expect rows_skipped(made.tree, made.sampled.map(size => Int(size)), [asked])
+    == rows.size - matching
+}
