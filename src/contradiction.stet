@@ -12,7 +12,7 @@ pub fn contradicts(fact: Condition, query: Condition) -> Bool {
     :any_of(parts) => parts.all(part => contradicts(fact, part))
     // `a < 1 OR a > 5` rules out `a > 2 AND a < 4`, though it rules out neither half.
     :all_of(parts) => parts.any(part => contradicts(fact, part))
-      or (fact is not :compare(_) and clashes(fact, query))
+      or (fact is not :compare(_) and (clashes(fact, query) or counters(fact, query)))
   }
 }
 
@@ -45,6 +45,21 @@ fn clashes(fact: Condition, query: Condition) -> Bool {
       :any_of(parts) => parts.all(part => clashes(fact, part))
       :all_of(parts) => parts.any(part => clashes(fact, part))
     }
+  }
+}
+
+// Takes the two apart by turns, answering each alternative of one with a part of the other. That's
+// how a cut's other side rules out the cut, however they nest. It too meets each pair at most once.
+fn counters(one: Condition, other: Condition) -> Bool {
+  claim if result {
+    every row: Row { not (one.holds(row) and other.holds(row)) }
+  }
+
+  match (one, other) {
+    (_, :any_of(cases)) => cases.all(case => counters(one, case))
+    (:all_of(parts), _) => parts.any(part => counters(part, other))
+    (:compare(known), :compare(asked)) => are_exclusive(known, asked)
+    else => counters(other, one)
   }
 }
 
