@@ -1,6 +1,7 @@
 // Runs a query on the files that it can't skip, and measures what was saved.
 import ./condition { Condition, Row }
 import ./leaf_file { LeafFile }
+import ./matcher { Matcher }
 import ./planner { Plan }
 import ./schema { Cells, Schema }
 import ./store { Table }
@@ -60,7 +61,7 @@ pub fn run<E>(table: Table, query: Condition, on_match: fn(Cells) fails E) -> Su
   claim never uses files except [scan_leaf, on_match]
 
   // A file is read once at most, and only if the tree says to visit it.
-  claim before scan_leaf(from, leaf, asked, _, _) {
+  claim before scan_leaf(from, leaf, asked, _, _, _) {
     identical(from, table)
       and asked == query
       and leaf < tree.leaf_count()
@@ -96,10 +97,11 @@ pub fn run<E>(table: Table, query: Condition, on_match: fn(Cells) fails E) -> Su
   schema = table.manifest.schema
   layout = table.manifest.current
   wanted = schema.columns_where(column => query.reads(column))
+  matcher = Matcher.new(query)
   verdicts = layout.plan.tree.route(query)
   var matched = 0, rows_read = 0, files_read = 0
   for leaf, verdict in verdicts {
-    invariant every scan_leaf(_, earlier, _, _, _) returned _ { earlier < leaf }
+    invariant every scan_leaf(_, earlier, _, _, _, _) returned _ { earlier < leaf }
     invariant scan_leaf never failed
     invariant files_read == scan_leaf.calls.size
     invariant files_read + verdicts[..leaf].count(earlier => earlier is :skip(_)) == leaf
@@ -111,7 +113,7 @@ pub fn run<E>(table: Table, query: Condition, on_match: fn(Cells) fails E) -> Su
     }
 
     if verdict is :skip(_) { continue }
-    scan = scan_leaf(table, leaf, query, wanted, on_match)
+    scan = scan_leaf(table, leaf, query, matcher, wanted, on_match)
     files_read += 1
     rows_read += scan.rows
     matched += scan.matched
@@ -132,11 +134,12 @@ fn scan_leaf<E>(
   table: Table,
   leaf: Size,
   query: Condition,
+  matcher: Matcher,
   wanted: [Size],
   on_match: fn(Cells) fails E,
 ) -> Scan {
   spec schema = table.manifest.schema
-  proved require schema.covers(wanted, query)
+  proved require schema.covers(wanted, query) and matcher.stands_for(query)
   claim never uses files except [LeafFile.check_seal, LeafFile.next_block, on_match]
   claim before LeafFile.next_block(file, _, _) {
     identical(file, table.file(leaf)) and LeafFile.check_seal(file) returned _
@@ -144,7 +147,7 @@ fn scan_leaf<E>(
 
   // The file is read to its end, and each of its blocks is searched once.
   claim if succeeds { result.rows == table.manifest.current.extents[leaf].rows }
-  claim before scan_block(rows, kinds, asked, _, _) {
+  claim before scan_block(rows, kinds, asked, _, _, _) {
     kinds == schema
       and asked == query
       and scan_block.calls.size + 1 == LeafFile.next_block.calls.size
@@ -161,7 +164,7 @@ fn scan_leaf<E>(
   var scan = Scan {}
   table.file(leaf).each_block(rows => {
     scan.rows += rows.size
-    scan.matched += scan_block(rows, table.manifest.schema, query, wanted, on_match)
+    scan.matched += scan_block(rows, table.manifest.schema, query, matcher, wanted, on_match)
   })
 
   scan
@@ -172,10 +175,11 @@ fn scan_block<E>(
   rows: [Cells],
   schema: Schema,
   query: Condition,
+  matcher: Matcher,
   wanted: [Size],
   on_match: fn(Cells) fails E,
 ) -> Int {
-  proved require schema.covers(wanted, query)
+  proved require schema.covers(wanted, query) and matcher.stands_for(query)
 
   // Just the rows that match are handed on, each once and in order.
   spec answers = rows.filter(cells => query.holds(schema.row_of(cells)))
@@ -189,12 +193,26 @@ fn scan_block<E>(
     invariant matched == hand_on.calls.size
     invariant matched == rows[..at].count(earlier => query.holds(schema.row_of(earlier)))
 
-    if not query.matches(schema.values_of(cells, wanted)) { continue }
+    is_match = matcher.matches(schema.values_of(cells, wanted))
+    prove is_match == query.holds(schema.row_of(cells))
+    if not is_match { continue }
+    proof next_answer(rows, schema, query, at)
     matched += 1
     hand_on(cells, on_match)
   }
 
   matched
+}
+
+// A row that matches is the answer that follows those of the rows before it.
+proof fn next_answer(rows: [Cells], schema: Schema, query: Condition, at: Size) {
+  require at < rows.size and query.holds(schema.row_of(rows[at]))
+  claim rows
+      .filter(cells => query.holds(schema.row_of(cells)))
+      .get(rows[..at].count(cells => query.holds(schema.row_of(cells))))
+    == rows[at]
+
+  if at < rows.size - 1 { next_answer(rows[..rows.size - 1], schema, query, at) }
 }
 
 // A claim can name this function's calls, but not a callback's.

@@ -4,6 +4,7 @@ part proofs/tree
 import bytes { Bytes }
 import ./condition { Condition, Row }
 import ./contradiction { contradicts, narrowed }
+import ./matcher { Matcher }
 
 // The rows of `leaf` that match the cut move to a new leaf. The rest stay, blanks and all.
 pub data Split { leaf: Size, cut: Condition }
@@ -78,8 +79,9 @@ pub fn Tree.partition(self, rows: [Row]) -> List<List<Size>> {
     }
 
     proof splitting(@splits[..done], split, rows, rows.size)
-    members.push(members[split.leaf].filter(at => split.cut.matches(rows[at])))
-    members[split.leaf].retain(at => not split.cut.matches(rows[at]))
+    cut = Matcher.new(split.cut)
+    members.push(members[split.leaf].filter(at => cut.matches(rows[at])))
+    members[split.leaf].retain(at => not cut.matches(rows[at]))
   }
 
   prove every leaf in 0..members.size {
