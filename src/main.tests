@@ -309,6 +309,14 @@ test "two commands at once act as if one ran after the other" (first: Action, se
   ]))
 }
 
+test "verify finds damage to an unfinished rewrite's file" with scenarios {
+  with_plan(() => {
+    _ = output("rewrite t --steps 1")
+    write_file("t/layout-1/leaf-2", "")
+    expect run_command("verify t") == refused("the table's file layout-1/leaf-2 is damaged")
+  })
+}
+
 test "a damaged new file never replaces the old ones" with scenarios {
   with_plan(() => {
     _ = output("rewrite t --steps 1")
