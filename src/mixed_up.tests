@@ -43,8 +43,19 @@ test "an append cuts no rows off a file that's under the wrong name" with scenar
   })
 }
 
-// The rewrite that's under way has filled part of both of its files.
-const swappable = [
+// The table has also filled part of both files of layout-2.
+fn with_partial_rewrite(scene: fn()) {
+  with_rewritten_table(() => {
+    write_file("later", "id <= 4")
+    for command in ["plan t later --min-size 1", "rewrite t --steps 1 --step-rows 1"] {
+      _ = output(command)
+    }
+
+    scene()
+  })
+}
+
+const leaf_files = [
   "t/layout-1/leaf-0",
   "t/layout-1/leaf-1",
   "t/layout-1/leaf-2",
@@ -54,17 +65,12 @@ const swappable = [
 
 test "whichever files change places, a command leaves every row for when they're put back"
     with scenarios {
-  with_rewritten_table(() => {
-    write_file("later", "id <= 4")
-    for command in ["plan t later --min-size 1", "rewrite t --steps 1 --step-rows 1"] {
-      _ = output(command)
-    }
-
+  with_partial_rewrite(() => {
     _ = output("load other -", catalog.replace("M31", "M32"))
-    leaf = each(0..swappable.size)
+    leaf = each(0..leaf_files.size)
     (one, other) = each(
-      (swappable[leaf], swappable[each(0..swappable.size)]),
-      (swappable[leaf], "other/layout-0/leaf-0"),
+      (leaf_files[leaf], leaf_files[each(0..leaf_files.size)]),
+      (leaf_files[leaf], "other/layout-0/leaf-0"),
       ("t/manifest", "old_manifest"),
       ("t/manifest", "other/manifest"),
     )
@@ -76,5 +82,17 @@ test "whichever files change places, a command leaves every row for when they're
 
     _ = output("rewrite t")
     expect ids("id > 0") == "1 2 3 4 5 6 7 8" + if is_appended { " 9" } else { "" }
+  })
+}
+
+test "verify names whichever file has a changed byte" with scenarios {
+  with_partial_rewrite(() => {
+    path = leaf_files[each(0..leaf_files.size)]
+    var changed = contents(path)
+    at = each(0, changed.size / 2, changed.size - 1)
+    changed[at] ^= 1
+    write_file(path, changed)
+    expect run_command("verify t")
+      == refused("the table's file {path.trim_prefix("t/")} is damaged")
   })
 }
