@@ -48,6 +48,6 @@
   But a file that's replaced while a command is adding to it is only noticed when it's next read.
 - If any of the files that queries read is missing, cut short or the wrong one, `append` is refused
   and no old layout is removed. Damage inside a block is only found when its rows are read.
-- `verify` leaves the new files of an unfinished rewrite for the switch to check.
+- `verify` checks an unfinished rewrite's new files too. `plan --discard` gets rid of a damaged one.
 - A table from the first release still works, but another table's file isn't noticed in it until
   it has been rewritten. The first release can't read a table that this one has written to.

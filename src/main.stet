@@ -139,6 +139,10 @@ fn report_savings(dir: Path, log_file: Path) {
 fn verify_table(dir: Path) {
   table = store.open_to_read(dir)
   _ = audit.verify(dir, table.manifest.schema, table.manifest.current, table.manifest.fingerprint)
+  if table.manifest.rewrite is some(pending) {
+    _ = audit.verify(dir, table.manifest.schema, pending.target, expected: none)
+  }
+
   Console.print("verified {display.rows(table.manifest.current.row_count())}")
 }
 

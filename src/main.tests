@@ -241,6 +241,7 @@ table Action | arguments: Str {
   append     | "append t more.csv"
   replan     | "plan t log --min-size 4 --discard"
   query      | "query t id>0"
+  verify     | "verify t"
 }
 
 test "whatever fails in a rewrite or an append, no row is lost or doubled" with scenarios {
