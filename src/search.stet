@@ -191,11 +191,11 @@ fn scan_block<E>(
   var matched = 0
   for at, cells in rows {
     invariant matched == hand_on.calls.size
+
+    // The count so far is the position of the next answer.
     invariant matched == rows[..at].count(earlier => query.holds(schema.row_of(earlier)))
 
-    is_match = matcher.matches(schema.values_of(cells, wanted))
-    prove is_match == query.holds(schema.row_of(cells))
-    if not is_match { continue }
+    if not matcher.matches(schema.values_of(cells, wanted)) { continue }
     proof next_answer(rows, schema, query, at)
     matched += 1
     hand_on(cells, on_match)
