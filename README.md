@@ -26,7 +26,8 @@ Build it with `stet build`, which writes tmp/main. Then:
 `append` adds another CSV's rows, `show` prints the columns and the tree, and `verify` checks every
 file and row. `plan` draws a sample of 10,000 rows (`--sample`), and leaves at least 100 of them on
 each side of a cut (`--min-size`). Each command has `--help`. A failure exits with 1, and a wrong
-command line with 2.
+command line with 2. Output that can't be written gives 101, or 141 for a closed pipe. The change
+may have been made by then, so look at `show` before you repeat an `append`.
 
 ## Queries
 
@@ -49,13 +50,17 @@ SQL's NULL: it matches `IS BLANK` (or `IS NULL`), and no comparison. Numbers are
 - **Numbers compare exactly.** Two numbers that are accepted compare as the decimals that were
   written, whatever their length, exponent or spelling.
 - **No cut is too small.** A plan with any cuts has at least the minimum size of the sample in every
-  leaf, and its count for each leaf is right.
+  leaf, and its count for each leaf is right. That's because each cut is checked as it's accepted.
 - **Until its switch, a rewrite saves no change to the layout that queries read.** Adding to a file
-  never overwrites or cuts off its committed bytes, and syncs what it wrote. A step adds only the
-  rows that it has just read, and saves progress that counts as many rows as the new files do.
+  never overwrites or cuts off the bytes that the manifest counts, and syncs what it wrote. A step
+  adds only the rows that it has just read, and saves progress that counts as many rows as the new
+  files do.
 - **The switch comes only after `verify`'s check** has passed on the new files. That check reads
-  each file to its end, and passes only if every row is in its own leaf. The clean-up never removes
-  the folder of a layout that's in the saved manifest.
+  each file to its end, and passes only if every row is in its own leaf.
+- **Nothing is thrown away unchecked.** The clean-up never removes a layout that's in the saved
+  manifest, and removes none until the files that queries read have passed the check of their seals.
+  A file's leftover tail is only cut off after the same check. That this check notices a wrong file
+  is only tested.
 - **A query's savings are real.** The files and rows that it counts as skipped are just those that
   it didn't read. Its prediction is the sample's share of the same leaves, and shares are rounded
   down.
@@ -67,13 +72,14 @@ file's blocks. They don't say that a command succeeds, or what a disk keeps afte
 
 - A block's checksum, on every read of it, and the manifest's.
 - A file's seal, which says that its blocks are the ones that this table committed. It's checked
-  before a query, a plan or `verify` takes any of the file's rows, when an append or a rewrite starts
-  or resumes, before an old layout is removed, and again at each block that's read.
+  before a query, a plan or `verify` takes any of the file's rows, when an append or a rewrite
+  starts or resumes, before an old layout is removed, and again at each block that's read.
 - The number of rows and their fingerprint, before every switch and by `verify`. The fingerprint is
   a hash of all the rows as they came in, so it shows one that's lost, doubled or changed.
 
 These are hashes of 32 and 64 bits, which guard against accidents and not against forgery. A table
-from before there were seals and fingerprints gets them from its next rewrite.
+from before there were seals and fingerprints gets them from the next rewrite that this release
+begins.
 
 ## What's only tested
 
@@ -82,6 +88,7 @@ from before there were seals and fingerprints gets them from its next rewrite.
   rows. Answers and exact savings are compared with a plain list's, over generated commands.
 - That a file gives back the rows that were added to it, and that the checks above notice damage.
 - That files do get skipped, and that the planner takes the best cut (against a slow model).
+- That commands refuse files that have been mixed up, and lose no row for when they're put back.
 - That the sample is drawn evenly from every file, and that the same seed gives the same plan.
 - That no row is lost or doubled by a kill, a power cut, a failing disk or two commands at once.
   Those are simulated, with kills and faults between the blocks of a file too, and the real program
@@ -91,5 +98,10 @@ from before there were seals and fingerprints gets them from its next rewrite.
 
 On four cores, ten million rows (600 MB) took 10 s to load, 2 s to plan for 1,000 queries and 27 s
 to rewrite, in under 100 MB of memory. A rewrite needs disk space for a second copy of the table.
+
+Rows are handled a million cells at a time, so long cells need more memory: loading 50,000 rows of
+10 KB each took 1.5 GB. For a rewrite, `--step-rows` lowers that.
+
 Planning grows with the log's distinct conditions, times its distinct queries, times the tree's
-depth, so a tiny `--min-size` with thousands of lookups by id takes minutes.
+depth. It took 6 s for 10,000 different ranges, and as long for one list of 10,000 ids. A tiny
+`--min-size` with thousands of lookups by id can take minutes.
