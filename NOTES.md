@@ -1,27 +1,12 @@
 # Notes
 
 ## Open questions
-- Does a blank match `NOT (elevation < 30)` or `flag != 0`? SPEC.md doesn't say. As in SQL, it
-  doesn't: only `IS BLANK` finds a blank.
-- Is the minimum size counted in rows of the sample or of the table? It's taken to be rows of the
-  sample, so a real file may be smaller or larger than its share of the sample suggests.
 - Should `inf`, `-nan` or `N/A` be allowed among numbers? One such cell makes its column text, and
   `load` doesn't say so. Two such columns then compare by bytes, so `elevation < horizon` is true of
   45 and 5. They could be read as numbers or blanks, or `load` could refuse them without `--text`.
-- Is an empty line in a CSV of one column a row? It's taken to be one with a blank, even at the end
-  of the file, so that no row is lost. It could be refused instead.
 - Should bytes that the manifest doesn't name be kept? They look like what a crash leaves, so they
-  go. That loses the later rows if an older manifest is restored while all of its files are still
-  there, or if a copy made with hard links is appended to. `load` also writes over `layout-0` in a
-  folder that has lost its manifest. They could be set aside, for someone to clear by hand.
-- Should a table from the first release get its seals without a rewrite? Until then, another table's
-  file with blocks of the same sizes is read as its own, and passes `verify`.
-- Should a path's steps be combined? Each is set against the query by itself, so a contradiction
-  that takes a chain, such as `a < 1` and `b > 2` against `a > b`, is missed, and that file is read.
-- Should a cut be allowed to widen a range? If `freq BETWEEN 1419 AND 1421` has less than the
-  minimum size, only one of its ends becomes a cut, and the query may read half of the table.
-- Should a batch be limited in bytes? It's a million cells, so long cells take much memory, as
-  README.md says under Size.
+  go. That loses rows if a copy made with hard links is appended to. `load` also writes over
+  `layout-0` in a folder that has lost its manifest.
 
 ## Rules that must always hold
 1. Every row lives in exactly one leaf, including rows with blanks.
@@ -35,12 +20,14 @@
 
 ## Other rules
 - A CSV is UTF-8, with commas and a header. One bad row refuses the whole load or append.
-- An empty line in a CSV is skipped, unless there's only one column.
+- An empty line in a CSV is skipped, unless there's only one column. There it's a row with a blank,
+  even at the end of the file.
 - Cells come back as they were loaded, but rows come back in the order of the files.
 - A column holds numbers if every cell at `load` is a number or blank, and otherwise text.
   `--text COLUMN` forces text. `append` needs the same header, and can't change a column's kind.
 - A cell is blank if it's empty or only white space, or NaN in a column of numbers. So `= ''`
   matches nothing.
+- As with SQL's NULL, a blank matches neither `NOT (elevation < 30)` nor `flag != 0`.
 - A number may have any count of digits, but its exponent has to fit in 32 bits, or it's text.
 - Text is compared by its bytes, and never with a number. Case matters in a column's name, but not
   in a keyword.
@@ -49,6 +36,12 @@
 - A cut is one of the log's comparisons, or one of its ORs or INs as a whole. Rows that don't match
   it, blanks among them, take the `else` side. A cut has to save something by itself, and a tie
   goes to the one that's first in the log.
+- The minimum size counts rows of the sample, so a real file may be smaller or larger than its
+  share of the sample suggests.
+- A cut never widens a range. If `freq BETWEEN 1419 AND 1421` has less than the minimum size, only
+  one of its ends becomes a cut.
+- Each step of a path is set against the query by itself. A contradiction that takes a chain, such
+  as `a < 1` and `b > 2` against `a > b`, is missed, and that file is read.
 - `explain` names the step that ruled out the last of the query's alternatives.
 - Savings are shares of rows, rounded down. Predictions come from the plan's sample, so they drift
   as rows are appended. The same table, log and `--seed` give the same plan.
@@ -64,4 +57,5 @@
   and no old layout is removed. Damage inside a block is only found when its rows are read.
 - `verify` checks an unfinished rewrite's new files too. `plan --discard` gets rid of a damaged one.
 - A table from the first release still works. The first release can't read a table that this one
-  has written to.
+  has written to. Until a rewrite gives it seals, another table's file with blocks of the same sizes
+  is read as its own, and passes `verify`.

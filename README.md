@@ -39,6 +39,12 @@ A query is a WHERE clause, and a log has one on each line, with `#` before a com
 There are `< <= = != <> >= >`, between a column and a value or between two columns. A blank cell is
 SQL's NULL: it matches `IS BLANK` (or `IS NULL`), and no comparison. Numbers are compared exactly.
 
+## A table's folder
+
+The file `manifest` says which bytes of the other files are the table. **Restoring an older manifest
+gives up the rows that were added since.** They look like what a crash leaves, so later commands cut
+them off or remove them without a warning. Back up and restore the whole folder.
+
 ## What's proved
 
 - **Each row goes to one leaf.** The tree puts each row in exactly one leaf, including rows with
