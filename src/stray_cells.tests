@@ -1,5 +1,5 @@
 // Cells such as N/A and inf among numbers, which mustn't make those numbers compare as text.
-import server/scenarios { run_command }
+import server/scenarios { CommandResult, run_command }
 import ./machine { ids, output, refused }
 import ./main
 
@@ -52,5 +52,77 @@ test "numbers that are appended to a column of words aren't compared as text" wi
     )
 
     expect ids("elevation < horizon") == ""
+  })
+}
+
+// The numbers are ones whose text sorts in another order than they do.
+table Cell    | text: Str   | rank: Int? | is_digits: Bool | is_word: Bool {
+  empty       | ""          | none       | false           | false
+  nan         | "-NaN"      | none       | false           | false
+  unavailable | " n/a"      | none       | false           | false
+  null        | "Null"      | none       | false           | false
+  lowest      | "-infinity" | 0          | false           | false
+  negative    | "-7e300"    | 1          | true            | false
+  five        | "5"         | 2          | true            | false
+  forty_five  | "45 "       | 3          | true            | false
+  highest     | "+INF"      | 4          | false           | false
+  dash        | "-"         | none       | false           | true
+  name        | "3C273"     | none       | false           | true
+}
+
+type Pairs = List<[Cell; 2]> where it.size <= 4
+
+fn csv_of(rows: [[Cell; 2]], first_id: Int) -> Text {
+  lines = List.filled_by(rows.size, at => "{first_id + at},{rows[at][0].text},{rows[at][1].text}\n")
+  "id,a,b\n" + lines.join("")
+}
+
+test "whatever is loaded and appended, numbers are compared as numbers" (loaded: Pairs, more: Pairs)
+    with scenarios {
+  on_machine(() => {
+    if run_command("load t -", csv_of(loaded, 0)).exit_code == 1 { return }
+    is_appended = run_command("append t -", csv_of(more, loaded.size)).exit_code == 0
+    rows = if is_appended { loaded + more } else { copy loaded }
+    for column, name in ["a", "b"] {
+      if not rows.any(row => row[column].is_digits) { continue }
+      for (limit, rank) in [("-1e999", 0), ("0", 1), ("10", 2), ("1e999", 3)] {
+        var expected = List<Text>()
+        for id, row in rows {
+          if row[column].rank is some(own) and own <= rank { expected.push("{id}") }
+        }
+
+        expect ids("{name} < {limit}") == expected.join(" ")
+      }
+    }
+  })
+}
+
+test "a load is refused just if a column without --text has both digits and a word" (
+  rows: Pairs,
+  is_b_text: Bool,
+) with scenarios {
+  on_machine(() => {
+    var refusals = List<CommandResult>(), kinds = List<Text>()
+    for column, name in ["a", "b"] {
+      word_at = rows.find_where(row => row[column].is_word)
+      is_forced = is_b_text and name == "b"
+      kinds.push("{name} ({if is_forced or word_at is not none { "text" } else { "number" }})")
+      if word_at is some(at) and not is_forced and rows.any(row => row[column].is_digits) {
+        refusals.push(
+          refused(
+            "line {at + 2} of the CSV: {name} has numbers, but {rows[at][column].text} isn't one:"
+              + " correct it, or pass --text {name}"
+          )
+        )
+      }
+    }
+
+    ended = run_command(if is_b_text { "load t - --text b" } else { "load t -" }, csv_of(rows, 0))
+    if refusals.is_empty() {
+      expect output("show t").lines()[0] == "columns: id (number), {kinds.join(", ")}"
+    } else {
+      expect refusals.has(ended)
+      expect run_command("show t") == refused("there's no table in that folder")
+    }
   })
 }
