@@ -1,9 +1,9 @@
 # Notes
 
 ## Open questions
-- Should `inf`, `-nan` or `N/A` be allowed among numbers? One such cell makes its column text, and
-  `load` doesn't say so. Two such columns then compare by bytes, so `elevation < horizon` is true of
-  45 and 5. They could be read as numbers or blanks, or `load` could refuse them without `--text`.
+- What is a column that has only words such as `N/A` and `inf`, and no digits? It's taken to hold
+  numbers, as one of only `NaN` or blanks does, so that numbers can be appended to it. If `NA` is a
+  country there, it needs `--text`.
 - Should bytes that the manifest doesn't name be kept? They look like what a crash leaves, so they
   go. That loses rows if a copy made with hard links is appended to. `load` also writes over
   `layout-0` in a folder that has lost its manifest.
@@ -25,8 +25,8 @@
 - Cells come back as they were loaded, but rows come back in the order of the files.
 - A column holds numbers if every cell at `load` is a number or blank, and otherwise text.
   `--text COLUMN` forces text. `append` needs the same header, and can't change a column's kind.
-- A cell is blank if it's empty or only white space, or NaN in a column of numbers. So `= ''`
-  matches nothing.
+- A cell that's empty or only white space is blank in any column. So `= ''` matches nothing.
+- Infinities of one sign are equal. A query can't spell one: `inf` there is a column's name.
 - As with SQL's NULL, a blank matches neither `NOT (elevation < 30)` nor `flag != 0`.
 - A number may have any count of digits, but its exponent has to fit in 32 bits, or it's text.
 - Text is compared by its bytes, and never with a number. Case matters in a column's name, but not

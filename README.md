@@ -29,6 +29,19 @@ each side of a cut (`--min-size`). Each command has `--help`. A failure exits wi
 command line with 2. Output that can't be written gives 101, or 141 for a closed pipe. The change
 may have been made by then, so look at `show` before you repeat an `append`.
 
+## Numbers and text
+
+A column holds numbers if every cell at `load` is a number or blank. There, these words count too,
+in any case and with spaces or tabs around them. No others are guessed.
+
+| Words | Meaning |
+|-|-|
+| `NaN`, `+NaN`, `-NaN`, `N/A`, `NA`, `NULL` | blank |
+| `inf`, `+inf`, `infinity`, `+infinity` | a number above all others, which `> 1e999` finds |
+| `-inf`, `-infinity` | a number below all others |
+
+They come back as they were loaded, and in a column of text they're ordinary text.
+
 ## Queries
 
 A query is a WHERE clause, and a log has one on each line, with `#` before a comment line.
@@ -54,7 +67,7 @@ them off or remove them without a warning. Back up and restore the whole folder.
   belong. Of the rows that it reads, it hands on just those that match, once each. Reading only the
   columns that a query or the tree asks about changes no answer, and no row's leaf.
 - **Numbers compare exactly.** Two numbers that are accepted compare as the decimals that were
-  written, whatever their length, exponent or spelling.
+  written, whatever their length, exponent or spelling, and lie between the two infinities.
 - **No cut is too small.** A plan with any cuts has at least the minimum size of the sample in every
   leaf, and its count for each leaf is right. That's because each cut is checked as it's accepted.
 - **Until its switch, a rewrite saves no change to the layout that queries read.** Adding to a file
@@ -89,9 +102,10 @@ begins.
 
 ## What's only tested
 
-- Reading CSV and queries, which cells count as numbers, and all that's printed, including
-  `report`'s totals and `explain`'s reasons. Whole answers are compared with SQLite's on 300,000
-  rows. Answers and exact savings are compared with a plain list's, over generated commands.
+- Reading CSV and queries, which cells count as numbers, blanks or infinities, and all that's
+  printed, including `report`'s totals and `explain`'s reasons. Whole answers are compared with
+  SQLite's on 300,000 rows. Answers and exact savings are compared with a plain list's, over
+  generated commands.
 - That a file gives back the rows that were added to it, and that the checks above notice damage.
 - That files do get skipped, and that the planner takes the best cut (against a slow model).
 - That commands refuse files that have been mixed up, and lose no row for when they're put back.

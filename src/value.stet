@@ -13,8 +13,10 @@ pub spec fn Kind.meaning(self, cell: Str) -> Value? {
 
   if cell.is_blank() { return none }
   match self {
-    :number if cell.trim().equals_no_case_ascii("nan") => none
-    :number => if read_numeral(cell.trim()) is some(numeral) { numeral.encoding() } else { none }
+    :number if read_numeral(cell.trim()) is some(numeral) => numeral.encoding()
+    :number if read_word(cell.trim()) == :highest => highest
+    :number if read_word(cell.trim()) == :lowest => lowest
+    :number => none
     :text => cell.bytes
   }
 }
@@ -23,22 +25,40 @@ pub spec fn Kind.meaning(self, cell: Str) -> Value? {
 pub fn Kind.value_of(self, cell: Str) -> Value? {
   claim result == @meaning(cell)
 
-  match self {
-    :number if is_blank_number(cell) => none
-    :number => of_number(cell.trim()) else panic("cells are checked before they're stored")
-    :text if cell.is_blank() => none
-    :text => of_text(cell)
+  if cell.is_blank() { return none }
+  if self is :text { return of_text(cell) }
+  if of_number(cell.trim()) is some(number) { return number }
+  match read_word(cell.trim()) else panic("cells are checked before they're stored") {
+    :blank => none
+    :highest => highest
+    :lowest => lowest
   }
 }
 
 pub fn Kind.accepts(self, cell: Str) -> Bool {
   match self {
-    :number => is_blank_number(cell) or read_numeral(cell.trim()) is not none
+    :number => is_in_digits(cell) or cell.is_blank() or read_word(cell.trim()) is not none
     :text => true
   }
 }
 
-fn is_blank_number(cell: Str) -> Bool { cell.is_blank() or cell.trim().equals_no_case_ascii("nan") }
+// Whether the cell is a number that's written in digits.
+pub fn is_in_digits(cell: Str) -> Bool { read_numeral(cell.trim()) is not none }
+
+// What a word can stand for in a column of numbers.
+type Word = blank | highest | lowest
+
+const highest: Value = [3]
+const lowest: Value = [0]
+
+fn read_word(text: Str) -> Word? {
+  if is_among(text, ["nan", "+nan", "-nan", "n/a", "na", "null"]) { return :blank }
+  if is_among(text, ["inf", "+inf", "infinity", "+infinity"]) { return :highest }
+  if is_among(text, ["-inf", "-infinity"]) { return :lowest }
+  none
+}
+
+fn is_among(text: Str, words: [Str]) -> Bool { words.any(word => text.equals_no_case_ascii(word)) }
 
 pub fn of_text(text: Str) -> Value { copy text.bytes }
 
@@ -106,6 +126,11 @@ pub proof fn values_sort_as_numbers(left: Str, right: Str, scale: Int) {
     encoding_keeps_order(a, b, scale)
     encoding_keeps_order(b, a, scale)
   }
+}
+
+// However large a number's exponent is, it lies between the infinities.
+pub proof fn infinities_bound_numbers(text: Str) {
+  claim if of_number(text) is some(number) { lowest < number and number < highest }
 }
 
 fn read_numeral(text: Str) -> Numeral? {

@@ -82,6 +82,33 @@ test "blanks" {
   expect Kind.number.value_of(" 7 ") == number("7")
 }
 
+test "the words that count among numbers, in any case and with white space around them" {
+  (word, meaning): (Str, Value?) = each(
+    ("NaN", none),
+    ("+NaN", none),
+    ("-NaN", none),
+    ("N/A", none),
+    ("NA", none),
+    ("NULL", none),
+    ("Inf", highest),
+    ("+Inf", highest),
+    ("Infinity", highest),
+    ("+Infinity", highest),
+    ("-Inf", lowest),
+    ("-Infinity", lowest),
+  )
+
+  cell = each("{word}", word.lower_ascii(), word.upper_ascii(), " \t{word}\r\n")
+  expect Kind.number.accepts(cell) and not is_in_digits(cell)
+  expect Kind.number.value_of(cell) == meaning and Kind.text.value_of(cell) == of_text(cell)
+}
+
+test "no other word is guessed" {
+  expect not Kind.number.accepts(
+    each("none", "nil", "?", "#N/A", "-NA", "+null", "n a", "infinit", "- inf", "+-inf", "∞")
+  )
+}
+
 test "a cell that's accepted can be read" (kind: Kind, cell: Text) {
   if kind.accepts(cell) { _ = kind.value_of(cell) }
 }
