@@ -23,12 +23,11 @@
 - An empty line in a CSV is skipped, unless there's only one column. There it's a row with a blank,
   even at the end of the file.
 - Cells come back as they were loaded, but rows come back in the order of the files.
-- A column holds numbers if every cell at `load` is a number or blank, and otherwise text.
-  `--text COLUMN` forces text. `append` needs the same header, and can't change a column's kind.
+- `append` needs the same header, and can't change a column's kind.
 - A cell that's empty or only white space is blank in any column. So `= ''` matches nothing.
 - Infinities of one sign are equal. A query can't spell one: `inf` there is a column's name.
 - As with SQL's NULL, a blank matches neither `NOT (elevation < 30)` nor `flag != 0`.
-- A number may have any count of digits, but its exponent has to fit in 32 bits, or it's text.
+- A number may have any count of digits, but its exponent has to fit in 32 bits, or it's a word.
 - Text is compared by its bytes, and never with a number. Case matters in a column's name, but not
   in a keyword.
 - Parentheses nest 99 deep, so that any query can be saved as a cut.

@@ -42,6 +42,10 @@ in any case and with spaces or tabs around them. No others are guessed.
 
 They come back as they were loaded, and in a column of text they're ordinary text.
 
+A column that has any other word is text, if it has no number in digits. If it has both, `load`
+refuses the CSV, and names the column's first such word and its line. Correct that cell, or pass
+`--text COLUMN` to load the column as text, where `45` comes before `5`.
+
 ## Queries
 
 A query is a WHERE clause, and a log has one on each line, with `#` before a comment line.

@@ -8,9 +8,10 @@ import ./planner { Plan }
 import ./schema { Cells, Column, Schema }
 import ./store
 import ./tree { Tree }
+import ./value { Kind }
 
-// Makes a table of one file, and returns how many rows it has. A column holds numbers unless one of
-// its cells isn't a number, or it's among `text_columns`.
+// Makes a table of one file, and returns how many rows it has. A column holds numbers unless it has
+// words and no digits, or it's among `text_columns`.
 pub fn load(dir: Path, source: Path?, text_columns: [Text]) -> Int {
   var input = CsvInput.open(source)
   for name in text_columns {
@@ -25,16 +26,42 @@ pub fn load(dir: Path, source: Path?, text_columns: [Text]) -> Int {
   unsplit = Layout.new(0, Plan { tree: Tree.new(), sampled: [0] })
   empty = store.Manifest { schema: Schema { columns }, current: unsplit, fingerprint: 0 }
   var table = store.create(dir, empty)
-  while input.next_batch(required: []) is some(rows) {
-    for at, edit column in table.manifest.schema.columns {
-      if not rows.all(cells => column.kind.accepts(cells[at])) { column.kind = :text }
-    }
-
+  var surveys = List.filled(columns.size, Survey {})
+  while input.next_batch(reader => survey_row(edit surveys, columns, reader)) is some(rows) {
     table.add(rows)
+  }
+
+  for at, edit column in table.manifest.schema.columns {
+    if surveys[at].first_word is not none { column.kind = :text }
   }
 
   table.commit()
   table.manifest.current.row_count()
+}
+
+// What a column has had so far. A word is a cell that's neither a number nor blank.
+data Survey { has_digits: Bool = false, first_word: Word? = none }
+data Word { cell: Text, line: Int }
+
+// Takes in the reader's row, and fails if a column now has both digits and a word.
+fn survey_row(edit surveys: [Survey], columns: [Column], reader: csv.LineReader) {
+  for at, edit survey in surveys {
+    if columns[at].kind is :text { continue }
+    cell = reader.row[at]
+    if value.is_in_digits(cell) {
+      survey.has_digits = true
+    } else if survey.first_word is none and not Kind.number.accepts(cell) {
+      line = reader.line + reader.row[..at].sum(earlier => earlier.count("\n"))
+      survey.first_word = Word { cell, line }
+    }
+
+    if survey.has_digits and survey.first_word is some(word) {
+      name = columns[at].name
+      var message: LogLine = "line {word.line} of the CSV: {name} has numbers, but {word.cell}"
+      message.add(" isn't one: correct it, or pass --text {name}")
+      fail error.other(message)
+    }
+  }
 }
 
 // Adds each row to its leaf, and returns how many there were. A rewrite that's under way finds them
@@ -46,13 +73,21 @@ pub fn append(dir: Path, source: Path?) -> Int {
   }
 
   table.manifest.current.check_seals(dir)  // Rows that went into a wrong file would be lost.
-  while input.next_batch(required: table.manifest.schema.columns) is some(rows) {
+  while input.next_batch(reader => check_row(table.manifest.schema.columns, reader)) is some(rows) {
     table.add(rows)
     added += rows.size
   }
 
   table.commit()
   added
+}
+
+fn check_row(columns: [Column], reader: csv.LineReader) {
+  for at, column in columns {
+    if not column.kind.accepts(reader.row[at]) {
+      fail error.other("line {reader.line} of the CSV: {column.name} has to be a number")
+    }
+  }
 }
 
 type CsvInput { lines: io.Reader, rows: csv.LineReader }
@@ -68,17 +103,12 @@ fn CsvInput.open(source: Path?) -> CsvInput {
   input
 }
 
-// `required` has the kinds that the cells must fit, and is empty while those aren't settled.
-fn CsvInput.next_batch(edit self, required: [Column]) -> List<Cells>? {
+// `check` sees the reader at each row, and fails to refuse it.
+fn CsvInput.next_batch<E>(edit self, check: fn(csv.LineReader) fails E) -> List<Cells>? {
   var batch = List<Cells>()
   while batch.size < schema.rows_per_batch(@rows.names.size) and @advance() is some(step) {
     if step is not :row { continue }
-    for at, column in required {
-      if not column.kind.accepts(@rows.row[at]) {
-        fail error.other("line {@rows.line} of the CSV: {column.name} has to be a number")
-      }
-    }
-
+    check(@rows)
     batch.push(@rows.row)
   }
 

@@ -36,7 +36,12 @@ test "a table holds just the rows of its CSV" (
   rows = drawn.map(row => row[..width].map(cell => cell.map(piece => piece.text).join("")))
   ending = if is_crlf { "\r\n" } else { "\n" }
   io.save("in.csv", ([header] + rows).map(cells => line_of(cells) + ending).join(""))
-  expect load("t", "in.csv", []) == rows.size and append("t", "in.csv") == rows.size
+  var with_words = List<Text>()
+  for at, name in header {
+    if not rows.all(cells => Kind.number.accepts(cells[at])) { with_words.push(name) }
+  }
+
+  expect load("t", "in.csv", with_words) == rows.size and append("t", "in.csv") == rows.size
 
   var stored = List<Cells>()
   store.open_to_read("t").file(0).each_block(block => stored.extend(block))

@@ -44,6 +44,21 @@ test "a column of both numbers and words needs --text" with scenarios {
   })
 }
 
+test "the refusal gives the line of the cell itself" with scenarios {
+  on_machine(() => {
+    ended = run_command("load t -", "note,flux\n\"a\nb\",NA\n\n\"c\nd\",low\ne,high\nf,1\n")
+    expect ended.stderr.starts_with("leafcut: line 6 of the CSV: flux has numbers, but low isn't")
+  })
+}
+
+test "a column of only the words that count among numbers holds numbers" with scenarios {
+  on_machine(() => {
+    _ = output("load t -", "id,elevation,horizon\n1,N/A,inf\n")
+    _ = output("append t -", "id,elevation,horizon\n2,45,5\n3,5,45\n")
+    expect ids("elevation < horizon") == "3"
+  })
+}
+
 test "numbers that are appended to a column of words aren't compared as text" with scenarios {
   on_machine(() => {
     _ = output("load t -", "id,elevation,horizon\n1,unknown,unknown\n")

@@ -47,8 +47,13 @@ lines = [f"{at}{',1' * 999}" for at in range(1_100)]
 late_text = f"1100{',x' * 999}"
 write_csv("numbers.csv", header, lines)
 write_csv("mixed.csv", header, [*lines, late_text])
+write_csv("late_number.csv", header, [*[late_text] * 1_100, lines[0]])
 
-leafcut("load", "mixed", "mixed.csv")
+for name, line in [("mixed.csv", 1102), ("late_number.csv", 2)]:
+    refusal = leafcut("load", "mixed", name, check=False)
+    assert refusal.returncode == 1 and f"line {line} of the CSV: c0 " in refusal.stderr, refusal
+
+leafcut("load", "mixed", "mixed.csv", *(f"--text=c{at}" for at in range(999)))
 assert leafcut("query", "mixed", "c0 > '1'").stdout.splitlines()[1:] == [late_text]
 
 leafcut("load", "wide", "numbers.csv")
