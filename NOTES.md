@@ -1,6 +1,9 @@
 # Notes
 
 ## Open questions
+- May `append` add a number in digits to a column that's text only because `load` found words in it?
+  It's refused, since the number would be compared as text without `--text` (rule 7). So a column of
+  names that later gets a source called `1934` has to be loaded again with `--text`.
 - What is a column that has only words such as `N/A` and `inf`, and no digits? It's taken to hold
   numbers, as one of only `NaN` or blanks does, so that numbers can be appended to it. If `NA` is a
   country there, it needs `--text`.
@@ -17,6 +20,8 @@
    and queries give the same rows before, during and after it.
 5. A damaged file is reported, and never read as if it held other rows.
 6. The actual savings that are reported are the rows and files that really weren't read.
+7. Numbers written in digits are never compared as text, unless `--text` asked for that, or the
+   table was loaded by a release from before this rule.
 
 ## Other rules
 - A CSV is UTF-8, with commas and a header. One bad row refuses the whole load or append.
@@ -55,6 +60,7 @@
 - If any of the files that queries read is missing, cut short or the wrong one, `append` is refused
   and no old layout is removed. Damage inside a block is only found when its rows are read.
 - `verify` checks an unfinished rewrite's new files too. `plan --discard` gets rid of a damaged one.
-- A table from the first release still works. The first release can't read a table that this one
-  has written to. Until a rewrite gives it seals, another table's file with blocks of the same sizes
-  is read as its own, and passes `verify`.
+- A table from any earlier release still works, but an earlier release may not be able to read one
+  that this one has written to.
+- Until a rewrite gives a table from the first release its seals, another table's file with blocks
+  of the same sizes is read as its own, and passes `verify`.

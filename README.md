@@ -44,7 +44,11 @@ They come back as they were loaded, and in a column of text they're ordinary tex
 
 A column that has any other word is text, if it has no number in digits. If it has both, `load`
 refuses the CSV, and names the column's first such word and its line. Correct that cell, or pass
-`--text COLUMN` to load the column as text, where `45` comes before `5`.
+`--text COLUMN` to load the column as text, where `45` comes before `5`. For the same reason,
+`append` refuses a number in digits for a column of words that was loaded without `--text`.
+
+A table that an earlier release loaded keeps its columns' kinds, which `show` prints. If a stray
+cell made one of them text, load the table again.
 
 ## Queries
 

@@ -32,7 +32,10 @@ pub fn load(dir: Path, source: Path?, text_columns: [Text]) -> Int {
   }
 
   for at, edit column in table.manifest.schema.columns {
-    if surveys[at].first_word is not none { column.kind = :text }
+    if surveys[at].first_word is not none {
+      column.kind = :text
+      column.refuses_digits = true
+    }
   }
 
   table.commit()
@@ -86,6 +89,12 @@ fn check_row(columns: [Column], reader: csv.LineReader) {
   for at, column in columns {
     if not column.kind.accepts(reader.row[at]) {
       fail error.other("line {reader.line} of the CSV: {column.name} has to be a number")
+    }
+
+    if column.refuses_digits and value.is_in_digits(reader.row[at]) {
+      var message: LogLine = "line {reader.line} of the CSV: {column.name} can't take a number,"
+      message.add(" since it was loaded as words without --text")
+      fail error.other(message)
     }
   }
 }

@@ -4,7 +4,10 @@ import ./value { Kind, Value }
 // A row as it was loaded, with the text of each cell.
 pub type Cells = List<Text>
 
-pub data Column { name: Text, kind: Kind }
+// A column that's text only because `load` found words in it refuses numbers in digits, since
+// nobody has asked for those to be compared as text.
+pub data Column { name: Text, kind: Kind, refuses_digits: Bool = false }
+
 pub data Schema { columns: List<Column> }
 
 pub fn Schema.find(self, name: Str) -> Size? { @columns.find_where(column => column.name == name) }

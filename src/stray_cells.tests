@@ -1,5 +1,5 @@
 // Cells such as N/A and inf among numbers, which mustn't make those numbers compare as text.
-import server/scenarios { CommandResult, run_command }
+import server/scenarios { CommandResult, run_command, write_file }
 import ./machine { ids, output, refused }
 import ./main
 
@@ -67,6 +67,26 @@ test "numbers that are appended to a column of words aren't compared as text" wi
     )
 
     expect ids("elevation < horizon") == ""
+  })
+}
+
+test "a column of words takes any word, and with --text it takes numbers too" with scenarios {
+  on_machine(() => {
+    _ = output("load t - --text source", "id,source,flag\n1,CasA,ok\n")
+    _ = output("append t -", "id,source,flag\n2,1934,inf\n3,NA,NA\n4,,3C273\n")
+    expect ids("source < '2'") == "2" and ids("flag IS NOT BLANK") == "1 2 3 4"
+  })
+}
+
+// An earlier release loaded the first test's CSV, and took both of its columns for text.
+const guessed_text = embed "guessed_text/"
+
+test "a table that's already loaded keeps its kinds and its answers" with scenarios {
+  on_machine(() => {
+    for (name, contents) in guessed_text { write_file("t/{name}", contents) }
+    _ = output("append t -", "id,elevation,horizon\n5,10,9\n")
+    expect output("show t").lines()[0] == "columns: id (number), elevation (text), horizon (text)"
+    expect ids("elevation < horizon") == "1 3 5" and ids("elevation = 'N/A'") == "2"
   })
 }
 
