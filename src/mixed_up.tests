@@ -1,6 +1,6 @@
 // A table whose files have been mixed up, as by a careless restore, is whole again once they're put
 // back. No command that ran in between may have made that impossible.
-import server/scenarios { read_file_bytes, run_command, write_file }
+import server/scenarios { read_file_bytes, remove_file, run_command, write_file }
 import ./machine { catalog, header, ids, log, output, refused }
 import ./main
 
@@ -40,6 +40,32 @@ test "an append cuts no rows off a file that's under the wrong name" with scenar
     swap_files("t/layout-1/leaf-1", "t/layout-1/leaf-2")
     expect ids("id > 0") == "1 2 3 4 5 6 7 8"
     expect ended == refused("the table's file layout-1/leaf-1 is damaged")
+  })
+}
+
+const lost_manifest = "that folder has a table's files but no manifest: put it back, or remove them"
+
+test "a load doesn't write over a table that has lost its manifest" with scenarios {
+  scenarios.run(main.main, autostart: false, () => {
+    _ = output("load t -", catalog)
+    manifest = contents("t/manifest")
+    remove_file("t/manifest")
+    ended = run_command("load t -", "id\n9\n")
+    write_file("t/manifest", manifest)
+    expect output("query t id>0") == catalog
+    expect ended == refused(lost_manifest)
+  })
+}
+
+test "a load leaves alone whatever is in a first layout that it didn't begin" with scenarios {
+  rows = "the rows of a table whose manifest is lost\n"
+  files: List<(Str, [u8])> = [("t/lock", ""), ("t/layout-0/leaf-0", rows)]
+  scenarios.run(main.main, autostart: false, files: files, () => {
+    for _ in 0..2 {
+      expect run_command("load t -", "id\n1\n") == refused(lost_manifest)
+    }
+
+    expect contents("t/layout-0/leaf-0") == rows.bytes
   })
 }
 
