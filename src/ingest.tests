@@ -43,7 +43,37 @@ test "a table holds just the rows of its CSV" (
 
   expect load("t", "in.csv", with_words) == rows.size and append("t", "in.csv") == rows.size
 
+  expect stored_rows() == rows + rows
+}
+
+fn stored_rows() -> List<Cells> {
   var stored = List<Cells>()
   store.open_to_read("t").file(0).each_block(block => stored.extend(block))
-  expect stored == rows + rows
+  stored
+}
+
+test "wherever a load stops, it can be repeated, or else its table is safe without a manifest" {
+  io.save("first.csv", "id\n1\n")
+  io.save("second.csv", "id\n2\n3\n")
+  start = Fs.changes_tried
+  _ = load("counted", "first.csv", [])
+  changes = each(0..=Fs.changes_tried - start)
+
+  is_power_cut = each(true, false)
+  if is_power_cut { Disk.power_loss_after = changes } else { Fs.failing_changes = [changes] }
+  _ = load("t", "first.csv", []) catch _ {}
+  Fs.failing_changes = []
+  if is_power_cut { Disk.restart(each(0..10)) }
+
+  expected: List<Cells> = if io.exists("t/manifest") {
+    [["1"]]
+  } else {
+    expect load("t", "second.csv", []) == 2
+    [["2"], ["3"]]
+  }
+
+  io.rename("t/manifest", "kept")
+  expect load("t", "second.csv", []) fails _
+  io.rename("kept", "t/manifest")
+  expect stored_rows() == expected
 }

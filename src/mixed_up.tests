@@ -111,6 +111,25 @@ test "whichever files change places, a command leaves every row for when they're
   })
 }
 
+test "with its manifest gone, no command changes a table, at any point in its life" with scenarios {
+  files: List<(Str, [u8])> = [("log", log), ("more.csv", header + "9,W3,1665,50,20\n")]
+  life = ["append t more.csv", "plan t log --min-size 2", "rewrite t --steps 1", "rewrite t"]
+  scenarios.run(main.main, autostart: false, files: files, () => {
+    _ = output("load t -", catalog)
+    for command in life[..each(0..=life.size)] { _ = output(command) }
+    (before, manifest) = (output("query t id>0"), contents("t/manifest"))
+
+    remove_file("t/manifest")
+    for command in ["load t more.csv", "append t more.csv", "plan t log --discard", "rewrite t"] {
+      expect run_command(command).exit_code == 1
+    }
+
+    write_file("t/manifest", manifest)
+    expect output("query t id>0") == before
+    _ = output("verify t")
+  })
+}
+
 test "verify names whichever file has a changed byte" with scenarios {
   with_partial_rewrite(() => {
     path = leaf_files[each(0..leaf_files.size)]
