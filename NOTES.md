@@ -8,8 +8,7 @@
   numbers, as one of only `NaN` or blanks does, so that numbers can be appended to it. If `NA` is a
   country there, it needs `--text`.
 - Should bytes that the manifest doesn't name be kept? They look like what a crash leaves, so they
-  go. That loses rows if a copy made with hard links is appended to. `load` also writes over
-  `layout-0` in a folder that has lost its manifest.
+  go. That loses rows if a copy made with hard links is appended to.
 
 ## Rules that must always hold
 1. Every row lives in exactly one leaf, including rows with blanks.
@@ -22,6 +21,8 @@
 6. The actual savings that are reported are the rows and files that really weren't read.
 7. Numbers written in digits are never compared as text, unless `--text` asked for that, or the
    table was loaded by a release from before this rule.
+8. No command destroys rows that were committed to another table, or to one whose manifest is
+   missing.
 
 ## Other rules
 - A CSV is UTF-8, with commas and a header. One bad row refuses the whole load or append.
@@ -59,6 +60,8 @@
   But a file that's replaced while a command is adding to it is only noticed when it's next read.
 - If any of the files that queries read is missing, cut short or the wrong one, `append` is refused
   and no old layout is removed. Damage inside a block is only found when its rows are read.
+- `load` only writes over `layout-0` if `loading` is beside it. A table that's copied into such a
+  folder isn't safe from that until its next `append`, `plan` or `rewrite`, so empty the folder first.
 - `verify` checks an unfinished rewrite's new files too. `plan --discard` gets rid of a damaged one.
 - A table from any earlier release still works, but an earlier release may not be able to read one
   that this one has written to.

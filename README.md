@@ -66,6 +66,10 @@ The file `manifest` says which bytes of the other files are the table. **Restori
 gives up the rows that were added since.** They look like what a crash leaves, so later commands cut
 them off or remove them without a warning. Back up and restore the whole folder.
 
+If the manifest is lost, `load` refuses the folder, and putting the manifest back restores the
+table. A load that's refused or killed leaves a file named `loading`, and can just be repeated. What
+an earlier release's unfinished load left looks like a table, and has to be removed by hand.
+
 ## What's proved
 
 - **Each row goes to one leaf.** The tree puts each row in exactly one leaf, including rows with
@@ -116,7 +120,8 @@ begins.
   generated commands.
 - That a file gives back the rows that were added to it, and that the checks above notice damage.
 - That files do get skipped, and that the planner takes the best cut (against a slow model).
-- That commands refuse files that have been mixed up, and lose no row for when they're put back.
+- That commands refuse files that have been mixed up or have lost their manifest, and lose no row
+  for when they're put back.
 - That the sample is drawn evenly from every file, and that the same seed gives the same plan.
 - That no row is lost or doubled by a kill, a power cut, a failing disk or two commands at once.
   Those are simulated, with kills and faults between the blocks of a file too, and the real program

@@ -25,6 +25,8 @@ claim never uses files except [
   io.make_folders,
   io.sync,
   leaf_file.LeafFile.add,
+  store.clear_loading,
+  store.mark_loading,
   store.Table.commit,
   store.Table.sweep,
 ]

@@ -69,6 +69,21 @@ test "a load leaves alone whatever is in a first layout that it didn't begin" wi
   })
 }
 
+test "a table that's restored over an unfinished load is safe once it has been written to"
+    with scenarios {
+  scenarios.run(main.main, autostart: false, () => {
+    _ = output("load backup -", catalog)
+    expect run_command("load t -", "id\n1\nx\n").exit_code == 1
+    for name in ["manifest", "layout-0/leaf-0"] {
+      write_file("t/{name}", contents("backup/{name}"))
+    }
+
+    _ = output("append t -", header)
+    remove_file("t/manifest")
+    expect run_command("load t -", "id\n1\n") == refused(lost_manifest)
+  })
+}
+
 // The table has also filled part of both files of layout-2.
 fn with_partial_rewrite(scene: fn()) {
   with_rewritten_table(() => {

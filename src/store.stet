@@ -3,6 +3,9 @@
 //
 // Writers take turns by a lock on the file `lock`. They never touch committed bytes, so readers run
 // beside them. A reader shares a lock on the folder, which only keeps its files from being removed.
+//
+// A load begins its manifest under the name `loading`, before it writes any rows, and commits by
+// renaming it. So rows with neither name beside them are a table's that has lost its manifest.
 import bytes { Bytes }
 import error
 import file_trees
@@ -14,6 +17,7 @@ import ./leaf_file { Damaged, Extent, LeafFile }
 import ./schema { Cells, Schema }
 
 const manifest_name = "manifest"
+const loading_name = "loading"
 const lock_name = "lock"
 
 // Queries read `current` until a rewrite has finished.
@@ -33,7 +37,12 @@ pub data Rewrite { target: Layout, copied: List<Extent> }
 Manifest is Bytes { is_saved = true }
 
 // A table stays locked for as long as it's open.
-pub type Table { pub readonly dir: Path, pub manifest: Manifest, _lock: io.Lock }
+pub type Table {
+  pub readonly dir: Path,
+  pub manifest: Manifest,
+  is_new: Bool = false,
+  _lock: io.Lock,
+}
 
 pub fn open_to_read(dir: Path) -> Table {
   check_exists(dir)
@@ -44,6 +53,8 @@ pub fn open_to_read(dir: Path) -> Table {
 pub fn open_to_write(dir: Path) -> Table {
   check_exists(dir)
   lock = io.lock("{dir}/{lock_name}")
+
+  clear_loading(dir)
 
   // This writer builds on the manifest, and the last may have been killed before that was durable.
   io.sync(dir)
@@ -56,8 +67,14 @@ pub fn create(dir: Path, take manifest: Manifest) -> Table {
   check_unused(dir, manifest.current)  // This keeps the lock file out of someone else's folder.
   lock = io.lock("{dir}/{lock_name}")
   check_unused(dir, manifest.current)
-  Table { dir, manifest, _lock: lock }
+  mark_loading(dir)
+  Table { dir, manifest, is_new: true, _lock: lock }
 }
+
+fn mark_loading(dir: Path) { io.save("{dir}/{loading_name}", "") }
+
+// A table that was restored over an unfinished load has both names.
+fn clear_loading(dir: Path) { io.remove("{dir}/{loading_name}", durable: false) }
 
 // Takes in new rows, which don't count until they're committed.
 pub fn Table.add(edit self, rows: [Cells]) {
@@ -68,7 +85,9 @@ pub fn Table.add(edit self, rows: [Cells]) {
 pub fn Table.commit(self) {
   var payload = List<u8>()
   bytes.encode_deep_to(@manifest, edit payload)
-  io.save("{@dir}/{manifest_name}", frame.wrap(payload, manifest_name))
+  name = if @is_new { loading_name } else { manifest_name }
+  io.save("{@dir}/{name}", frame.wrap(payload, manifest_name))
+  if @is_new { io.rename("{@dir}/{name}", "{@dir}/{manifest_name}") }
 }
 
 // Removes the layouts that the manifest no longer names.
@@ -126,9 +145,10 @@ fn check_exists(dir: Path) {
 fn check_unused(dir: Path, first: Layout) {
   names = io.list_names(dir)
   if names.has(manifest_name) { fail error.other("there's already a table in that folder") }
-  if not names.all(
-    name => name == lock_name or name == first.folder_name() or file_trees.is_unfinished(name)
-  ) {
-    fail error.other("that folder isn't empty")
+  for name in names {
+    if name == lock_name or name == loading_name or file_trees.is_unfinished(name) { continue }
+    if name == first.folder_name() and names.has(loading_name) { continue }
+    if layout.number_in(name) is none { fail error.other("that folder isn't empty") }
+    fail error.other("that folder has a table's files but no manifest: put it back, or remove them")
   }
 }
