@@ -1,7 +1,9 @@
 // A copy that's made by `cp -al` shares its files with the original, and each has to keep its rows.
 import file_details
 import io
-import server/scenarios { main_host }
+import server/scenarios {
+  check_all_or_nothing, check_concurrent, main_host, remove_file, write_file,
+}
 import ./machine { output }
 import ./main
 
@@ -53,5 +55,82 @@ test "a rewrite that was partly done can be finished in both" with scenarios {
     _ = output("append a -", "id\n5\n6\n")
     for command in ["rewrite a", "rewrite b"] { _ = output(command) }
     expect ids_in("a") == [1, 2, 3, 4, 5, 6] and ids_in("b") == [1, 2, 3, 4]
+  })
+}
+
+type Action = append | plan | step | finish | link
+
+// In each round, every table takes one action.
+type Rounds = List<[Action; 3]> where it.size <= 4
+
+test "every copy keeps just its own rows, whatever is done to the others" (rounds: Rounds)
+    with scenarios {
+  set_time_limit(120s)
+  with_table(() => {
+    for command in ["plan a log --min-size 1", "rewrite a --steps 1 --step-rows 1"] {
+      _ = output(command)
+    }
+
+    for name in ["t0", "t1"] { link_copy("a", "./{name}") }
+    var tables: List<List<Int>> = [[1, 2, 3, 4], [1, 2, 3, 4]], last_id = 4
+    for actions in rounds {
+      for at in 0..tables.size {
+        match actions[at % 3] {
+          :append => {
+            last_id += 1
+            _ = output("append t{at} -", "id\n{last_id}\n")
+            tables[at].push(last_id)
+          }
+          :plan => _ = output("plan t{at} log --min-size 1 --discard")
+          :step => _ = output("rewrite t{at} --steps 1 --step-rows 1")
+          :finish => _ = output("rewrite t{at}")
+          :link => {
+            link_copy("./t{at}", "./t{tables.size}")
+            tables.push(tables[at])
+          }
+        }
+      }
+    }
+
+    expect ids_in("a") == [1, 2, 3, 4]
+    _ = output("append a -", "id\n99\n")
+    _ = output("rewrite a")
+    for at, ids in tables { expect ids_in("t{at}") == ids }
+  })
+}
+
+const both_tables: List<Text> = ["query a id>0", "query b id>0"]
+
+test "a table and its copy can be added to at once, even if they don't share a lock"
+    with scenarios {
+  with_table(() => {
+    link_copy("a", "b")
+    remove_file("b/lock")
+    if each(false, true) { _ = output("append a -", "id\n5\n") }
+    write_file("one.csv", "id\n6\n7\n")
+    write_file("other.csv", "id\n8\n")
+    (first, second) = each(("a", "b"), ("b", "a"))
+    check_concurrent("append {first} one.csv", "append {second} other.csv", reads: both_tables)
+    for name in ["a", "b"] { expect ids_in(name)[..4] == [1, 2, 3, 4] }
+  })
+}
+
+test "whatever fails in an append to a copy, both tables keep their rows" with scenarios {
+  set_time_limit(120s)
+  with_table(() => {
+    link_copy("a", "b")
+    _ = output("append a -", "id\n5\n6\n")
+    check_all_or_nothing("append b -", "id\n7\n", reads: both_tables)
+    expect ids_in("a") == [1, 2, 3, 4, 5, 6]
+  })
+}
+
+test "a copy of an unfinished load can be loaded too" with scenarios {
+  with_table(() => {
+    for name in ["loading", "layout-0/leaf-0"] { write_file("killed/{name}", "") }
+    link_copy("killed", "copy")
+    _ = output("load killed -", "id\n1\n2\n")
+    _ = output("load copy -", "id\n3\n")
+    expect ids_in("killed") == [1, 2] and ids_in("copy") == [3]
   })
 }

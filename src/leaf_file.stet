@@ -1,5 +1,6 @@
 // A leaf's file, which is a run of blocks of rows. Blocks are only ever added at its end.
 import bytes { Bytes }
+import file_details
 import io
 import xxh
 import ./frame
@@ -59,6 +60,11 @@ pub fn LeafFile.add(self, rows: [Cells]) -> Extent {
 
   // Nothing is cut off a file until it's known to be the right one.
   claim before io.File.resize(_, _) { LeafFile.check_seal(self) returned _ }
+
+  // Nor if it has another name, under which those bytes may be another table's rows.
+  claim before io.File.resize(_, _) {
+    last file_details.metadata_of<io.File> returned details and details.links == 1
+  }
 
   // All that the new extent takes in was written, and then synced.
   claim if succeeds {
