@@ -7,8 +7,6 @@
 - What is a column that has only words such as `N/A` and `inf`, and no digits? It's taken to hold
   numbers, as one of only `NaN` or blanks does, so that numbers can be appended to it. If `NA` is a
   country there, it needs `--text`.
-- Should bytes that the manifest doesn't name be kept? They look like what a crash leaves, so they
-  go. That loses rows if a copy made with hard links is appended to.
 
 ## Rules that must always hold
 1. Every row lives in exactly one leaf, including rows with blanks.

@@ -70,6 +70,10 @@ If the manifest is lost, `load` refuses the folder, and putting the manifest bac
 table. A load that's refused or killed leaves a file named `loading`, and can just be repeated. What
 an earlier release's unfinished load left looks like a table, and has to be removed by hand.
 
+A copy that's made with hard links, as by `cp -al`, is a table of its own. When one of the two adds
+to a file that the other has already added to, it first takes its own copy of that file, which needs
+time and disk space. Don't write to either with an earlier release.
+
 ## What's proved
 
 - **Each row goes to one leaf.** The tree puts each row in exactly one leaf, including rows with
@@ -90,8 +94,8 @@ an earlier release's unfinished load left looks like a table, and has to be remo
   each file to its end, and passes only if every row is in its own leaf.
 - **Nothing is thrown away unchecked.** The clean-up never removes a layout that's in the saved
   manifest, and removes none until the files that queries read have passed the check of their seals.
-  A file's leftover tail is only cut off after the same check. That this check notices a wrong file
-  is only tested.
+  A file's leftover tail is only cut off after the same check, and after the file is seen to have no
+  other hard link. That the check notices a wrong file is only tested.
 - **A query's savings are real.** The files and rows that it counts as skipped are just those that
   it didn't read. Its prediction is the sample's share of the same leaves, and shares are rounded
   down.
@@ -122,6 +126,8 @@ begins.
 - That files do get skipped, and that the planner takes the best cut (against a slow model).
 - That commands refuse files that have been mixed up or have lost their manifest, and lose no row
   for when they're put back.
+- That a table and its hard-linked copies each keep their rows, which includes that a shared file is
+  copied whole before it's replaced.
 - That the sample is drawn evenly from every file, and that the same seed gives the same plan.
 - That no row is lost or doubled by a kill, a power cut, a failing disk or two commands at once.
   Those are simulated, with kills and faults between the blocks of a file too, and the real program

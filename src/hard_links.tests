@@ -1,9 +1,7 @@
 // A copy that's made by `cp -al` shares its files with the original, and each has to keep its rows.
 import file_details
 import io
-import server/scenarios {
-  check_all_or_nothing, check_concurrent, main_host, remove_file, write_file,
-}
+import server/scenarios { check_all_or_nothing, check_concurrent, main_host, write_file }
 import ./machine { output }
 import ./main
 
@@ -105,7 +103,7 @@ test "a table and its copy can be added to at once, even if they don't share a l
     with scenarios {
   with_table(() => {
     link_copy("a", "b")
-    remove_file("b/lock")
+    main_host().run_function(() => io.remove("b/lock"))
     if each(false, true) { _ = output("append a -", "id\n5\n") }
     write_file("one.csv", "id\n6\n7\n")
     write_file("other.csv", "id\n8\n")

@@ -82,7 +82,7 @@ pub fn Layout.place(self, schema: Schema, rows: [Cells]) -> List<List<Size>> {
 pub fn Layout.add(edit self, dir: Path, schema: Schema, rows: [Cells]) {
   spec splits = old @plan.tree.splits
   claim @number == old @number and @plan == old @plan
-  claim never uses files except [io.make_folders, Layout.add_to_leaf]
+  claim never uses files except [io.make_folders, io.sync, Layout.add_to_leaf]
 
   // A leaf's file gets just the rows that belong there, and gets them once.
   claim before Layout.add_to_leaf(_, to, leaf, added) {
@@ -105,7 +105,9 @@ pub fn Layout.add(edit self, dir: Path, schema: Schema, rows: [Cells]) {
     prove rows_for(leaf_of(splits, schema.row_of(cells)), splits, schema, rows).has(cells)
   }
 
-  io.make_folders("{dir}/{@folder_name()}")
+  folder: Path = "{dir}/{@folder_name()}"
+  io.make_folders(folder)
+  io.sync(folder)  // The last writer may have replaced a file, and died before that was durable.
   for leaf, members in leaves {
     invariant @number == old @number and @plan == old @plan
     invariant every Layout.add_to_leaf(_, _, earlier, _) returned _ { earlier < leaf }

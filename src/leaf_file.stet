@@ -49,6 +49,8 @@ pub fn LeafFile.add(self, rows: [Cells]) -> Extent {
   claim never uses files except [
     files.read,
     io.open_to_write,
+    io.save_with,
+    io.File.lock,
     io.File.resize,
     io.File.write_at,
     io.File.sync,
@@ -58,10 +60,13 @@ pub fn LeafFile.add(self, rows: [Cells]) -> Extent {
     file.name == @path.display() and at == @extent.bytes
   }
 
-  // Nothing is cut off a file until it's known to be the right one.
+  // No file is cut or replaced until it's known to be the right one.
   claim before io.File.resize(_, _) { LeafFile.check_seal(self) returned _ }
+  claim before io.save_with(path, _, _) {
+    identical(path, @path) and LeafFile.check_seal(self) returned _
+  }
 
-  // Nor if it has another name, under which those bytes may be another table's rows.
+  // Nothing is cut off a file that has another name, where it may be another table's rows.
   claim before io.File.resize(_, _) {
     last file_details.metadata_of<io.File> returned details and details.links == 1
   }
@@ -77,14 +82,7 @@ pub fn LeafFile.add(self, rows: [Cells]) -> Extent {
     }
   }
 
-  file = io.open_to_write(@path, create: @extent.bytes == 0)
-  size = file.size()
-  if size < @extent.bytes { fail Damaged { label: @label } }
-  if size > @extent.bytes {
-    _ = @check_seal()
-    file.resize(@extent.bytes)
-  }
-
+  file = @open_trimmed()
   var blocks = List<u8>(), grown = @extent
   for chunk in rows.chunks(rows_per_block) {
     invariant grown.rows + _rest.remaining().sum(left => left.size) == @extent.rows + rows.size
@@ -98,6 +96,31 @@ pub fn LeafFile.add(self, rows: [Cells]) -> Extent {
   file.write_at(@extent.bytes, blocks)
   file.sync()
   grown
+}
+
+// Returns the file, locked and with nothing after the extent.
+//
+// A hard link may have put it in a copy of this table too. Adding to its end harms neither, but
+// what follows the extent may be the other's rows. So this table then leaves the file to the other,
+// and takes a copy of its own part.
+fn LeafFile.open_trimmed(self) -> io.File {
+  claim if succeeds { result.name == @path.display() }
+
+  loop {
+    file = io.open_to_write(@path, create: @extent.bytes == 0)
+    file.lock()  // The two tables needn't have the same lock file.
+    size = file.size()
+    if size < @extent.bytes { fail Damaged { label: @label } }
+    if size == @extent.bytes { return file }
+
+    _ = @check_seal()
+    if file_details.metadata_of(file).links == 1 {
+      file.resize(@extent.bytes)
+      return file
+    }
+
+    io.save_with(@path, add => file.read_with(max_bytes: @extent.bytes, f: add))
+  }
 }
 
 // Fails unless these are the blocks that were committed, and not those of another table, or of a
