@@ -1,0 +1,52 @@
+// A table that several users write to.
+import file_details
+import io
+import server/scenarios { main_host }
+import ./machine { catalog, header, ids, log, output }
+import ./main
+
+fn with_table(umask: Int, scene: fn()) {
+  files: List<(Str, [u8])> = [("log", log), ("more.csv", header + "9,W3,1665,50,20\n")]
+  scenarios.run(main.main, autostart: false, files: files, () => {
+    set_umask(umask)
+    _ = output("load t -", catalog)
+    scene()
+  })
+}
+
+fn set_umask(umask: Int) {
+  main_host().edit_disk(disk => { disk.default_umask = umask })
+}
+
+fn path_of(name: Str) -> Path {
+  table: Path = "t"
+  table.inside(name) else panic("that's in the table")
+}
+
+// The mode of everything in the table's folder, by name.
+fn modes() -> Map<Text, Int> {
+  main_host().run_function(() => Map.of(io.walk("t", _ => true), entry => {
+    details = file_details.metadata(path_of(entry.name), follow: false) else panic("it was listed")
+    (entry.name, details.mode)
+  }))
+}
+
+// The fake disk only enforces an owner's rights, so this cuts those down to everyone else's.
+fn act_as_colleague() {
+  for name, mode in modes() {
+    main_host().run_function(() => file_details.chmod(path_of(name), (mode & 0o7) * 0o111))
+  }
+}
+
+const changes = ["append t more.csv", "plan t log --min-size 2", "rewrite t --steps 1", "rewrite t"]
+
+test "a colleague can change a table that was loaded with umask 000" with scenarios {
+  with_table(0o000, () => {
+    for command in changes {
+      act_as_colleague()
+      _ = output(command)
+    }
+
+    expect ids("source = 'W3'") == "8 9"
+  })
+}
