@@ -50,3 +50,40 @@ test "a colleague can change a table that was loaded with umask 000" with scenar
     expect ids("source = 'W3'") == "8 9"
   })
 }
+
+fn expect_modes_from(umask: Int) {
+  for name, mode in modes() {
+    is_folder = name.starts_with("layout-") and not name.has('/')
+    expect (name, mode) == (name, (if is_folder { 0o777 } else { 0o666 }) & ~umask)
+  }
+}
+
+test "all that's in a table is shared just as far as the umask says" with scenarios {
+  umask = each(0o000, 0o002, 0o007, 0o022, 0o077)
+  with_table(
+    umask,
+    () => for command in changes {
+      expect_modes_from(umask)
+      _ = output(command)
+      expect_modes_from(umask)
+    },
+  )
+}
+
+test "a writer with a private umask doesn't take the lock or the manifest for its own"
+    with scenarios {
+  with_table(0o000, () => {
+    if each(false, true) { main_host().run_function(() => io.remove("t/lock")) }
+    set_umask(0o077)
+    _ = output("append t more.csv")
+    expect_modes_from(0o000)
+  })
+}
+
+test "a colleague needn't own a table's files, or be in their group" with scenarios {
+  with_table(0o000, () => {
+    main_host().edit_disk(disk => { (disk.user, disk.group) = (1001, 1001) })
+    for command in changes { _ = output(command) }
+    expect_modes_from(0o000)
+  })
+}
