@@ -7,6 +7,8 @@
 - What is a column that has only words such as `N/A` and `inf`, and no digits? It's taken to hold
   numbers, as one of only `NaN` or blanks does, so that numbers can be appended to it. If `NA` is a
   country there, it needs `--text`.
+- Should a rewrite's new files take their permissions from the old ones? They follow the umask of
+  whoever runs it, so a colleague with umask 022 leaves files that the others can't add to.
 
 ## Rules that must always hold
 1. Every row lives in exactly one leaf, including rows with blanks.
@@ -53,6 +55,7 @@
   new files is a step of its own.
 - Commands that write take turns, and queries run beside them. Old files wait up to 10 seconds for
   their readers, and are otherwise left for the next `plan` or `rewrite` to remove.
+- A lock file that's missing is made again with the manifest's permissions.
 - A file from another table, or from a copy of this one that has gone its own way, counts as
   damaged. A rewrite copies nothing from it or to it, and goes on once it's put right.
   But a file that's replaced while a command is adding to it is only noticed when it's next read.

@@ -74,6 +74,15 @@ A copy that's made with hard links, as by `cp -al`, is a table of its own. When 
 to a file that the other has already added to, it first takes its own copy of that file, which needs
 time and disk space. Don't write to either with an earlier release.
 
+To share a table, load it with a umask such as 000, or 002 in a group's setgid folder, or open up
+all of it later with `chmod -R`. Whoever may write its folders and files can then `append`, `plan`
+and `rewrite`, and they take turns. A rewrite's new files follow the umask of whoever runs it, so
+every writer should use that umask. In a table that an earlier release loaded, the file `lock` is
+private, so its owner has to give it the manifest's mode and group once:
+
+    chmod --reference=obs/manifest obs/lock
+    chgrp --reference=obs/manifest obs/lock
+
 ## What's proved
 
 - **Each row goes to one leaf.** The tree puts each row in exactly one leaf, including rows with
@@ -128,6 +137,7 @@ begins.
   for when they're put back.
 - That a table and its hard-linked copies each keep their rows, which includes that a shared file is
   copied whole before it's replaced.
+- That a colleague can write to a shared table. That's by its files' modes, on a simulated disk.
 - That the sample is drawn evenly from every file, and that the same seed gives the same plan.
 - That no row is lost or doubled by a kill, a power cut, a failing disk or two commands at once.
   Those are simulated, with kills and faults between the blocks of a file too, and the real program

@@ -52,7 +52,7 @@ pub fn open_to_read(dir: Path) -> Table {
 
 pub fn open_to_write(dir: Path) -> Table {
   check_exists(dir)
-  lock = io.lock("{dir}/{lock_name}")
+  lock = take_turn(dir)
 
   clear_loading(dir)
 
@@ -65,10 +65,22 @@ pub fn open_to_write(dir: Path) -> Table {
 pub fn create(dir: Path, take manifest: Manifest) -> Table {
   io.make_folders(dir)
   check_unused(dir, manifest.current)  // This keeps the lock file out of someone else's folder.
-  lock = io.lock("{dir}/{lock_name}")
+  lock = take_turn(dir)
   check_unused(dir, manifest.current)
   mark_loading(dir)
   Table { dir, manifest, is_new: true, _lock: lock }
+}
+
+fn take_turn(dir: Path) -> io.Lock {
+  claim never uses files except [io.create_new, io.lock]
+
+  // Left to itself, `io.lock` would make a file that no other user may lock.
+  path: Path = "{dir}/{lock_name}"
+  _ = io.create_new(
+    path,
+    replacing: "{dir}/{manifest_name}",
+  ) catch io.Error { reason: :exists, .. } {}
+  io.lock(path)
 }
 
 fn mark_loading(dir: Path) { io.save("{dir}/{loading_name}", "") }

@@ -29,6 +29,19 @@ expect_exit 2 "$PROGRAM" load
 expect_exit 0 "$PROGRAM" --help
 expect_text out usage
 
+# Everyone may write all of a table that's loaded with umask 000.
+(umask 000; "$PROGRAM" load shared in.csv)
+test -z "$(find shared ! -perm -666)"
+
+# A copy that's made with hard links goes its own way.
+cp -al table linked
+printf 'id,freq\n4,327\n' | "$PROGRAM" append table -
+printf 'id,freq\n5,610\n6,611\n' | "$PROGRAM" append linked -
+expect_exit 0 "$PROGRAM" verify table
+expect_text out 'verified 4 rows'
+expect_exit 0 "$PROGRAM" verify linked
+expect_text out 'verified 5 rows'
+
 # A query that's stuck behind a full pipe keeps its files, and doesn't hold up a rewrite.
 { echo id; seq 200000; } > long.csv
 echo 'id < 50000' > log
