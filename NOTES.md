@@ -9,6 +9,8 @@
   country there, it needs `--text`.
 - Should a rewrite's new files take their permissions from the old ones? They follow the umask of
   whoever runs it, so a colleague with umask 022 leaves files that the others can't add to.
+- May a writer who can't keep the manifest's group change who has access to it? No, so one outside
+  that group is refused if it has an ACL or a mode such as 0646, even though they may write it.
 
 ## Rules that must always hold
 1. Every row lives in exactly one leaf, including rows with blanks.

@@ -75,13 +75,16 @@ to a file that the other has already added to, it first takes its own copy of th
 time and disk space. Don't write to either with an earlier release.
 
 To share a table, load it with a umask such as 000, or 002 in a group's setgid folder, or open up
-all of it later with `chmod -R`. Whoever may write its folders and files can then `append`, `plan`
+all of it later with `chmod -R a+rwX`. Whoever may write its folders and files can then `append`, `plan`
 and `rewrite`, and they take turns. A rewrite's new files follow the umask of whoever runs it, so
 every writer should use that umask. In a table that an earlier release loaded, the file `lock` is
 private, so its owner has to give it the manifest's mode and group once:
 
     chmod --reference=obs/manifest obs/lock
     chgrp --reference=obs/manifest obs/lock
+
+A writer who isn't in the manifest's group is refused if that file has an ACL, or gives its group
+other rights than everyone else, as after `chmod o+w` alone. Saving it would change who has access.
 
 ## What's proved
 

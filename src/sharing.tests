@@ -1,8 +1,8 @@
 // A table that several users write to.
 import file_details
 import io
-import server/scenarios { main_host }
-import ./machine { catalog, header, ids, log, output }
+import server/scenarios { main_host, run_command }
+import ./machine { catalog, header, ids, log, output, refused }
 import ./main
 
 fn with_table(umask: Int, scene: fn()) {
@@ -85,5 +85,14 @@ test "a colleague needn't own a table's files, or be in their group" with scenar
     main_host().edit_disk(disk => { (disk.user, disk.group) = (1001, 1001) })
     for command in changes { _ = output(command) }
     expect_modes_from(0o000)
+  })
+}
+
+test "a colleague is refused if saving the manifest would change who has access" with scenarios {
+  with_table(0o000, () => {
+    main_host().run_function(() => file_details.chmod("t/manifest", 0o646))
+    main_host().edit_disk(disk => { (disk.user, disk.group) = (1001, 1001) })
+    expect run_command("append t more.csv") == refused(`"t/manifest": access is denied`)
+    expect output("query t id>0") == catalog and modes()["manifest"] == 0o646
   })
 }
