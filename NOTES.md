@@ -64,9 +64,10 @@
 - If any of the files that queries read is missing, cut short or the wrong one, `append` is refused
   and no old layout is removed. Damage inside a block is only found when its rows are read.
 - `load` only writes over `layout-0` if `loading` is beside it. A table that's copied into such a
-  folder isn't safe from that until its next `append`, `plan` or `rewrite`, so empty the folder first.
+  folder isn't safe from that until its next `append`, `plan` or `rewrite`, so empty it first.
+- Whatever is named `layout-N` in a table's folder is taken to be that table's. Another table's
+  manifest that counts no rows can't be told from an older one, so restoring it gives up the rows.
 - `verify` checks an unfinished rewrite's new files too. `plan --discard` gets rid of a damaged one.
-- A table from any earlier release still works, but an earlier release may not be able to read one
-  that this one has written to.
+- A table from any earlier release still works.
 - Until a rewrite gives a table from the first release its seals, another table's file with blocks
   of the same sizes is read as its own, and passes `verify`.

@@ -48,7 +48,8 @@ refuses the CSV, and names the column's first such word and its line. Correct th
 `append` refuses a number in digits for a column of words that was loaded without `--text`.
 
 A table that an earlier release loaded keeps its columns' kinds, which `show` prints. If a stray
-cell made one of them text, load the table again.
+cell made one of them text, load the table again. An earlier release can't read a table that this
+one has written to, and calls its manifest damaged.
 
 ## Queries
 
@@ -75,10 +76,10 @@ to a file that the other has already added to, it first takes its own copy of th
 time and disk space. Don't write to either with an earlier release.
 
 To share a table, load it with a umask such as 000, or 002 in a group's setgid folder, or open up
-all of it later with `chmod -R a+rwX`. Whoever may write its folders and files can then `append`, `plan`
-and `rewrite`, and they take turns. A rewrite's new files follow the umask of whoever runs it, so
-every writer should use that umask. In a table that an earlier release loaded, the file `lock` is
-private, so its owner has to give it the manifest's mode and group once:
+all of it later with `chmod -R a+rwX`. Whoever may write its folders and files can then `append`,
+`plan` and `rewrite`, and they take turns. A rewrite's new files follow the umask of whoever runs
+it, so every writer should use that umask. In a table that an earlier release loaded, the file
+`lock` is private, so its owner has to give it the manifest's mode and group once:
 
     chmod --reference=obs/manifest obs/lock
     chgrp --reference=obs/manifest obs/lock
@@ -94,12 +95,13 @@ other rights than everyone else, as after `chmod o+w` alone. Saving it would cha
 - **A query misses nothing.** It reads to the end of every file in which a matching row could
   belong. Of the rows that it reads, it hands on just those that match, once each. Reading only the
   columns that a query or the tree asks about changes no answer, and no row's leaf.
-- **Numbers compare exactly.** Two numbers that are accepted compare as the decimals that were
-  written, whatever their length, exponent or spelling, and lie between the two infinities.
+- **Numbers compare exactly.** Two numbers in digits that are accepted compare as the decimals that
+  were written, whatever their length, exponent or spelling, and lie between the two infinities.
 - **No cut is too small.** A plan with any cuts has at least the minimum size of the sample in every
   leaf, and its count for each leaf is right. That's because each cut is checked as it's accepted.
 - **Until its switch, a rewrite saves no change to the layout that queries read.** Adding to a file
-  never overwrites or cuts off the bytes that the manifest counts, and syncs what it wrote. A step
+  never overwrites or cuts off the bytes that the manifest counts, and syncs what it wrote. It may
+  replace a hard-linked file by a copy, and that the copy has those bytes is only tested. A step
   adds only the rows that it has just read, and saves progress that counts as many rows as the new
   files do.
 - **The switch comes only after `verify`'s check** has passed on the new files. That check reads
@@ -134,12 +136,13 @@ begins.
   printed, including `report`'s totals and `explain`'s reasons. Whole answers are compared with
   SQLite's on 300,000 rows. Answers and exact savings are compared with a plain list's, over
   generated commands.
+- That numbers in digits are never compared as text without `--text`, over generated loads and
+  appends.
 - That a file gives back the rows that were added to it, and that the checks above notice damage.
 - That files do get skipped, and that the planner takes the best cut (against a slow model).
 - That commands refuse files that have been mixed up or have lost their manifest, and lose no row
   for when they're put back.
-- That a table and its hard-linked copies each keep their rows, which includes that a shared file is
-  copied whole before it's replaced.
+- That a table and its hard-linked copies each keep their rows.
 - That a colleague can write to a shared table. That's by its files' modes, on a simulated disk.
 - That the sample is drawn evenly from every file, and that the same seed gives the same plan.
 - That no row is lost or doubled by a kill, a power cut, a failing disk or two commands at once.

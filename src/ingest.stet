@@ -43,8 +43,8 @@ pub fn load(dir: Path, source: Path?, text_columns: [Text]) -> Int {
 }
 
 // What a column has had so far. A word is a cell that's neither a number nor blank.
-data Survey { has_digits: Bool = false, first_word: Word? = none }
-data Word { cell: Text, line: Int }
+data Survey { has_digits: Bool = false, first_word: PlacedCell? = none }
+data PlacedCell { cell: Text, line: Int }
 
 // Takes in the reader's row, and fails if a column now has both digits and a word.
 fn survey_row(edit surveys: [Survey], columns: [Column], reader: csv.LineReader) {
@@ -55,7 +55,7 @@ fn survey_row(edit surveys: [Survey], columns: [Column], reader: csv.LineReader)
       survey.has_digits = true
     } else if survey.first_word is none and not Kind.number.accepts(cell) {
       line = reader.line + reader.row[..at].sum(earlier => earlier.count("\n"))
-      survey.first_word = Word { cell, line }
+      survey.first_word = PlacedCell { cell, line }
     }
 
     if survey.has_digits and survey.first_word is some(word) {

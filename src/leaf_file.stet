@@ -67,8 +67,10 @@ pub fn LeafFile.add(self, rows: [Cells]) -> Extent {
   }
 
   // Nothing is cut off a file that has another name, where it may be another table's rows.
-  claim before io.File.resize(_, _) {
-    last file_details.metadata_of<io.File> returned details and details.links == 1
+  claim before io.File.resize(cut, _) {
+    last file_details.metadata_of<io.File>(seen) returned details
+      and seen.name == cut.name
+      and details.links == 1
   }
 
   // All that the new extent takes in was written, and then synced.

@@ -53,7 +53,6 @@ pub fn open_to_read(dir: Path) -> Table {
 pub fn open_to_write(dir: Path) -> Table {
   check_exists(dir)
   lock = take_turn(dir)
-
   clear_loading(dir)
 
   // This writer builds on the manifest, and the last may have been killed before that was durable.
@@ -74,12 +73,11 @@ pub fn create(dir: Path, take manifest: Manifest) -> Table {
 fn take_turn(dir: Path) -> io.Lock {
   claim never uses files except [io.create_new, io.lock]
 
-  // Left to itself, `io.lock` would make a file that no other user may lock.
+  // Left to itself, `io.lock` would make a file that no other user may lock. This one gets the
+  // manifest's permissions, or the umask's if there's no manifest yet.
   path: Path = "{dir}/{lock_name}"
-  _ = io.create_new(
-    path,
-    replacing: "{dir}/{manifest_name}",
-  ) catch io.Error { reason: :exists, .. } {}
+  manifest: Path = "{dir}/{manifest_name}"
+  _ = io.create_new(path, replacing: manifest) catch io.Error { reason: :exists, .. } {}
   io.lock(path)
 }
 
