@@ -1,16 +1,10 @@
 # Notes
 
 ## Open questions
-- May `append` add a number in digits to a column that's text only because `load` found words in it?
-  It's refused, since the number would be compared as text without `--text` (rule 7). So a column of
-  names that later gets a source called `1934` has to be loaded again with `--text`.
-- What is a column that has only words such as `N/A` and `inf`, and no digits? It's taken to hold
-  numbers, as one of only `NaN` or blanks does, so that numbers can be appended to it. If `NA` is a
-  country there, it needs `--text`.
-- Should a rewrite's new files take their permissions from the old ones? They follow the umask of
-  whoever runs it, so a colleague with umask 022 leaves files that the others can't add to.
-- May a writer who can't keep the manifest's group change who has access to it? No, so one outside
-  that group is refused if it has an ACL or a mode such as 0646, even though they may write it.
+- May `--set` give a column of numbers an infinity? It takes only the numbers that a query can
+  spell, so `inf` and `-inf` are refused, as `NaN` is.
+- Should `delete` and `update` be refused if a file that they don't need is damaged, as `append` is?
+  They go ahead and succeed, with a warning that the old files stay until that one is put right.
 
 ## Rules that must always hold
 1. Every row lives in exactly one leaf, including rows with blanks.
@@ -25,6 +19,10 @@
    table was loaded by a release from before this rule.
 8. No command destroys rows that were committed to another table, or to one whose manifest is
    missing.
+9. A `delete` or an `update` happens wholly or not at all, even through a power cut. A query beside
+   it sees all of the change or none.
+10. A row that doesn't match a `delete` or an `update` is never lost, doubled or changed.
+11. A deleted row or an old value never comes back, even when a rewrite that was under way finishes.
 
 ## Other rules
 - A CSV is UTF-8, with commas and a header. One bad row refuses the whole load or append.
@@ -32,6 +30,8 @@
   even at the end of the file.
 - Cells come back as they were loaded, but rows come back in the order of the files.
 - `append` needs the same header, and can't change a column's kind.
+- A column of words takes no number in digits, from `append` or `update`, unless it was loaded with
+  `--text`. A column that has only words such as `N/A` and `inf` holds numbers.
 - A cell that's empty or only white space is blank in any column. So `= ''` matches nothing.
 - Infinities of one sign are equal. A query can't spell one: `inf` there is a column's name.
 - As with SQL's NULL, a blank matches neither `NOT (elevation < 30)` nor `flag != 0`.
@@ -55,16 +55,33 @@
 - A new plan replaces one that hasn't begun, and needs `--discard` to replace one that has.
 - A step copies whole blocks of up to 1,000 rows, so it may go over `--step-rows`. The switch to the
   new files is a step of its own.
-- Commands that write take turns, and queries run beside them. Old files wait up to 10 seconds for
-  their readers, and are otherwise left for the next `plan` or `rewrite` to remove.
+- `delete` and `update` take the rows that `query` would have given just before. Each counts once,
+  even if it already had the new values, and no match is a success.
+- `update` with no `--set` exits with 2. A bad value, column or condition, or a column that's set
+  twice, exits with 1, even if no row matches.
+- An updated row goes to the end of the leaf where it now belongs. One whose cells are already
+  written just as `--set` has them stays where it is. The tree and its predictions don't change, so
+  a leaf may end up small or empty, and so may the table.
+- `delete` and `update` look for matches only in the files that the query would read, and write only
+  those that lose or gain a row. Their memory doesn't grow with the number of matches.
+- They need those files, in an unfinished rewrite too, and read all of each before they write any.
+  If one is damaged they exit with 1. Before they write over what a killed command left, they also
+  check the seals of all the files that queries read.
+- A rewrite keeps its plan and its progress through them. Its count of copied rows falls by the
+  copied rows that were deleted or changed, and it copies the changed ones again.
+- Commands that write take turns, and queries run beside them. Old files wait up to 10 seconds in
+  all for their readers, and are otherwise left for the next `delete`, `update`, `plan` or `rewrite`
+  to remove. What a killed `append` or `update` added to a file's end goes when it next gains a row.
+- New files follow their writer's umask. A writer who can't keep the manifest's access as it is gets
+  refused, even if they may write it.
 - A lock file that's missing is made again with the manifest's permissions.
 - A file from another table, or from a copy of this one that has gone its own way, counts as
   damaged. A rewrite copies nothing from it or to it, and goes on once it's put right.
   But a file that's replaced while a command is adding to it is only noticed when it's next read.
 - If any of the files that queries read is missing, cut short or the wrong one, `append` is refused
-  and no old layout is removed. Damage inside a block is only found when its rows are read.
+  and no old file is removed. Damage inside a block is only found when its rows are read.
 - `load` only writes over `layout-0` if `loading` is beside it. A table that's copied into such a
-  folder isn't safe from that until its next `append`, `plan` or `rewrite`, so empty it first.
+  folder isn't safe from that until a command next writes to it, so empty it first.
 - Whatever is named `layout-N` in a table's folder is taken to be that table's. Another table's
   manifest that counts no rows can't be told from an older one, so restoring it gives up the rows.
 - `verify` checks an unfinished rewrite's new files too. `plan --discard` gets rid of a damaged one.
