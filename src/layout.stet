@@ -1,6 +1,7 @@
 // One arrangement of a table's rows: a tree, and a folder with a file for each of its leaves.
 part proofs/layout
 
+import file_trees
 import io
 import ./condition { Row }
 import ./leaf_file { Extent, LeafFile }
@@ -8,10 +9,14 @@ import ./planner { Plan }
 import ./schema { Cells, Schema }
 import ./tree { Split, leaf_of, positions_in }
 
-pub data Layout { number: Size, plan: Plan, extents: List<Extent> }
+// A file can't lose rows, so a leaf that does gets a new version of it, under another name.
+// `versions` is empty until that first happens.
+pub data Layout { number: Size, plan: Plan, extents: List<Extent>, versions: List<Size> = [] }
   where extents.size == plan.tree.leaf_count() and extents.size == plan.sampled.size
 
 const folder_prefix = "layout-"
+const file_prefix = "leaf-"
+const version_mark = ".v"
 
 pub fn Layout.new(number: Size, take plan: Plan) -> Layout {
   Layout { number, extents: List.filled(plan.tree.leaf_count(), Extent {}), plan }
@@ -30,9 +35,40 @@ pub proof fn folder_gives_number(layout: Layout) {
   claim number_in(layout.folder_name()) == layout.number
 }
 
+fn Layout.version(self, leaf: Size) -> Size { @versions.get(leaf) else 0 }
+
+pub fn Layout.file_name(self, leaf: Size) -> Text {
+  version = @version(leaf)
+  if version == 0 { "{file_prefix}{leaf}" } else { "{file_prefix}{leaf}{version_mark}{version}" }
+}
+
+fn is_file_name(name: Str) -> Bool {
+  (leaf, version) = (name.strip_prefix(file_prefix) else return false).cut_text(version_mark)
+  leaf.to_u64() is not none and (version else "0").to_u64() is not none
+}
+
 pub fn Layout.file(self, dir: Path, leaf: Size) -> LeafFile {
-  (folder, name) = (@folder_name(), "leaf-{leaf}")
+  (folder, name) = (@folder_name(), @file_name(leaf))
   LeafFile { path: "{dir}/{folder}/{name}", label: "{folder}/{name}", extent: @extents[leaf] }
+}
+
+// Empties the leaf, by moving it on to its file's next version. The old file is left for readers.
+pub fn Layout.renew(edit self, dir: Path, leaf: Size) {
+  @versions.grow_to(@extents.size, 0)
+  @versions[leaf] += 1
+  @extents[leaf] = Extent {}
+
+  // A writer that was killed may have left this name, on a file that only its user may write.
+  io.remove(@file(dir, leaf).path)
+}
+
+// The names in this layout's folder of versions that it has outgrown, or that were never committed.
+pub fn Layout.leftovers(self, dir: Path) -> List<Text> {
+  in_use = Set.of(List.filled_by(@extents.size, leaf => @file_name(leaf)))
+  names = io.list_names("{dir}/{@folder_name()}") catch io.Error { reason: :missing, .. } { [] }
+  names.filter(
+    name => not in_use.has(name) and (is_file_name(name) or file_trees.is_unfinished(name))
+  )
 }
 
 // Fails if a file is missing or isn't this layout's. That visits every block, so a command does it

@@ -1,5 +1,5 @@
 // A table's folder. Its manifest says which bytes of which files are the table, so a change is made
-// by writing past those bytes and then replacing the manifest, in one atomic save.
+// by writing past those bytes, or to new files, and then replacing the manifest in one atomic save.
 //
 // Writers take turns by a lock on the file `lock`. They never touch committed bytes, so readers run
 // beside them. A reader shares a lock on the folder, which only keeps its files from being removed.
@@ -100,7 +100,7 @@ pub fn Table.commit(self) {
   if @is_new { io.rename("{@dir}/{name}", "{@dir}/{manifest_name}") }
 }
 
-// Removes the layouts that the manifest no longer names.
+// Removes the layouts and the files that the manifest doesn't name.
 pub fn Table.sweep(self) {
   // It goes by the manifest on disk, since the one in memory may not have been committed.
   claim before remove_layout(_, name) {
@@ -118,25 +118,52 @@ pub fn Table.sweep(self) {
   }
 
   committed = read_manifest(@dir)
-  for name in io.list_names(@dir) {
-    if layout.number_in(name) is some(number) and not committed.needs(number) {
-      committed.current.check_seals(@dir)  // It may be an old manifest, or another table's.
-      remove_layout(@dir, name)
-    }
+  layouts = io.list_names(@dir).filter(name => committed.has_left(name))
+  files = committed.current.leftovers(@dir)
+  target_files = if committed.rewrite is some(pending) {
+    pending.target.leftovers(@dir)
+  } else {
+    []
+  }
+
+  file_count = files.size + target_files.size
+  if layouts.is_empty() and file_count == 0 { return }
+
+  committed.current.check_seals(@dir)  // It may be an old manifest, or another table's.
+
+  // A reader that's stuck, as behind a pager, mustn't hold up every writer.
+  _no_readers = io.lock("{@dir}/", wait: 10s) catch io.Error { reason: :busy, .. } {
+    return report_readers(layouts, file_count)
+  }
+
+  for name in layouts { remove_layout(@dir, name) }
+  remove_files(@dir, committed.current, files)
+  if committed.rewrite is some(pending) { remove_files(@dir, pending.target, target_files) }
+}
+
+// Whether this is the folder of a layout that's no longer needed.
+fn Manifest.has_left(self, name: Str) -> Bool {
+  number = layout.number_in(name) else return false
+  number != @current.number and number != @rewrite?.target.number
+}
+
+fn report_readers(layouts: [Text], file_count: Int) {
+  for name in layouts {
+    io.print_error("the table is being read, so {name} is left for the next plan or rewrite")
+  }
+
+  if file_count > 0 {
+    files = file_count.with_noun("old file is", "old files are")
+    io.print_error(
+      "the table is being read, so {files} left for the next delete, update, plan or rewrite"
+    )
   }
 }
 
-fn Manifest.needs(self, layout_number: Size) -> Bool {
-  layout_number == @current.number or layout_number == @rewrite?.target.number
-}
+fn remove_layout(dir: Path, name: Str) { io.remove_tree("{dir}/{name}") }
 
-// A reader that's stuck, as behind a pager, mustn't hold up every writer.
-fn remove_layout(dir: Path, name: Str) {
-  _no_readers = io.lock("{dir}/", wait: 10s) catch io.Error { reason: :busy, .. } {
-    return io.print_error("the table is being read, so {name} is left for the next plan or rewrite")
-  }
-
-  io.remove_tree("{dir}/{name}")
+fn remove_files(dir: Path, from: Layout, names: [Text]) {
+  for name in names { io.remove("{dir}/{from.folder_name()}/{name}") }
 }
 
 pub fn Table.file(self, leaf: Size) -> LeafFile { @manifest.current.file(@dir, leaf) }
