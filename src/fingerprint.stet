@@ -20,6 +20,13 @@ pub fn with_rows(earlier: Fingerprint, rows: [Cells]) -> Fingerprint {
   sum
 }
 
+// What's left of some rows' fingerprint, when those that have the fingerprint `part` are gone.
+pub fn without(whole: Fingerprint, part: Fingerprint) -> Fingerprint { whole -% part }
+
+test "rows that are taken out leave no trace" (staying: List<Cells>, leaving: List<Cells>) {
+  expect without(with_rows(0, leaving + staying), with_rows(0, leaving)) == with_rows(0, staying)
+}
+
 test "it changes unless the rows are the same, in any order" (
   one: List<Cells>,
   other: List<Cells>,

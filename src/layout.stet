@@ -114,6 +114,16 @@ pub fn Layout.place(self, schema: Schema, rows: [Cells]) -> List<List<Size>> {
   @plan.tree.partition(values)
 }
 
+// The leaves in which any of the rows belongs.
+pub fn Layout.leaves_of(self, schema: Schema, rows: [Cells]) -> Set<Size> {
+  var leaves = Set<Size>()
+  for leaf, members in @place(schema, rows) {
+    if not members.is_empty() { leaves.add(leaf) }
+  }
+
+  leaves
+}
+
 // Adds each row to its leaf's file. The rows don't count until this layout is committed.
 pub fn Layout.add(edit self, dir: Path, schema: Schema, rows: [Cells]) {
   spec splits = old @plan.tree.splits

@@ -6,6 +6,7 @@ import printf
 import scan
 import system
 import ./audit
+import ./change { Change }
 import ./display
 import ./ingest
 import ./layout
@@ -13,6 +14,7 @@ import ./leaf_file
 import ./parser
 import ./planner
 import ./query_log
+import ./revise
 import ./rewrite
 import ./schema
 import ./search
@@ -24,6 +26,7 @@ claim never uses files except [
   io.lock,
   io.make_folders,
   io.sync,
+  layout.Layout.renew,
   leaf_file.LeafFile.add,
   store.clear_loading,
   store.mark_loading,
@@ -38,6 +41,7 @@ claim never uses leaf_file.LeafFile.add except [layout.Layout.add]
 type Command =
   | load(folder: cli.File, csv: cli.FileOrDash, LoadOptions)  // make a table from a CSV file
   | append(folder: cli.File, csv: cli.FileOrDash)  // add a CSV file's rows
+  | delete(folder: cli.File, condition: Text)  // delete the matching rows, for good
   | plan(folder: cli.File, log: cli.File, PlanOptions)  // plan a layout for a query log
   | rewrite(folder: cli.File, RewriteOptions)  // start or resume the planned rewrite
   | query(folder: cli.File, condition: Text, QueryOptions)  // print the matching rows as CSV
@@ -78,6 +82,7 @@ fn run(command: Command) {
     )
     :append(folder, source) =>
       Console.print("appended {display.rows(ingest.append(folder.path(), source.path()))}")
+    :delete(folder, condition) => delete_rows(folder.path(), condition)
     :plan(folder, log, options) => plan_layout(folder.path(), log.path(), options)
     :rewrite(folder, options) => rewrite_table(folder.path(), options)
     :query(folder, condition, options) => query_table(folder.path(), condition, options)
@@ -86,6 +91,15 @@ fn run(command: Command) {
     :show(folder) => print_lines(display.overview(store.open_to_read(folder.path()).manifest))
     :verify(folder) => verify_table(folder.path())
   }
+}
+
+fn delete_rows(dir: Path, condition: Str) {
+  var table = store.open_to_write(dir)
+  change = Change.new(table.manifest.schema, parser.parse(condition, table.manifest.schema))
+  Console.print("deleted {display.rows(revise.apply(edit table, change))}")
+
+  // The change has been made, so this mustn't fail the command.
+  table.sweep() catch e { io.print_error("old files are left for later: {e}") }
 }
 
 fn plan_layout(dir: Path, log_file: Path, options: PlanOptions) {
