@@ -91,7 +91,7 @@ fn check_row(columns: [Column], reader: csv.LineReader) {
       fail error.other("line {reader.line} of the CSV: {column.name} has to be a number")
     }
 
-    if column.refuses_digits and value.is_in_digits(reader.row[at]) {
+    if column.refuses_as_digits(reader.row[at]) {
       var message: LogLine = "line {reader.line} of the CSV: {column.name} can't take a number,"
       message.add(" since it was loaded as words without --text")
       fail error.other(message)

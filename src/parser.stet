@@ -1,7 +1,7 @@
-// Reads a query, which is written like the WHERE clause of SQL.
+// Reads a query, which is written like the WHERE clause of SQL, and an update's new values.
 import scan { Scanner }
 import ./condition { Comparison, Condition, Operand, Outcomes }
-import ./schema { Schema }
+import ./schema { Assignment, Column, Schema }
 import ./value { Kind }
 
 // A longer symbol comes before one that it starts with.
@@ -82,11 +82,12 @@ fn parse_predicate(edit input: Scanner, schema: Schema) -> Condition {
 
 fn parse_blank(edit input: Scanner, left: Term) -> Condition {
   :column(column) = left.operand else fail input.error_at(left.offset, "expected a column")
-  if not (eat_keyword(edit input, "blank") or eat_keyword(edit input, "null")) {
-    fail input.error("expected BLANK or NULL")
-  }
-
+  if not eat_blank(edit input) { fail input.error("expected BLANK or NULL") }
   :compare(Comparison { column, operand: :column(column), accepts: Outcomes { blank: true } })
+}
+
+fn eat_blank(edit input: Scanner) -> Bool {
+  eat_keyword(edit input, "blank") or eat_keyword(edit input, "null")
 }
 
 fn parse_between(edit input: Scanner, schema: Schema, left: Term) -> Condition {
@@ -138,6 +139,48 @@ fn parse_term(edit input: Scanner, schema: Schema) -> Term {
       Term { operand: :column(column), kind: schema.columns[column].kind, offset }
     }
   }
+}
+
+// Each text is such as `flag = 'rfi'`.
+pub fn parse_assignments(texts: [Text], schema: Schema) -> List<Assignment> {
+  var assignments = List<Assignment>()
+  for text in texts {
+    var input = scan.new(text)
+    left = parse_term(edit input, schema)
+    :column(column) = left.operand else fail input.error_at(left.offset, "expected a column")
+    if assignments.any(earlier => earlier.column == column) {
+      fail input.error_at(left.offset, "{schema.columns[column].name} is set twice")
+    }
+
+    input.expect_token("=")
+    assignments.push(Assignment { column, cell: parse_cell(edit input, schema.columns[column]) })
+    input.expect_end()
+  }
+
+  assignments
+}
+
+// Returns the text that's to be stored.
+fn parse_cell(edit input: Scanner, column: Column) -> Text {
+  if eat_blank(edit input) { return "" }
+  offset = input.offset()
+  if column.kind is :number {
+    spelling = input.eat_while(number_bytes)
+    if value.is_in_digits(spelling) { return spelling }
+    fail input.error_at(offset, "{column.name} has to be a number or BLANK")
+  }
+
+  if input.peek_byte() != '\'' {
+    fail input.error("{column.name} has to be quoted text or BLANK")
+  }
+
+  text = parse_quoted(edit input, "'")
+  if column.refuses_as_digits(text) {
+    reason = "since it was loaded as words without --text"
+    fail input.error_at(offset, "{column.name} can't take a number, {reason}")
+  }
+
+  text
 }
 
 fn parse_name(edit input: Scanner) -> Text {

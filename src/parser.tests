@@ -69,3 +69,55 @@ test "a mistake is reported with its place" {
 }
 
 test "no text makes the parser panic" (text: Text) { _ = refusal(each("", "a < ") + text) }
+
+// The cell that one assignment gives, or why it's refused. `seen by` was loaded as words.
+fn assigned(text: Text) -> Text {
+  var loaded = copy columns
+  loaded.columns[4].refuses_digits = true
+  assignments = parse_assignments(["c = 0", text], loaded) catch e {
+    return "{e.column}: {e.message}"
+  }
+
+  "{assignments[1].column} gets <{assignments[1].cell}>"
+}
+
+test "a new value is kept as it's written" {
+  number = each("1.50", "+.5", "-0", "007", "1E-26", "12345678901234567890123")
+  expect assigned("b={number}") == "1 gets <{number}>"
+  expect assigned(" \"a\"  =  {number} ") == "0 gets <{number}>"
+  expect assigned("source = '{number}'") == "3 gets <{number}>"
+  expect assigned(`"seen by" = ' Barnard''s, "É" '`) == `4 gets < Barnard's, "É" >`
+  expect assigned(`"seen by" = 'NULL'`) == "4 gets <NULL>"
+}
+
+test "BLANK and NULL empty a cell of any kind" {
+  word = each("BLANK", "blank", "NULL", "nUll")
+  expect assigned("a = {word}") == "0 gets <>" and assigned("source={word}") == "3 gets <>"
+  expect assigned("source = ''") == "3 gets <>"
+}
+
+test "any other value is refused" {
+  for wrong in ["'5'", "''", "b", "inf", "-inf", "NaN", "1x", "1+1", "1e99999999999", "nullx", ""] {
+    expect assigned("a = {wrong}") == "5: a has to be a number or BLANK"
+  }
+
+  for wrong in ["5", "M31", `"M31"`, `"blank"`, "source", ""] {
+    expect assigned("source = {wrong}") == "10: source has to be quoted text or BLANK"
+  }
+
+  expect assigned(`"seen by" = ' 1934'`)
+    == "13: seen by can't take a number, since it was loaded as words without --text"
+  expect assigned("source = 'M31") == "10: this quote isn't closed"
+}
+
+test "an assignment is one value for one column, which isn't set twice" {
+  expect assigned("d = 1") == "1: there's no column named d"
+  expect assigned("1 = a") == "1: expected a column"
+  expect assigned(each("c = 0", `"c" = BLANK`)) == "1: c is set twice"
+  expect not assigned(each("", "a", "a 1", "a == 1", "a <= 1", "a = 1, b = 2", "a = 1 2"))
+    .contains("gets")
+}
+
+test "no text makes the parser of assignments panic" (text: Text) {
+  _ = assigned(each("", "a = ", "source = '") + text)
+}

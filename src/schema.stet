@@ -8,6 +8,13 @@ pub type Cells = List<Text>
 // nobody has asked for those to be compared as text.
 pub data Column { name: Text, kind: Kind, refuses_digits: Bool = false }
 
+pub fn Column.refuses_as_digits(self, cell: Str) -> Bool {
+  @refuses_digits and value.is_in_digits(cell)
+}
+
+// A new cell for one column of a row.
+pub data Assignment { column: Size, cell: Text }
+
 pub data Schema { columns: List<Column> }
 
 pub fn Schema.find(self, name: Str) -> Size? { @columns.find_where(column => column.name == name) }
