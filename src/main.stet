@@ -42,6 +42,7 @@ type Command =
   | load(folder: cli.File, csv: cli.FileOrDash, LoadOptions)  // make a table from a CSV file
   | append(folder: cli.File, csv: cli.FileOrDash)  // add a CSV file's rows
   | delete(folder: cli.File, condition: Text)  // delete the matching rows, for good
+  | update(folder: cli.File, condition: Text, UpdateOptions)  // change the matching rows, for good
   | plan(folder: cli.File, log: cli.File, PlanOptions)  // plan a layout for a query log
   | rewrite(folder: cli.File, RewriteOptions)  // start or resume the planned rewrite
   | query(folder: cli.File, condition: Text, QueryOptions)  // print the matching rows as CSV
@@ -52,6 +53,12 @@ type Command =
 
 data LoadOptions {
   text: List<Text>,  // keep this column as text, even if it looks like numbers
+}
+
+type Assignments = List<Text> where it.size > 0, "is needed at least once"
+
+data UpdateOptions {
+  set: Assignments,  // give a column a number, 'quoted text' or BLANK
 }
 
 type Count = Int where it >= 1
@@ -74,6 +81,7 @@ data QueryOptions {
 
 Command is cli.Cli
 LoadOptions is cli.Cli { text as "--text COLUMN" }
+UpdateOptions is cli.Cli { set as "--set COLUMN=VALUE" }
 
 fn run(command: Command) {
   match command {
@@ -83,6 +91,7 @@ fn run(command: Command) {
     :append(folder, source) =>
       Console.print("appended {display.rows(ingest.append(folder.path(), source.path()))}")
     :delete(folder, condition) => delete_rows(folder.path(), condition)
+    :update(folder, condition, options) => update_rows(folder.path(), condition, options.set)
     :plan(folder, log, options) => plan_layout(folder.path(), log.path(), options)
     :rewrite(folder, options) => rewrite_table(folder.path(), options)
     :query(folder, condition, options) => query_table(folder.path(), condition, options)
@@ -95,8 +104,19 @@ fn run(command: Command) {
 
 fn delete_rows(dir: Path, condition: Str) {
   var table = store.open_to_write(dir)
-  change = Change.new(table.manifest.schema, parser.parse(condition, table.manifest.schema))
-  Console.print("deleted {display.rows(revise.apply(edit table, change))}")
+  change_rows(edit table, condition, :delete, "deleted")
+}
+
+fn update_rows(dir: Path, condition: Str, assignments: [Text]) {
+  var table = store.open_to_write(dir)
+  action = change.Action.update(parser.parse_assignments(assignments, table.manifest.schema))
+  change_rows(edit table, condition, action, "updated")
+}
+
+fn change_rows(edit table: store.Table, condition: Str, take action: change.Action, verb: Str) {
+  query = parser.parse(condition, table.manifest.schema)
+  matched = revise.apply(edit table, Change.new(table.manifest.schema, query, action))
+  Console.print("{verb} {display.rows(matched)}")
 
   // The change has been made, so this mustn't fail the command.
   table.sweep() catch e { io.print_error("old files are left for later: {e}") }

@@ -1,5 +1,6 @@
-// Deletes rows. It first reads, to find which files lose one. Then each of those gets a new version
-// without them, and one commit switches to them all.
+// Deletes or updates rows. It first only reads, to find which files lose or gain a row. Each that
+// loses any gets a new version without them, updated rows are appended, and one commit switches to
+// it all. Old files are read again for each of those jobs, so that no list of matches is kept.
 import ./audit { WrongRows }
 import ./change { Change }
 import ./fingerprint { Fingerprint }
@@ -13,7 +14,9 @@ pub fn apply(edit table: Table, change: Change) -> Int {
   found = survey(table, change)
   if found.losing.is_empty() { return found.matched }
   check_files(table, found)
+  before = table.manifest.current
   take_out(edit table, change, found)
+  if change.action is :update(_) { put_back(edit table, change, before, found.losing) }
   table.commit()
   found.matched
 }
@@ -23,6 +26,7 @@ data Survey {
   matched: Int = 0,
   removed: Fingerprint = 0,
   losing: Set<Size> = Set(),
+  gaining: Set<Size> = Set(),
   losing_copies: Set<Size> = Set(),  // These are leaves of an unfinished rewrite's layout.
 }
 
@@ -39,20 +43,28 @@ fn Survey.add_leaf(edit self, table: Table, change: Change, leaf: Size) {
   var seen = 0
   table.file(leaf).each_block(rows => {
     seen += rows.size
-    leaving = rows.filter(cells => change.matches(cells))
+    var leaving = rows.filter(cells => change.matches(cells))
     @matched += leaving.size
+    leaving.retain(cells => change.action.alters(cells))
     if leaving.is_empty() { return }
 
     @removed = fingerprint.with_rows(@removed, leaving)
     @losing.add(leaf)
+    arriving = leaving.filter_map(cells => change.action.replacement(cells))
+    @gaining.add_all(table.manifest.current.leaves_of(change.schema, arriving))
     if table.manifest.rewrite is some(pending) and seen <= pending.copied[leaf].rows {
       @losing_copies.add_all(pending.target.leaves_of(change.schema, leaving))
     }
   })
 }
 
-// Reads the files that are needed and weren't surveyed, so that no damage turns up after a write.
+// Reads the other files that are needed, so that no damage turns up after a write, and no row moves
+// to a file that can't be read.
 fn check_files(table: Table, found: Survey) {
+  for leaf in found.gaining.difference(found.losing) {
+    table.file(leaf).each_block(_ => {})
+  }
+
   pending = table.manifest.rewrite else return
   for leaf in found.losing_copies {
     pending.target.file(table.dir, leaf).each_block(_ => {})
@@ -86,7 +98,7 @@ fn sift(edit layout: Layout, dir: Path, change: Change, leaf: Size, copied_rows:
   file.each_block(rows => {
     seen += rows.size
     for cells in rows {
-      if not change.matches(cells) { staying.push(cells) }
+      if not change.takes_out(cells) { staying.push(cells) }
     }
 
     if staying.is_full() or seen == copied_rows { layout.add(dir, change.schema, staying.drain()) }
@@ -95,6 +107,25 @@ fn sift(edit layout: Layout, dir: Path, change: Change, leaf: Size, copied_rows:
 
   layout.add(dir, change.schema, staying.drain())
   copied
+}
+
+// Appends the new form of each row that was taken out. That's past whatever a rewrite has copied,
+// so it finds them as it does any appended rows.
+fn put_back(edit table: Table, change: Change, before: Layout, losing: Set<Size>) {
+  var arriving = Batch {}
+  for leaf in losing {
+    before.file(table.dir, leaf).each_block(rows => {
+      for cells in rows {
+        if change.takes_out(cells) and change.action.replacement(cells) is some(updated) {
+          arriving.push(updated)
+        }
+      }
+
+      if arriving.is_full() { table.add(arriving.drain()) }
+    })
+  }
+
+  table.add(arriving.drain())
 }
 
 const batch_bytes = 16_000_000

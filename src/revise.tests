@@ -1,4 +1,4 @@
-// Deletes, through the real main.
+// Deletes and updates, through the real main.
 import io
 import server/scenarios { CommandResult, main_host, read_file_bytes, run_command, write_file }
 import ./machine { catalog, header, ids, log, output, refused }
@@ -135,5 +135,93 @@ test "a delete doesn't need a file that the query skips, but its clean-up does" 
     expect snapshot().has("layout-1/leaf-2")
     _ = output(each("delete t id=99", "plan t log", "rewrite t"))
     expect not snapshot().has("layout-1/leaf-2") and ids("id > 0") == "1 2 3 5 6 7 8"
+  })
+}
+
+test "the ticket's example" with scenarios {
+  rows = "id,freq,elevation,flag\n1,1420.4,45,ok\n2,1612.2,30,rfi\n3,327.4,N/A,\n"
+    + "4,1420.1,12,rfi\n5,4829.7,60.0,ok\n6,1665.4,8,wind\n"
+  scenarios.run(main.main, autostart: false, files: [("log", "flag = 'rfi'\n")], () => {
+    expect output("load obs -", rows) == "loaded 6 rows\n"
+    expect output("plan obs log --min-size 2").starts_with("if flag = 'rfi'\n  leaf 1: 2 sampled\n")
+    expect output("rewrite obs --steps 1") == "copied 6 of 6 rows\n"
+    expect output(`delete obs "flag != 'ok'"`) == "deleted 3 rows\n"
+    expect output("rewrite obs") == "finished: 3 rows in 2 files\n"
+    expect run_command(`update obs "id = 5" --set "flag = 'rfi'" --set "elevation = 'high'"`)
+      == refused("line 1, column 13: elevation has to be a number or BLANK")
+
+    values = `--set "flag = 'rfi'" --set "elevation = blank" --set "freq = 1420.40"`
+    expect output("update obs 'freq BETWEEN 1419 AND 1421' {values}") == "updated 1 row\n"
+    ended = run_command(`query obs "flag = 'rfi'"`)
+    expect ended.stdout == "id,freq,elevation,flag\n1,1420.40,,rfi\n"
+    expect ended.stderr.contains("skipped 1 of 2 files")
+  })
+}
+
+test "an updated row moves to its new leaf, and no other file is written" with scenarios {
+  with_table(() => {
+    before = snapshot()
+    expect output("update t id=4 --set elev=1.50") == "updated 1 row\n"
+    expect output("query t elev<2") == header + "4,3C273,4.8e3,1.50,30\n"
+    expect changed_since(before)
+      == ["layout-1/leaf-0", "layout-1/leaf-2", "layout-1/leaf-2.v1", "manifest"]
+    expect output("show t").ends_with("  leaf 2: 1 row\nelse leaf 0: 3 rows\n")
+    expect output("verify t") == "verified 8 rows\n"
+  })
+}
+
+test "a row counts once, even if it moves to a later leaf and still matches" with scenarios {
+  with_table(() => {
+    expect output("update t id>0 --set freq=1600 --set elev=90") == "updated 8 rows\n"
+    expect ids("freq = 1600 and elev = 90") == "1 2 3 4 5 6 7 8"
+    expect output("verify t") == "verified 8 rows\n"
+  })
+}
+
+test "a row that has the new values counts, but its file isn't written" with scenarios {
+  with_table(() => {
+    before = snapshot()
+    expect output("update t limit=30 --set limit=30") == "updated 4 rows\n"
+    expect output("update t id=99 --set limit=30") == "updated 0 rows\n"
+    expect changed_since(before).is_empty()
+
+    // The same number in another spelling is a change.
+    expect output("update t freq=1420.4 --set freq=1420.4") == "updated 2 rows\n"
+    expect output("query t freq=1420.4") == header + "3,M31,1420.4,,20\n1,M31,1420.4,62,20\n"
+  })
+}
+
+test "a bad update writes nothing, whether or not a row matches" with scenarios {
+  with_table(() => {
+    (before, condition) = (snapshot(), each("id=1", "id=99"))
+    expect run_command("update t {condition}").exit_code == 2
+    for wrong in ["flux=1", "elev=2", "freq=inf", "source=5", `"source='1934'"`, "''"] {
+      ended = run_command("update t {condition} --set elev=1 --set {wrong}")
+      expect ended.exit_code == 1 and ended.stdout == ""
+    }
+
+    expect run_command("update t 'id =' --set elev=1").exit_code == 1
+    expect changed_since(before).is_empty()
+  })
+}
+
+test "a rewrite copies an updated row again, and brings no old value back" with scenarios {
+  with_partial_rewrite(() => {
+    expect output("update t 'id in (2, 8)' --set elev=1") == "updated 2 rows\n"
+    expect output("show t").contains("planned: 2 files, with 1 row copied so far\n")
+    expect output("verify t") == "verified 8 rows\n"
+    expect output("rewrite t") == "copied 8 of 8 rows\nfinished: 8 rows in 2 files\n"
+    expect ids("elev = 1") == "2 8" and ids("id > 0") == "1 2 3 4 5 6 7 8"
+  })
+}
+
+test "no row moves to a damaged file" with scenarios {
+  with_table(() => {
+    path = "t/layout-1/leaf-1"
+    if each(true, false) { flip_last_byte(path) } else { write_file(path, "") }
+    before = snapshot()
+    expect run_command("update t freq>4000 --set freq=1")
+      == refused("the table's file layout-1/leaf-1 is damaged")
+    expect changed_since(before).is_empty()
   })
 }
