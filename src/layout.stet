@@ -59,7 +59,11 @@ pub fn Layout.renew(edit self, dir: Path, leaf: Size) {
   @extents[leaf] = Extent {}
 
   // A writer that was killed may have left this name, on a file that only its user may write.
-  io.remove(@file(dir, leaf).path)
+  path = @file(dir, leaf).path
+  if io.exists(path) {
+    @check_seals(dir)  // It may be an old manifest, which doesn't know of that version.
+    io.remove(path)
+  }
 }
 
 // The names in this layout's folder of versions that it has outgrown, or that were never committed.

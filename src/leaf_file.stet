@@ -100,6 +100,11 @@ pub fn LeafFile.add(self, rows: [Cells]) -> Extent {
   grown
 }
 
+// Whether there's anything after the extent, which `add` would cut off.
+pub fn LeafFile.has_tail(self) -> Bool {
+  io.stat(@path) is some(stat) and stat.size > @extent.bytes
+}
+
 // Returns the file, locked and with nothing after the extent.
 //
 // A hard link may have put it in a copy of this table too. Adding to its end harms neither, but

@@ -126,6 +126,59 @@ test "whichever files change places, a command leaves every row for when they're
   })
 }
 
+test "whichever files change places, a delete or an update loses no other row" with scenarios {
+  set_time_limit(120s)
+  with_partial_rewrite(() => {
+    _ = output("load other -", catalog.replace("M31", "M32"))
+    leaf = each(0..leaf_files.size)
+    (one, other) = each(
+      (leaf_files[leaf], leaf_files[each(0..leaf_files.size)]),
+      (leaf_files[leaf], "other/layout-0/leaf-0"),
+      ("t/manifest", "old_manifest"),
+    )
+
+    swap_files(one, other)
+    (command, after) = each(
+      ("delete t id=2", "1 3 4 5 6 7 8"),
+      ("update t 'id = 2 and freq > 1600' --set id=9 --set freq=1", "1 3 4 5 6 7 8 9"),
+    )
+
+    is_done = run_command(command).exit_code == 0
+    if one != other { swap_files(one, other) }
+
+    _ = output("rewrite t")
+    expect ids("id > 0") == if is_done { after } else { "1 2 3 4 5 6 7 8" }
+  })
+}
+
+// That manifest names a file that's gone, so it can't be what anyone meant to restore.
+test "a manifest from before an update doesn't let the next one cut off the rows that moved"
+    with scenarios {
+  with_rewritten_table(() => {
+    write_file("old_manifest", contents("t/manifest"))
+    _ = output("update t id=2 --set freq=1")
+    swap_files("t/manifest", "old_manifest")
+    ended = run_command("update t 'freq > 4000 and elev >= limit' --set freq=2")
+    swap_files("t/manifest", "old_manifest")
+    expect output("verify t") == "verified 8 rows\n" and ids("freq < 3") == "2"
+    expect ended.exit_code == 1 and ended.stderr.contains("layout-1/leaf-0")
+  })
+}
+
+test "nor does it let a delete write over a later version of a file" with scenarios {
+  with_rewritten_table(() => {
+    write_file("old_manifest", contents("t/manifest"))
+    unswept = contents("t/layout-1/leaf-1")
+    _ = output("delete t 'id in (1, 2)'")
+    write_file("t/layout-1/leaf-1", unswept)
+    swap_files("t/manifest", "old_manifest")
+    ended = run_command("delete t freq=1419")
+    swap_files("t/manifest", "old_manifest")
+    expect ids("id > 0") == "3 4 5 6 7 8"
+    expect ended.exit_code == 1 and ended.stderr.contains("layout-1/leaf-0")
+  })
+}
+
 test "with its manifest gone, no command changes a table, at any point in its life" with scenarios {
   files: List<(Str, [u8])> = [("log", log), ("more.csv", header + "9,W3,1665,50,20\n")]
   life = ["append t more.csv", "plan t log --min-size 2", "rewrite t --steps 1", "rewrite t"]
@@ -135,7 +188,14 @@ test "with its manifest gone, no command changes a table, at any point in its li
     (before, manifest) = (output("query t id>0"), contents("t/manifest"))
 
     remove_file("t/manifest")
-    for command in ["load t more.csv", "append t more.csv", "plan t log --discard", "rewrite t"] {
+    for command in [
+      "load t more.csv",
+      "append t more.csv",
+      "plan t log --discard",
+      "rewrite t",
+      "delete t id=1",
+      "update t id=1 --set id=9",
+    ] {
       expect run_command(command).exit_code == 1
     }
 

@@ -65,6 +65,11 @@ fn check_files(table: Table, found: Survey) {
     table.file(leaf).each_block(_ => {})
   }
 
+  // With an old manifest, a tail may be the only copy of rows that an update has moved.
+  if found.gaining.any(leaf => table.file(leaf).has_tail()) {
+    table.manifest.current.check_seals(table.dir)
+  }
+
   pending = table.manifest.rewrite else return
   for leaf in found.losing_copies {
     pending.target.file(table.dir, leaf).each_block(_ => {})
