@@ -1,15 +1,26 @@
 // Runs generated commands beside a plain list of rows. The savings are worked out from the outside:
 // a file was read if the query fails without it, and its rows are counted in its bytes.
+import io
 import shlex
-import server/scenarios { read_file_bytes, remove_file, run_command, write_file }
+import server/scenarios { main_host, read_file_bytes, remove_file, run_command, write_file }
+import ./condition { Outcomes }
 import ./machine { output }
 import ./main
 import ./printer
-import ./small { Digit, Formula, columns }
+import ./small { Column, Digit, Formula, columns }
 
 type Cells = [Digit?; 3]
 type Batch = List<Cells> where it.size <= 12
-type Action = append(Batch) | plan(Formula, Formula) | step | finish | query(Formula)
+
+type Action =
+  | append(Batch)
+  | delete(Formula)
+  | update(Formula, Column, Digit?)
+  | plan(Formula, Formula)
+  | step
+  | finish
+  | query(Formula)
+
 type Actions = List<Action> where it.size <= 8
 
 const header = "a,b,c,name\n"
@@ -17,10 +28,11 @@ const header = "a,b,c,name\n"
 // A layout's number, and how many rows of the sample each of its leaves had.
 data Shape { number: Int, sampled: List<Int> }
 
-data Model { rows: List<Cells> = [], current: Shape, planned: Shape? = none }
+// `rows` has each row by the number in its name.
+data Model { rows: Map<Int, Cells> = Map(), added: Int = 0, current: Shape, planned: Shape? = none }
 
 fn line(at: Int, cells: Cells) -> Text {
-  cells.map(cell => if cell is some(digit) { "{digit}," } else { "," }).join("") + "row{at}"
+  cells.map(cell => if cell is some(digit) { "{digit}," } else { "," }).join("") + "row{at};"
 }
 
 fn text_of(formula: Formula) -> Text { printer.describe(formula.condition(), columns) }
@@ -53,10 +65,60 @@ fn share(part: Int, whole: Int) -> Text {
 }
 
 fn Model.add(edit self, command: Str, batch: [Cells]) {
-  lines = List.filled_by(batch.size, at => line(@rows.size + at, batch[at]) + "\n")
+  lines = List.filled_by(batch.size, at => line(@added + at, batch[at]) + "\n")
   _ = output(command, header + lines.join(""))
-  @rows.extend(batch)
+  for at, cells in batch { @rows[@added + at] = cells }
+  @added += batch.size
 }
+
+fn Model.delete(edit self, formula: Formula) {
+  @check_change(["delete", "t", text_of(formula)], formula)
+  @rows.retain((_, cells) => not is_true(formula, cells))
+  @check_all()
+}
+
+fn Model.update(edit self, formula: Formula, column: Column, value: Digit?) {
+  spelling = if value is some(digit) { "{digit}" } else { "BLANK" }
+  assignment = "{columns.columns[column].name} = {spelling}"
+  @check_change(["update", "t", text_of(formula), "--set", assignment], formula)
+  for _, edit cells in @rows {
+    if is_true(formula, cells) { cells[column] = value }
+  }
+
+  @check_all()
+}
+
+// Runs a delete or an update, and checks its count, a rewrite's progress and the files it replaces.
+fn Model.check_change(self, command: [Text], formula: Formula) {
+  matched = @rows.count((_, cells) => is_true(formula, cells))
+  (copied, files) = (copied_rows(), stored_files())
+  expect output(shlex.join(command)) == "{command[0]}d {matched.with_noun("row", "rows")}\n"
+  expect (copied_rows() is none) == (@planned is none)
+  if copied is some(before) and copied_rows() is some(after) {
+    expect before - matched <= after <= before
+  }
+
+  // A file with no match in it keeps its bytes, though rows may be added after them.
+  for path, contents in files {
+    if not @rows.any((at, cells) => is_true(formula, cells) and has_row(contents, at)) {
+      expect read_file_bytes(path) is some(now) and now.starts_with(contents)
+    }
+  }
+}
+
+fn copied_rows() -> Int? {
+  shown = output("show t")
+  (try shown.cut_text(", with ").1).cut(' ').0.to_int()
+}
+
+// The contents of each leaf's file, in any layout, by its path.
+fn stored_files() -> Map<Text, List<u8>> {
+  entries = main_host().run_function(() => io.walk("t", _ => true))
+  paths = entries.map(entry => "t/{entry.name}").filter(path => path.contains("/leaf-"))
+  Map.of(paths, path => (path, read_file_bytes(path) else panic("it was listed")))
+}
+
+fn has_row(contents: [u8], at: Int) -> Bool { contents.contains("row{at};") }
 
 fn Model.plan(edit self, log: [Formula]) {
   write_file("log", log.map(formula => text_of(formula)).join("\n"))
@@ -77,6 +139,12 @@ fn Model.rewrite(edit self, options: Str) {
   }
 }
 
+fn Model.check_all(self) {
+  found = output("query t 'name is not blank'").lines()[1..].map(row => "{row}")
+  expect found.sorted() == @rows.map((at, cells) => line(at, cells)).sorted()
+  expect output("verify t") == "verified {@rows.size.with_noun("row", "rows")}\n"
+}
+
 fn Model.check(self, formula: Formula) {
   command = shlex.join(["query", "t", text_of(formula)])
   var expected = List<Text>(), files = 0, rows = 0, sampled = 0
@@ -84,9 +152,25 @@ fn Model.check(self, formula: Formula) {
     if is_true(formula, cells) { expected.push(line(at, cells)) }
   }
 
+  stored = stored_files()
   for leaf, size in @current.sampled {
-    path = "t/layout-{@current.number}/leaf-{leaf}"
-    contents = read_file_bytes(path) else panic("{path} is missing")
+    name = "t/layout-{@current.number}/leaf-{leaf}"
+    versions = stored.keys().filter(path => path.cut('.').0 == name)
+
+    // A leaf with no rows has no file to take away.
+    if versions.is_empty() {
+      explained = output(shlex.join(["explain", "t", text_of(formula)])).lines()[leaf]
+      expect explained.contains(" leaf {leaf} (0 rows)")
+      if explained.starts_with("skip") {
+        files += 1
+        sampled += size
+      }
+
+      continue
+    }
+
+    [path] = versions else panic("an old version of {name} is still there")
+    contents = stored[path]
     remove_file(path)
     if run_command(command).exit_code == 0 {
       files += 1
@@ -106,23 +190,30 @@ fn Model.check(self, formula: Formula) {
       + " (predicted {share(sampled, @current.sampled.sum())})\n"
 }
 
+fn planned_model(log: [Formula]) -> Model {
+  var model = Model { current: Shape { number: 0, sampled: [0] } }
+  digits: List<Digit?> = [0, 1, 2, 3, 4, none]
+  model.add("load t -", List.filled_by(18, at => [
+    digits[at % 6],
+    digits[at / 3],
+    digits[at * at % 6],
+  ]))
+  model.plan(log)
+  model
+}
+
 test "answers and savings agree with a plain list, whatever the commands" (
   asked: [Formula; 2],
   actions: Actions,
 ) with scenarios {
   set_time_limit(120s)
   scenarios.run(main.main, autostart: false, () => {
-    var model = Model { current: Shape { number: 0, sampled: [0] } }
-    digits: List<Digit?> = [0, 1, 2, 3, 4, none]
-    model.add("load t -", List.filled_by(18, at => [
-      digits[at % 6],
-      digits[at / 3],
-      digits[at * at % 6],
-    ]))
-    model.plan(asked)
+    var model = planned_model(asked)
     for action in actions {
       match action {
         :append(batch) => model.add("append t -", batch)
+        :delete(formula) => model.delete(formula)
+        :update(formula, column, value) => model.update(formula, column, value)
         :plan(one, other) => model.plan([one, other])
         :step => model.rewrite("--steps 1 --step-rows 1")
         :finish => model.rewrite("")
@@ -132,6 +223,29 @@ test "answers and savings agree with a plain list, whatever the commands" (
 
     model.rewrite("")
     for formula in asked { model.check(formula) }
-    expect output("verify t") == "verified {model.rows.size} rows\n"
+    model.check_all()
+  })
+}
+
+type Steps = Int where 0 <= it <= 6
+
+// Drawn commands seldom stop a rewrite inside a file, so this test always has one under way.
+test "deletes and updates agree with a plain list, wherever a rewrite has got to" (
+  log: [Formula; 2],
+  rounds: [(Steps, Formula, Column, Digit?, Bool); 2],
+) with scenarios {
+  set_time_limit(120s)
+  scenarios.run(main.main, autostart: false, () => {
+    var model = planned_model([:compare(0, Outcomes { less: true }, :digit(2))])
+    model.rewrite("")
+    for digit in 0..3 { model.add("append t -", [[digit, 1, none], [4, digit, 3]]) }
+    model.plan(log)
+    for (steps, formula, column, value, is_delete) in rounds {
+      for _ in 0..steps { model.rewrite("--steps 1 --step-rows 1") }
+      if is_delete { model.delete(formula) } else { model.update(formula, column, value) }
+    }
+
+    model.rewrite("")
+    model.check_all()
   })
 }
