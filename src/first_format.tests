@@ -17,3 +17,20 @@ test "a table that the first release saved can be read, added to and rewritten" 
     expect output("verify t") == "verified 5 rows\n"
   })
 }
+
+test "its rows can be deleted and updated, whether or not they had been copied" with scenarios {
+  scenarios.run(main.main, autostart: false, () => {
+    for (name, contents) in saved { write_file("t/{name}", contents) }
+    (deleted, updated) = (each(1..=4), each(1..=4))
+    expect output("update t id={updated} --set freq=9") == "updated 1 row\n"
+    expect output("delete t id={deleted}") == "deleted 1 row\n"
+    expect output("verify t") == "verified 3 rows\n"
+    expect output("rewrite t").ends_with("finished: 3 rows in 2 files\n")
+
+    var expected: List<Text> = ["1,1420", "2,1665", "3,", "4,1421"]
+    expected[updated - 1] = "{updated},9"
+    _ = expected.remove(deleted - 1)
+    expect output("query t id>0").lines()[1..].sorted().join(" ") == expected.join(" ")
+    expect output("verify t") == "verified 3 rows\n"
+  })
+}

@@ -56,7 +56,7 @@ test "a rewrite that was partly done can be finished in both" with scenarios {
   })
 }
 
-type Action = append | plan | step | finish | link
+type Action = append | delete | update | plan | step | finish | link
 
 // In each round, every table takes one action.
 type Rounds = List<[Action; 3]> where it.size <= 4
@@ -78,6 +78,15 @@ test "every copy keeps just its own rows, whatever is done to the others" (round
             last_id += 1
             _ = output("append t{at} -", "id\n{last_id}\n")
             tables[at].push(last_id)
+          }
+          :delete => {
+            _ = output("delete t{at} id<3")
+            tables[at].retain(id => id >= 3)
+          }
+          :update => {
+            last_id += 1
+            _ = output("update t{at} id={tables[at].last() else 0} --set id={last_id}")
+            if tables[at].pop() is not none { tables[at].push(last_id) }
           }
           :plan => _ = output("plan t{at} log --min-size 1 --discard")
           :step => _ = output("rewrite t{at} --steps 1 --step-rows 1")
@@ -120,6 +129,20 @@ test "whatever fails in an append to a copy, both tables keep their rows" with s
     _ = output("append a -", "id\n5\n6\n")
     check_all_or_nothing("append b -", "id\n7\n", reads: both_tables)
     expect ids_in("a") == [1, 2, 3, 4, 5, 6]
+  })
+}
+
+// In both, the row moves to the end of a file that they share.
+test "a table and its copy can each be updated and deleted from" with scenarios {
+  set_time_limit(120s)
+  with_table(() => {
+    for command in ["plan a log --min-size 1", "rewrite a"] { _ = output(command) }
+    link_copy("a", "b")
+    _ = output("update a id=2 --set id=5")
+    check_all_or_nothing("update b id=4 --set id=7", reads: both_tables)
+    _ = output("delete a id=1")
+    _ = output("update b id=4 --set id=7")
+    expect ids_in("a") == [3, 4, 5] and ids_in("b") == [1, 2, 3, 7]
   })
 }
 

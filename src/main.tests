@@ -158,6 +158,26 @@ test "verify finds a row that was never loaded"
   expect verify_table("t") fails audit.WrongRows { folder: "layout-0" }
 }
 
+test "a delete or an update doesn't hide a row that something else lost, doubled or changed"
+    with Fs, Disk, FileInfo, FileControl = FakeDisk.new() {
+  io.save("in.csv", "id\n1\n2\n")
+  _ = ingest.load("t", "in.csv", [])
+  var table = store.open_to_write("t")
+  table.manifest.current.renew("t", 0)
+  wrong: List<schema.Cells> = each([["1"]], [["1"], ["2"], ["2"]], [["1"], ["3"]])
+  table.manifest.current.add("t", table.manifest.schema, wrong)
+  table.commit()
+  _ = take table
+
+  if each(true, false) {
+    delete_rows("t", "id > 0")
+  } else {
+    update_rows("t", "id > 0", ["id = 2"])
+  }
+
+  expect verify_table("t") fails audit.WrongRows { folder: "layout-0" }
+}
+
 // For the second cut, `elev >= limit` ties with `elev < limit`, and comes first in the log.
 test "plan prints the tree and its predicted savings, and saves it" with scenarios {
   with_table(() => {
@@ -239,6 +259,8 @@ fn with_partial_rewrite(scene: fn()) {
 table Action | arguments: Str {
   rewrite    | "rewrite t --step-rows 1"
   append     | "append t more.csv"
+  delete     | "delete t 'id in (2, 8)'"
+  update     | "update t 'id in (2, 8)' --set freq=1"
   replan     | "plan t log --min-size 4 --discard"
   query      | "query t id>0"
   verify     | "verify t"
@@ -248,6 +270,17 @@ test "whatever fails in a rewrite or an append, no row is lost or doubled" with 
   set_time_limit(120s)
   action = each(Action.rewrite, Action.append)
   with_partial_rewrite(() => check_all_or_nothing(action.arguments, reads: [every_row, "verify t"]))
+}
+
+// Each changes a row that has been copied, and one that hasn't.
+test "whatever fails, a delete or an update happens wholly or not at all" with scenarios {
+  set_time_limit(120s)
+  action = each(Action.delete, Action.update)
+  with_partial_rewrite(() => check_all_or_nothing(action.arguments, reads: [
+    every_row,
+    "show t",
+    "verify t",
+  ]))
 }
 
 // Each append adds a block, so the one file has three, and each takes a step to copy.
@@ -304,6 +337,7 @@ test "whatever fails, a plan is replaced whole or not at all" with scenarios {
 
 test "two commands at once act as if one ran after the other" (first: Action, second: Action)
     with scenarios {
+  set_time_limit(120s)
   with_partial_rewrite(() => check_concurrent(first.arguments, second.arguments, reads: [
     every_row,
     "show t",

@@ -38,7 +38,14 @@ fn act_as_colleague() {
   }
 }
 
-const changes = ["append t more.csv", "plan t log --min-size 2", "rewrite t --steps 1", "rewrite t"]
+const changes = [
+  "append t more.csv",
+  "plan t log --min-size 2",
+  "rewrite t --steps 1",
+  "delete t id=1",
+  "update t id=2 --set freq=1",
+  "rewrite t",
+]
 
 test "a colleague can change a table that was loaded with umask 000" with scenarios {
   with_table(0o000, () => {
@@ -94,5 +101,14 @@ test "a colleague is refused if saving the manifest would change who has access"
     main_host().edit_disk(disk => { (disk.user, disk.group) = (1001, 1001) })
     expect run_command("append t more.csv") == refused(`"t/manifest": access is denied`)
     expect output("query t id>0") == catalog and modes()["manifest"] == 0o646
+  })
+}
+
+test "a private file that a colleague's killed delete left doesn't stop the next" with scenarios {
+  with_table(0o000, () => {
+    main_host().run_function(() => io.save_private("t/layout-0/leaf-0.v1", "half written"))
+    act_as_colleague()
+    _ = output("delete t id<8")
+    expect ids("id > 0") == "8"
   })
 }

@@ -87,6 +87,8 @@ test "a table that's already loaded keeps its kinds and its answers" with scenar
     _ = output("append t -", "id,elevation,horizon\n5,10,9\n")
     expect output("show t").lines()[0] == "columns: id (number), elevation (text), horizon (text)"
     expect ids("elevation < horizon") == "1 3 5" and ids("elevation = 'N/A'") == "2"
+    expect output(`update t id=2 --set "elevation = '7'"`) == "updated 1 row\n"
+    expect ids("elevation = '7'") == "2"
   })
 }
 
