@@ -80,3 +80,34 @@ leafcut("rewrite", "t")
 compare(["id >= 0", *tangled])
 assert leafcut("verify", "t") == "verified 300,000 rows\n"
 assert sorted(os.listdir("t")) == ["layout-2", "lock", "manifest"]
+
+
+def delete(query):
+    count = database.execute(f"DELETE FROM t WHERE {query}").rowcount
+    assert leafcut("delete", "t", query) == f"deleted {count:,} rows\n", query
+
+
+def update(query, **values):
+    new = {header.index(name): text.replace("NULL", "").strip("'") for name, text in values.items()}
+    for id, in database.execute(f"SELECT id FROM t WHERE {query}"):
+        cells = lines[id].split(",")
+        for at, cell in new.items():
+            cells[at] = cell
+        lines[id] = ",".join(cells)
+    assignments = [f"{name} = {value}" for name, value in values.items()]
+    count = database.execute(f"UPDATE t SET {', '.join(assignments)} WHERE {query}").rowcount
+    printed = leafcut("update", "t", query, *(f"--set={text}" for text in assignments))
+    assert printed == f"updated {count:,} rows\n", query
+
+
+# Rows change while a third layout is partly copied. The last update takes several batches.
+leafcut("plan", "t", "queries.log")
+leafcut("rewrite", "t", "--steps", "1", "--step-rows", "120000")
+update("freq BETWEEN 1610 AND 1614 AND flag = 'ok'", flag="'rfi'", tsys="NULL")
+delete("flag = 'cal' OR elevation < horizon")
+update("NOT tsys < 25", freq="1420.40")
+compare(["id >= 0"])
+leafcut("rewrite", "t")
+compare(["id >= 0", *log[:5]])
+leafcut("verify", "t")
+assert sorted(os.listdir("t")) == ["layout-3", "lock", "manifest"]

@@ -1,5 +1,5 @@
 #!/usr/bin/env python3
-"""Kills real rewrites of a table of many blocks, and tries loads and appends of several batches."""
+"""Kills real rewrites and updates of many blocks, and tries loads and appends of several batches."""
 import os
 import random
 import subprocess
@@ -41,6 +41,29 @@ for log in ["band < 3\nband = 7\n", "id < 20000\nband IS BLANK\n"]:
         assert rows_of("t") == sorted(lines), progress
     assert leafcut("verify", "t").stdout == "verified 60,000 rows\n"
 
+# An update is killed at some point in the time that the first one took.
+leafcut("plan", "t", "log")
+leafcut("rewrite", "t", "--steps", "1", "--step-rows", "30000")
+seconds = None
+for band in range(10):
+    updated = [f"{at},{band}" if at % 30_000 < 25_000 else line for at, line in enumerate(lines)]
+    condition = "id < 25000 OR id BETWEEN 30000 AND 54999"
+    command = [PROGRAM, "update", "t", condition, "--set", f"band = {band}"]
+    start = time.monotonic()
+    with subprocess.Popen(command, stdout=subprocess.DEVNULL) as run:
+        if seconds is not None:
+            time.sleep(rng.uniform(0, seconds))
+            run.kill()
+    seconds = seconds or time.monotonic() - start
+    found = rows_of("t")
+    if found == sorted(updated):
+        lines = updated
+    else:
+        assert run.returncode == -9 and found == sorted(lines), band
+leafcut("rewrite", "t")
+assert rows_of("t") == sorted(lines)
+assert leafcut("verify", "t").stdout == "verified 60,000 rows\n"
+
 # A batch has a million cells, so the last of these rows comes after some have been written.
 header = ",".join(["id", *(f"c{at}" for at in range(999))])
 lines = [f"{at}{',1' * 999}" for at in range(1_100)]
@@ -63,3 +86,12 @@ assert rows_of("wide") == sorted(lines)
 leafcut("append", "wide", "numbers.csv")
 assert rows_of("wide") == sorted(lines * 2)
 assert leafcut("verify", "wide").stdout == "verified 2,200 rows\n"
+
+# A file of these is sifted in several batches, and a rewrite has stopped inside it.
+Path("log").write_text("id < 500\n")
+leafcut("plan", "wide", "log")
+leafcut("rewrite", "wide", "--steps", "1", "--step-rows", "1100")
+assert leafcut("delete", "wide", "id < 10").stdout == "deleted 20 rows\n"
+assert "with 1,090 rows copied so far" in leafcut("show", "wide").stdout
+leafcut("rewrite", "wide")
+assert rows_of("wide") == sorted(lines[10:] * 2)

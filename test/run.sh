@@ -56,3 +56,16 @@ echo 'id < 50000' > log
 }
 expect_exit 0 "$PROGRAM" rewrite long
 test ! -e long/layout-0
+
+# Nor does it hold up a delete, and it sees none of that change.
+"$PROGRAM" query long 'id > 0' > before.csv
+"$PROGRAM" query long 'id > 0' | {
+  read -r header
+  expect_exit 0 "$PROGRAM" delete long 'id > 10' < /dev/null
+  expect_text out 'deleted 199,990 rows'
+  expect_text err '2 old files are left'
+  { echo "$header"; cat; } | cmp - before.csv
+}
+expect_exit 0 "$PROGRAM" delete long 'id > 10'
+expect_text out 'deleted 0 rows'
+test "$(ls long/layout-1)" = leaf-1.v1
