@@ -5,16 +5,48 @@ import ./schema { Assignment, Cells, Schema }
 
 pub type Action = delete | update(List<Assignment>)
 
-// What takes the place of a row that matches.
-pub fn Action.replacement(self, cells: Cells) -> Cells? {
-  :update(assignments) = self else return none
-  var updated = copy cells
-  for assignment in assignments { updated[assignment.column] = assignment.cell }
-  updated
+// What takes the place of rows that match.
+pub fn Action.replacements(self, rows: [Cells]) -> List<Cells> {
+  claim @replaces(rows, result)
+
+  :update(assignments) = self else return []
+  rows.map(cells => updated(cells, assignments))
+}
+
+pub spec fn Action.replaces(self, before: [Cells], after: [Cells]) -> Bool {
+  match self {
+    :delete => after.size == 0
+    :update(set) => after.size == before.size
+      and every at in 0..after.size { is_update_of(after[at], before[at], set) }
+  }
+}
+
+fn updated(cells: Cells, assignments: [Assignment]) -> Cells {
+  claim is_update_of(result, cells, assignments)
+
+  var row = copy cells
+  for done, assignment in assignments {
+    invariant is_update_of(row, cells, assignments[..done])
+
+    row[assignment.column] = assignment.cell
+  }
+
+  row
+}
+
+// The columns that are set have their new cells, and the rest are exactly as they were.
+spec fn is_update_of(row: Cells, cells: Cells, set: [Assignment]) -> Bool {
+  row.size == cells.size and every at in 0..row.size {
+    if any assignment in set { assignment.column == at } {
+      any assignment in set { assignment.column == at and assignment.cell == row[at] }
+    } else {
+      row[at] == cells[at]
+    }
+  }
 }
 
 // A row that already has the new values is left alone, so its file needn't be written.
-pub fn Action.alters(self, cells: Cells) -> Bool {
+fn Action.alters(self, cells: Cells) -> Bool {
   :update(assignments) = self else return true
   assignments.any(assignment => cells[assignment.column] != assignment.cell)
 }
@@ -26,14 +58,58 @@ pub type Change {
   matcher: Matcher,
   wanted: List<Size>,
 }
+  claim @schema.covers(@wanted, @query) and @matcher.stands_for(@query)
 
 pub fn Change.new(take schema: Schema, take query: Condition, take action: Action) -> Change {
+  claim result.schema == schema and result.query == query and result.action == action
+
   wanted = schema.columns_where(column => query.reads(column))
   Change { matcher: Matcher.new(query), wanted, schema, query, action }
 }
 
-pub fn Change.matches(self, cells: Cells) -> Bool {
+// Whether `query` would give the row.
+pub spec fn Change.finds(self, cells: Cells) -> Bool { @query.holds(@schema.row_of(cells)) }
+
+// Whether the row has to leave its file.
+pub spec fn Change.affects(self, cells: Cells) -> Bool {
+  @finds(cells) and match @action {
+    :delete => true
+    :update(set) => any assignment in set { cells.get(assignment.column) != assignment.cell }
+  }
+}
+
+fn Change.matches(self, cells: Cells) -> Bool {
+  claim result == @finds(cells)
+
   @matcher.matches(@schema.values_of(cells, @wanted))
 }
 
-pub fn Change.takes_out(self, cells: Cells) -> Bool { @matches(cells) and @action.alters(cells) }
+fn Change.takes_out(self, cells: Cells) -> Bool {
+  claim result == @affects(cells)
+
+  @matches(cells) and @action.alters(cells)
+}
+
+pub fn Change.matching(self, rows: [Cells]) -> List<Cells> {
+  claim result == rows.filter(cells => @finds(cells))
+
+  rows.filter(cells => @matches(cells))
+}
+
+pub fn Change.leaving(self, rows: [Cells]) -> List<Cells> {
+  claim result == rows.filter(cells => @affects(cells))
+
+  rows.filter(cells => @takes_out(cells))
+}
+
+pub fn Change.staying(self, rows: [Cells]) -> List<Cells> {
+  claim result == rows.filter(cells => not @affects(cells))
+
+  // A row that doesn't match is never lost, and a deleted one is never kept.
+  claim every cells in rows { @finds(cells) or result.has(cells) }
+  claim if @action is :delete {
+    every cells in result { not @finds(cells) }
+  }
+
+  rows.filter(cells => not @takes_out(cells))
+}

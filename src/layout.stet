@@ -54,6 +54,21 @@ pub fn Layout.file(self, dir: Path, leaf: Size) -> LeafFile {
 
 // Empties the leaf, by moving it on to its file's next version. The old file is left for readers.
 pub fn Layout.renew(edit self, dir: Path, leaf: Size) {
+  claim @number == old @number and @plan == old @plan
+  claim if succeeds {
+    @extents == (old @extents).with_item_at(leaf, Extent {}) and every other in 0..@extents.size {
+      @version(other) == (old self).version(other) + if other == leaf { 1 } else { 0 }
+    }
+  }
+
+  // It removes nothing but that next version, and only after the check of the seals.
+  claim never uses files except [files.read, io.remove]
+  claim before io.remove(removed, _) {
+    last Layout.check_seals(renewed, _) returned _
+      and renewed.version(leaf) > (old self).version(leaf)
+      and identical(removed, renewed.file(dir, leaf).path)
+  }
+
   @versions.grow_to(@extents.size, 0)
   @versions[leaf] += 1
   @extents[leaf] = Extent {}
@@ -66,8 +81,15 @@ pub fn Layout.renew(edit self, dir: Path, leaf: Size) {
   }
 }
 
+// Whether none of the names is that of a leaf's file.
+pub spec fn Layout.can_spare(self, names: [Text]) -> Bool {
+  every leaf in 0..@extents.size { not names.has(@file_name(leaf)) }
+}
+
 // The names in this layout's folder of versions that it has outgrown, or that were never committed.
 pub fn Layout.leftovers(self, dir: Path) -> List<Text> {
+  claim if succeeds { @can_spare(result) }
+
   in_use = Set.of(List.filled_by(@extents.size, leaf => @file_name(leaf)))
   names = io.list_names("{dir}/{@folder_name()}") catch io.Error { reason: :missing, .. } { [] }
   names.filter(

@@ -168,6 +168,15 @@ pub fn LeafFile.next_block(self, edit done: Extent, checked: Seals) -> List<Cell
   block.rows
 }
 
+// The rows of all the blocks that have been read so far.
+pub spec fn rows_read() -> [Cells] {
+  LeafFile.next_block.calls.flat_map(call => if call.result is some(some(block)) {
+    block
+  } else {
+    []
+  })
+}
+
 pub fn LeafFile.each_block<E>(self, visit: fn([Cells]) fails E) {
   // No row is handed on until the file is known to be the right one.
   claim before LeafFile.next_block(_, _, _) { LeafFile.check_seal(self) returned _ } except [visit]

@@ -3,14 +3,39 @@
 // it all. Old files are read again for each of those jobs, so that no list of matches is kept.
 import ./audit { WrongRows }
 import ./change { Change }
+import ./condition { Row }
 import ./fingerprint { Fingerprint }
 import ./layout { Layout }
-import ./leaf_file { Extent }
+import ./leaf_file { Extent, LeafFile, rows_read }
+import ./rewrite { is_balanced }
 import ./schema { Cells }
 import ./store { Table }
+import ./tree { leaf_of }
 
 // Returns how many rows matched.
 pub fn apply(edit table: Table, change: Change) -> Int {
+  // Nothing is written until the files that are needed have been read.
+  claim before take_out(_, _, _) { check_files returned _ }
+  claim never uses files except [files.read, take_out, put_back, Table.commit]
+
+  // There's one commit, which comes after all the work, and none if any of that failed.
+  claim Table.commit.calls.size <= 1
+  claim before Table.commit(_) {
+    take_out returned _ and (change.action is :delete or put_back returned _)
+  }
+
+  claim before Layout.add(_, _, _, _) { not Table.commit called }
+  claim if succeeds {
+    after take_out(_, _, _) returned _ { Table.commit returned _ }
+  }
+
+  // The tree and its predictions stay, and so does a rewrite's plan, with progress that's right.
+  claim before Table.commit(saved) {
+    saved.manifest.current.plan == old table.manifest.current.plan
+      and saved.manifest.rewrite?.target.plan == old table.manifest.rewrite?.target.plan
+      and if saved.manifest.rewrite is some(pending) { is_balanced(pending) }
+  }
+
   found = survey(table, change)
   if found.losing.is_empty() { return found.matched }
   check_files(table, found)
@@ -31,8 +56,30 @@ data Survey {
 }
 
 fn survey(table: Table, change: Change) -> Survey {
+  spec tree = table.manifest.current.plan.tree
+
+  // It looks in the file of every row that could match, once, and in none that the query skips.
+  claim before Survey.add_leaf(_, _, _, leaf) {
+    leaf < tree.leaf_count()
+      and tree.route(change.query)[leaf] is :visit(_)
+      and not Survey.add_leaf(leaf: leaf) called
+  }
+
+  claim if succeeds {
+    every row: Row {
+      not change.query.holds(row) or Survey.add_leaf(leaf: leaf_of(tree.splits, row)) returned _
+    }
+  }
+
   var found = Survey {}
-  for leaf, verdict in table.manifest.current.plan.tree.route(change.query) {
+  verdicts = table.manifest.current.plan.tree.route(change.query)
+  for leaf, verdict in verdicts {
+    invariant every Survey.add_leaf(_, _, _, earlier) returned _ { earlier < leaf }
+    invariant Survey.add_leaf never failed
+    invariant every earlier in 0..leaf {
+      verdicts[earlier] is :skip(_) or Survey.add_leaf(leaf: earlier) returned _
+    }
+
     if verdict is :visit(_) { found.add_leaf(table, change, leaf) }
   }
 
@@ -40,22 +87,46 @@ fn survey(table: Table, change: Change) -> Survey {
 }
 
 fn Survey.add_leaf(edit self, table: Table, change: Change, leaf: Size) {
-  var seen = 0
-  table.file(leaf).each_block(rows => {
-    seen += rows.size
-    var leaving = rows.filter(cells => change.matches(cells))
-    @matched += leaving.size
-    leaving.retain(cells => change.action.alters(cells))
-    if leaving.is_empty() { return }
+  claim before LeafFile.next_block(from, _, _) { identical(from, table.file(leaf)) }
+  claim if succeeds { last LeafFile.next_block returned none }
+
+  // Each match counts once, and the leaf is marked just if it has a row that has to go.
+  claim if succeeds {
+    @matched == old @matched + rows_read().count(cells => change.finds(cells))
+  }
+
+  claim if succeeds {
+    every other: Size {
+      @losing.has(other)
+        == ((old @losing).has(other)
+          or (other == leaf and rows_read().any(cells => change.affects(cells))))
+    }
+  }
+
+  file = table.file(leaf)
+  checked = file.check_seal()
+  var done = Extent {}
+  while file.next_block(edit done, checked) is some(rows) {
+    invariant @matched == old @matched + rows_read().count(cells => change.finds(cells))
+    invariant every other: Size {
+      @losing.has(other)
+        == ((old @losing).has(other)
+          or (other == leaf and rows_read().any(cells => change.affects(cells))))
+    }
+
+    matching = change.matching(rows)
+    @matched += matching.size
+    leaving = change.leaving(matching)
+    if leaving.is_empty() { continue }
 
     @removed = fingerprint.with_rows(@removed, leaving)
     @losing.add(leaf)
-    arriving = leaving.filter_map(cells => change.action.replacement(cells))
+    arriving = change.action.replacements(leaving)
     @gaining.add_all(table.manifest.current.leaves_of(change.schema, arriving))
-    if table.manifest.rewrite is some(pending) and seen <= pending.copied[leaf].rows {
+    if table.manifest.rewrite is some(pending) and done.rows <= pending.copied[leaf].rows {
       @losing_copies.add_all(pending.target.leaves_of(change.schema, leaving))
     }
-  })
+  }
 }
 
 // Reads the other files that are needed, so that no damage turns up after a write, and no row moves
@@ -97,37 +168,84 @@ fn take_out(edit table: Table, change: Change, found: Survey) {
 // Gives the leaf a new file of the rows that stay. Returns the part of it that came from the old
 // file's first `copied_rows`, which ends with a block so that a rewrite can go on from there.
 fn sift(edit layout: Layout, dir: Path, change: Change, leaf: Size, copied_rows: Size) -> Extent {
+  claim layout.plan == old layout.plan
+
+  // The old file is read to its end, and just the rows that stay are added, once each and in order.
+  claim before LeafFile.next_block(from, _, _) { identical(from, (old layout).file(dir, leaf)) }
+  claim if succeeds {
+    last LeafFile.next_block returned none
+      and rows_batched() == rows_read().filter(cells => not change.affects(cells))
+      and Layout.add.calls.size == Batch.drain.calls.size
+  }
+
+  claim before Layout.add(_, _, _, added) {
+    Layout.add.calls.size + 1 == Batch.drain.calls.size
+      and last Batch.drain returned batch
+      and added == batch
+  }
+
   file = layout.file(dir, leaf)
+  checked = file.check_seal()
   layout.renew(dir, leaf)
-  var staying = Batch {}, seen = 0, copied = Extent {}
-  file.each_block(rows => {
-    seen += rows.size
-    for cells in rows {
-      if not change.takes_out(cells) { staying.push(cells) }
+  var staying = Batch {}, done = Extent {}, copied = Extent {}
+  while file.next_block(edit done, checked) is some(rows) {
+    invariant rows_batched() + staying.rows
+      == rows_read().filter(cells => not change.affects(cells))
+    invariant Layout.add.calls.size == Batch.drain.calls.size
+
+    staying.add(change.staying(rows))
+    spec kept = rows_batched() + staying.rows
+    prove kept == rows_read().filter(cells => not change.affects(cells))
+    if staying.is_full() or done.rows == copied_rows {
+      layout.add(dir, change.schema, staying.drain())
     }
 
-    if staying.is_full() or seen == copied_rows { layout.add(dir, change.schema, staying.drain()) }
-    if seen == copied_rows { copied = layout.extents[leaf] }
-  })
+    prove rows_batched() + staying.rows == kept
+    if done.rows == copied_rows { copied = layout.extents[leaf] }
+  }
 
   layout.add(dir, change.schema, staying.drain())
   copied
 }
 
+spec fn rows_batched() -> [Cells] { Batch.drain.calls.flat_map(call => call.result else []) }
+
 // Appends the new form of each row that was taken out. That's past whatever a rewrite has copied,
 // so it finds them as it does any appended rows.
 fn put_back(edit table: Table, change: Change, before: Layout, losing: Set<Size>) {
+  // Each row that's read and has to change is added once, in its new form, and no other row is.
+  claim if succeeds {
+    change.action.replaces(rows_read().filter(cells => change.affects(cells)), rows_batched())
+      and Table.add.calls.size == Batch.drain.calls.size
+  }
+
+  claim before Table.add(_, added) {
+    Table.add.calls.size + 1 == Batch.drain.calls.size
+      and last Batch.drain returned batch
+      and added == batch
+  }
+
   var arriving = Batch {}
   for leaf in losing {
-    before.file(table.dir, leaf).each_block(rows => {
-      for cells in rows {
-        if change.takes_out(cells) and change.action.replacement(cells) is some(updated) {
-          arriving.push(updated)
-        }
-      }
+    invariant change.action.replaces(
+      rows_read().filter(cells => change.affects(cells)),
+      rows_batched() + arriving.rows,
+    )
+    invariant Table.add.calls.size == Batch.drain.calls.size
 
+    file = before.file(table.dir, leaf)
+    checked = file.check_seal()
+    var done = Extent {}
+    while file.next_block(edit done, checked) is some(rows) {
+      invariant change.action.replaces(
+        rows_read().filter(cells => change.affects(cells)),
+        rows_batched() + arriving.rows,
+      )
+      invariant Table.add.calls.size == Batch.drain.calls.size
+
+      arriving.add(change.action.replacements(change.leaving(rows)))
       if arriving.is_full() { table.add(arriving.drain()) }
-    })
+    }
   }
 
   table.add(arriving.drain())
@@ -139,9 +257,9 @@ const bytes_per_cell = 40  // This is about what a cell takes in memory, apart f
 // Rows that are waiting to be written. It's limited by their size, since cells may be long.
 type Batch { rows: List<Cells> = [], bytes: Int = 0 }
 
-fn Batch.push(edit self, take cells: Cells) {
-  @bytes += cells.sum(cell => bytes_per_cell + cell.size)
-  @rows.push(cells)
+fn Batch.add(edit self, take rows: List<Cells>) {
+  @bytes += rows.sum(cells => cells.sum(cell => bytes_per_cell + cell.size))
+  @rows.append(rows)
 }
 
 fn Batch.is_full(self) -> Bool { @bytes >= batch_bytes }

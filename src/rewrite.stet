@@ -2,7 +2,7 @@
 import ./audit
 import ./condition { Condition, Row }
 import ./layout { Layout }
-import ./leaf_file { Extent, LeafFile, Seals }
+import ./leaf_file { Extent, Seals, rows_read }
 import ./planner { Plan }
 import ./reservoir { Reservoir }
 import ./schema { Cells }
@@ -61,7 +61,7 @@ pub fn check_files(table: Table) -> Seals {
 }
 
 // Whether the new files hold as many rows as have been taken from the old ones.
-spec fn is_balanced(pending: Rewrite) -> Bool {
+pub spec fn is_balanced(pending: Rewrite) -> Bool {
   pending.target.extents.sum(extent => extent.rows) == pending.copied.sum(extent => extent.rows)
 }
 
@@ -126,14 +126,6 @@ fn read_on(table: Table, sources: Seals, edit copied: List<Extent>, row_limit: I
   }
 
   rows
-}
-
-spec fn rows_read() -> [Cells] {
-  LeafFile.next_block.calls.flat_map(call => if call.result is some(some(block)) {
-    block
-  } else {
-    []
-  })
 }
 
 // The new files may have lain on disk for days, and they're about to be the only copy.

@@ -110,12 +110,16 @@ pub fn Table.sweep(self) {
       and not (saved.rewrite is some(pending) and pending.target.number == number)
   }
 
-  // Nothing goes until the files that stay are known to be there.
-  claim before remove_layout(_, _) {
-    last read_manifest returned saved and every leaf in 0..saved.current.extents.size {
-      LeafFile.check_seal(saved.current.file(@dir, leaf)) returned _
-    }
+  claim before remove_files(_, from, names) {
+    last read_manifest returned saved
+      and (from == saved.current or from == saved.rewrite?.target)
+      and from.can_spare(names)
   }
+
+  // Nothing goes until the files that stay are known to be there.
+  claim before remove_layout(_, _) { are_seals_checked(@dir) }
+  claim before remove_files(_, _, _) { are_seals_checked(@dir) }
+  claim never uses files except [files.read, io.lock, remove_layout, remove_files]
 
   committed = read_manifest(@dir)
   layouts = io.list_names(@dir).filter(name => committed.has_left(name))
@@ -139,6 +143,12 @@ pub fn Table.sweep(self) {
   for name in layouts { remove_layout(@dir, name) }
   remove_files(@dir, committed.current, files)
   if committed.rewrite is some(pending) { remove_files(@dir, pending.target, target_files) }
+}
+
+spec fn are_seals_checked(dir: Path) -> Bool {
+  last read_manifest returned saved and every leaf in 0..saved.current.extents.size {
+    LeafFile.check_seal(saved.current.file(dir, leaf)) returned _
+  }
 }
 
 // Whether this is the folder of a layout that's no longer needed.
