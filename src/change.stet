@@ -25,11 +25,7 @@ fn updated(cells: Cells, assignments: [Assignment]) -> Cells {
   claim is_update_of(result, cells, assignments)
 
   var row = copy cells
-  for done, assignment in assignments {
-    invariant is_update_of(row, cells, assignments[..done])
-
-    row[assignment.column] = assignment.cell
-  }
+  for assignment in assignments { row[assignment.column] = assignment.cell }
 
   row
 }
