@@ -107,7 +107,13 @@ fn delete_rows(dir: Path, condition: Str) {
   change_rows(edit table, condition, :delete, "deleted")
 }
 
-fn update_rows(dir: Path, condition: Str, assignments: [Text]) {
+fn update_rows(dir: Path, condition: Str, arguments: [Text]) {
+  // Bytes that aren't UTF-8 come escaped in an argument, and mustn't be stored that way.
+  assignments = arguments.map(
+    argument => system.raw_name_bytes(argument).into_text()
+      else fail error.other("--set isn't valid UTF-8")
+  )
+
   var table = store.open_to_write(dir)
   action = change.Action.update(parser.parse_assignments(assignments, table.manifest.schema))
   change_rows(edit table, condition, action, "updated")

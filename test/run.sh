@@ -29,6 +29,15 @@ expect_exit 2 "$PROGRAM" load
 expect_exit 0 "$PROGRAM" --help
 expect_text out usage
 
+# A new value is refused unless it's UTF-8, and is otherwise stored byte for byte.
+printf 'id,note\n1,a\n' | "$PROGRAM" load notes -
+expect_exit 1 "$PROGRAM" update notes 'id = 1' --set "note = '$(printf 'caf\351')'"
+expect_text err "isn't valid UTF-8"
+note=$(printf 'caf\303\251\364\217\273\277')
+expect_exit 0 "$PROGRAM" update notes 'id = 1' --set "note = '$note'"
+expect_exit 0 "$PROGRAM" query notes 'id = 1'
+printf 'id,note\n1,%s\n' "$note" | cmp - out
+
 # Everyone may write all of a table that's loaded with umask 000.
 (umask 000; "$PROGRAM" load shared in.csv)
 test -z "$(find shared ! -perm -666)"
