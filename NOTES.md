@@ -66,7 +66,7 @@
   those that lose or gain a row. Their memory doesn't grow with the number of matches.
 - They need those files, in an unfinished rewrite too, and read all of each before they write any.
   If one is damaged they exit with 1. Before they write over what a killed command left, they also
-  check the seals of all the files that queries read.
+  check the seals of all that layout's files.
 - A rewrite keeps its plan and its progress through them. Its count of copied rows falls by the
   copied rows that were deleted or changed, and it copies the changed ones again.
 - Commands that write take turns, and queries run beside them. Old files wait up to 10 seconds in

@@ -61,11 +61,36 @@ A query is a WHERE clause, and a log has one on each line, with `#` before a com
 There are `< <= = != <> >= >`, between a column and a value or between two columns. A blank cell is
 SQL's NULL: it matches `IS BLANK` (or `IS NULL`), and no comparison. Numbers are compared exactly.
 
+## Deleting and updating rows
+
+    ./main delete obs "flag = 'cal' OR elevation < horizon"
+    ./main update obs "freq BETWEEN 1610 AND 1614 AND flag = 'ok'" \
+        --set "flag = 'rfi'" --set "tsys = BLANK"
+
+**Neither can be undone without a backup of the whole folder.** The manifest alone isn't enough.
+Each takes just the rows that `query` gives for the condition, so try that first. It prints a line
+such as `updated 4,699 rows`, which counts every match, even one that already had the new values.
+
+A `--set` names a column as a query does, and gives it one of these:
+
+- A number in digits, for a column of numbers. It's kept as it's written, so `1.50` stays `1.50`.
+- Quoted text, for a column of text, unless `append` would refuse it there.
+- `BLANK` or `NULL`, for an empty cell.
+
+An updated row moves to the leaf where it now belongs. The tree and its predictions stay as they
+are, so `plan` again after a large change. Both commands work during a rewrite, which keeps its
+progress apart from the rows that changed.
+
+A file that loses a row is written again, under a name such as `leaf-3.v1`, so there has to be disk
+space for both. The old one is removed once no query is running. After 10 seconds, it's left for the
+next `delete`, `update`, `plan` or `rewrite`, as are the new files of a command that failed.
+
 ## A table's folder
 
 The file `manifest` says which bytes of the other files are the table. **Restoring an older manifest
 gives up the rows that were added since.** They look like what a crash leaves, so later commands cut
-them off or remove them without a warning. Back up and restore the whole folder.
+them off or remove them without a warning. One from before a `delete` or an `update` names files
+that are gone. Back up and restore the whole folder.
 
 If the manifest is lost, `load` refuses the folder, and putting the manifest back restores the
 table. A load that's refused or killed leaves a file named `loading`, and can just be repeated. What
@@ -76,10 +101,10 @@ to a file that the other has already added to, it first takes its own copy of th
 time and disk space. Don't write to either with an earlier release.
 
 To share a table, load it with a umask such as 000, or 002 in a group's setgid folder, or open up
-all of it later with `chmod -R a+rwX`. Whoever may write its folders and files can then `append`,
-`plan` and `rewrite`, and they take turns. A rewrite's new files follow the umask of whoever runs
-it, so every writer should use that umask. In a table that an earlier release loaded, the file
-`lock` is private, so its owner has to give it the manifest's mode and group once:
+all of it later with `chmod -R a+rwX`. Whoever may write its folders and files can then change the
+table, and they take turns. The new files of a `rewrite`, `delete` or `update` follow the umask of
+whoever runs it, so every writer should use that umask. In a table that an earlier release loaded,
+the file `lock` is private, so its owner has to give it the manifest's mode and group once:
 
     chmod --reference=obs/manifest obs/lock
     chgrp --reference=obs/manifest obs/lock
@@ -106,8 +131,17 @@ other rights than everyone else, as after `chmod o+w` alone. Saving it would cha
   files do.
 - **The switch comes only after `verify`'s check** has passed on the new files. That check reads
   each file to its end, and passes only if every row is in its own leaf.
-- **Nothing is thrown away unchecked.** The clean-up never removes a layout that's in the saved
-  manifest, and removes none until the files that queries read have passed the check of their seals.
+- **A delete or an update looks where a query would.** It searches every file in which a matching
+  row could belong, and none that the query skips, and counts each match there once.
+- **It keeps the other rows.** When it replaces a file, it reads the old one to its end, and adds
+  just the rows that don't match or already have the new values, once each and in order. Each row
+  that an update puts back has the new cells, and its other cells as they were. That it replaces all
+  the right files, and puts rows back from all of them, is only tested.
+- **It commits once,** after all of its writing, and not if any of that failed. The tree, its
+  predictions and a rewrite's plan stay as they were. That the rewrite's progress counts as many
+  rows as its files do is checked on every commit.
+- **Nothing is thrown away unchecked.** The clean-up never removes a layout or a file that the saved
+  manifest names, and removes none until the files that queries read have passed their seals' check.
   A file's leftover tail is only cut off after the same check, and after the file is seen to have no
   other hard link. That the check notices a wrong file is only tested.
 - **A query's savings are real.** The files and rows that it counts as skipped are just those that
@@ -121,10 +155,11 @@ file's blocks. They don't say that a command succeeds, or what a disk keeps afte
 
 - A block's checksum, on every read of it, and the manifest's.
 - A file's seal, which says that its blocks are the ones that this table committed. It's checked
-  before a query, a plan or `verify` takes any of the file's rows, when an append or a rewrite
-  starts or resumes, before an old layout is removed, and again at each block that's read.
+  before any command takes any of the file's rows, when an append or a rewrite starts or resumes,
+  before an update adds to it, before an old file is removed, and again at each block that's read.
 - The number of rows and their fingerprint, before every switch and by `verify`. The fingerprint is
-  a hash of all the rows as they came in, so it shows one that's lost, doubled or changed.
+  a hash of all the rows as they came in, less those that were deleted or updated, so it shows one
+  that anything else has lost, doubled or changed.
 
 These are hashes of 32 and 64 bits, which guard against accidents and not against forgery. A table
 from before there were seals and fingerprints gets them from the next rewrite that this release
@@ -132,30 +167,37 @@ begins.
 
 ## What's only tested
 
-- Reading CSV and queries, which cells count as numbers, blanks or infinities, and all that's
-  printed, including `report`'s totals and `explain`'s reasons. Whole answers are compared with
-  SQLite's on 300,000 rows. Answers and exact savings are compared with a plain list's, over
+- Reading CSV, queries and `--set`, which cells count as numbers, blanks or infinities, and all
+  that's printed, including `report`'s totals and `explain`'s reasons. Whole answers are compared
+  with SQLite's on 300,000 rows. Answers and exact savings are compared with a plain list's, over
   generated commands.
 - That numbers in digits are never compared as text without `--text`, over generated loads and
   appends.
 - That a file gives back the rows that were added to it, and that the checks above notice damage.
+- That no deleted row or old value comes back when a rewrite finishes, wherever it had got to.
+- That a delete or an update writes only the files that lose or gain a row, and writes nothing if
+  one that it needs is damaged.
 - That files do get skipped, and that the planner takes the best cut (against a slow model).
 - That commands refuse files that have been mixed up or have lost their manifest, and lose no row
   for when they're put back.
 - That a table and its hard-linked copies each keep their rows.
 - That a colleague can write to a shared table. That's by its files' modes, on a simulated disk.
 - That the sample is drawn evenly from every file, and that the same seed gives the same plan.
-- That no row is lost or doubled by a kill, a power cut, a failing disk or two commands at once.
-  Those are simulated, with kills and faults between the blocks of a file too, and the real program
-  is also killed.
+- That no row is lost or doubled by a kill, a power cut, a failing disk or two commands at once, and
+  that a delete or an update is then whole or absent. Those are simulated, with kills and faults
+  between the blocks of a file too, and the real program is also killed.
 
 ## Size
 
 On four cores, ten million rows (600 MB) took 10 s to load, 2 s to plan for 1,000 queries and 27 s
 to rewrite, in under 100 MB of memory. A rewrite needs disk space for a second copy of the table.
 
-Rows are handled a million cells at a time, so long cells need more memory: loading 50,000 rows of
-10 KB each took 1.5 GB. For a rewrite, `--step-rows` lowers that.
+On a table of that size, reflagging 23,505 rows in one band took 1 s, and deleting a million took
+8 s. Updating every row during a rewrite took 38 s. Each needed about 40 MB of memory. The time goes
+by the size of the files that are read and replaced, more than by the number of matches.
+
+Rows are loaded and rewritten a million cells at a time, so long cells need more memory: loading
+50,000 rows of 10 KB each took 1.5 GB. For a rewrite, `--step-rows` lowers that.
 
 Planning grows with the log's distinct conditions, times its distinct queries, times the tree's
 depth. It took 6 s for 10,000 different ranges, and as long for one list of 10,000 ids. A tiny

@@ -37,7 +37,7 @@ pub proof fn folder_gives_number(layout: Layout) {
 
 fn Layout.version(self, leaf: Size) -> Size { @versions.get(leaf) else 0 }
 
-pub fn Layout.file_name(self, leaf: Size) -> Text {
+fn Layout.file_name(self, leaf: Size) -> Text {
   version = @version(leaf)
   if version == 0 { "{file_prefix}{leaf}" } else { "{file_prefix}{leaf}{version_mark}{version}" }
 }

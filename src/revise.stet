@@ -14,6 +14,8 @@ import ./tree { leaf_of }
 
 // Returns how many rows matched.
 pub fn apply(edit table: Table, change: Change) -> Int {
+  claim if succeeds { last survey returned surveyed and result == surveyed.matched }
+
   // Nothing is written until the files that are needed have been read.
   claim before take_out(_, _, _) { check_files returned _ }
   claim never uses files except [files.read, take_out, put_back, Table.commit]
@@ -59,6 +61,7 @@ fn survey(table: Table, change: Change) -> Survey {
   spec tree = table.manifest.current.plan.tree
 
   // It looks in the file of every row that could match, once, and in none that the query skips.
+  claim never uses files except [Survey.add_leaf]
   claim before Survey.add_leaf(_, _, _, leaf) {
     leaf < tree.leaf_count()
       and tree.route(change.query)[leaf] is :visit(_)

@@ -26,8 +26,8 @@ pub data Manifest {
   current: Layout,
   rewrite: Rewrite? = none,
 
-  // Of all the rows, as they came in. A table from before these were kept has none until it's
-  // rewritten.
+  // Of all the rows, as they came in or were updated. A table from before these were kept has none
+  // until it's rewritten.
   fingerprint: Fingerprint? = none,
 }
 
