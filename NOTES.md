@@ -1,18 +1,19 @@
 # Notes
 
 ## Open questions
-- May `--set` give a column of numbers an infinity? It takes only the numbers that a query can
-  spell, so `inf` and `-inf` are refused, as `NaN` is.
-- Should `delete` and `update` be refused if a file that they don't need is damaged, as `append` is?
-  They go ahead and succeed, with a warning that the old files stay until that one is put right.
+- Should `--first` be allowed to make a side that's below the minimum size? The ticket says that the
+  tree begins with that cut, but rule 3 allows no such cut, and outranks it. So the plan is refused,
+  and the message gives the counts, so that `--min-size` or `--sample` can be changed.
+- Should `--first` work with a log that has no queries? That's still refused, as it is without it.
 
 ## Rules that must always hold
 1. Every row lives in exactly one leaf, including rows with blanks.
 2. A file is skipped only when its path through the tree contradicts the query, so a query never
    misses a row.
-3. No cut is accepted that leaves a side below the minimum size in the sample.
+3. No cut is accepted that leaves a side below the minimum size in the sample, not even from
+   `--first`.
 4. A rewrite can stop anywhere, even by a power cut, and go on later. No row is lost or doubled,
-   and queries give the same rows before, during and after it.
+   and queries give the same rows before, during and after it, whatever the cuts are.
 5. A damaged file is reported, and never read as if it held other rows.
 6. The actual savings that are reported are the rows and files that really weren't read.
 7. Numbers written in digits are never compared as text, unless `--text` asked for that, or the
@@ -40,25 +41,33 @@
   in a keyword.
 - Parentheses nest 99 deep, so that any query can be saved as a cut.
 - One bad line refuses a whole log. A query that's in it twice counts twice.
-- A cut is one of the log's comparisons, or one of its ORs or INs as a whole. Rows that don't match
-  it, blanks among them, take the `else` side. A cut has to save something by itself, and a tie
-  goes to the one that's first in the log.
+- Rows that don't match a cut, blanks among them, take the `else` side.
+- A tree begins with the `--first` conditions, each as one whole cut, even if it saves nothing. Each
+  cuts the `else` side of the one before, and the nth makes leaf n. A later plan doesn't keep them.
+- A first cut's sides count only the sampled rows that the ones before it left. So one that's given
+  twice, or that an earlier one covers, is too small, and refuses the plan.
+- Any other cut is one of the log's comparisons, or one of its ORs or INs as a whole. It has to save
+  something by itself, and a tie goes to the one that's first in the log.
+- Those cuts go on below every side of the first ones. At any cut, the smaller side's new leaves are
+  numbered before the larger side's. A plan's prediction is for the log's queries alone.
 - The minimum size counts rows of the sample, so a real file may be smaller or larger than its
   share of the sample suggests.
-- A cut never widens a range. If `freq BETWEEN 1419 AND 1421` has less than the minimum size, only
-  one of its ends becomes a cut.
+- A cut never widens a range. If the log's `freq BETWEEN 1419 AND 1421` has less than the minimum
+  size, only one of its ends becomes a cut.
 - Each step of a path is set against the query by itself. A contradiction that takes a chain, such
   as `a < 1` and `b > 2` against `a > b`, is missed, and that file is read.
 - `explain` names the step that ruled out the last of the query's alternatives.
 - Savings are shares of rows, rounded down. Predictions come from the plan's sample, so they drift
-  as rows are appended. The same table, log and `--seed` give the same plan.
-- A new plan replaces one that hasn't begun, and needs `--discard` to replace one that has.
+  as rows are appended. The same table, log and options give the same plan.
+- A new plan replaces one that hasn't begun, and needs `--discard` to replace one that has. A plan
+  that's refused exits with 1, and leaves the earlier one and its progress, even with `--discard`.
 - A step copies whole blocks of up to 1,000 rows, so it may go over `--step-rows`. The switch to the
   new files is a step of its own.
 - `delete` and `update` take the rows that `query` would have given just before. Each counts once,
   even if it already had the new values, and no match is a success.
 - `update` with no `--set` exits with 2. A bad value, column or condition, or a column that's set
   twice, exits with 1, even if no row matches.
+- `--set` takes only the numbers that a query can spell, so no infinity and no `NaN`.
 - An updated row goes to the end of the leaf where it now belongs. One whose cells are already
   written just as `--set` has them stays where it is. The tree and its predictions don't change, so
   a leaf may end up small or empty, and so may the table.
@@ -67,6 +76,8 @@
 - They need those files, in an unfinished rewrite too, and read all of each before they write any.
   If one is damaged they exit with 1. Before they write over what a killed command left, they also
   check the seals of all that layout's files.
+- They go ahead and succeed if the only damage is in a file that they don't need, with a warning
+  that the old files stay until it's put right.
 - A rewrite keeps its plan and its progress through them. Its count of copied rows falls by the
   copied rows that were deleted or changed, and it copies the changed ones again.
 - Commands that write take turns, and queries run beside them. Old files wait up to 10 seconds in
