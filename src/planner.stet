@@ -1,5 +1,6 @@
-// Grows a tree greedily. Each leaf is split by whichever of the log's conditions lets the log's
-// queries skip the most rows of the sample, until no condition that's allowed saves anything.
+// Grows a tree greedily, below any first cuts that it's given. Each leaf is split by whichever of
+// the log's conditions lets the log's queries skip the most rows of the sample, until no condition
+// that's allowed saves anything.
 import parallel
 import ./condition { Condition, Row }
 import ./contradiction { contradicts, narrowed }
@@ -20,19 +21,38 @@ data Candidate { cut: Size, matching: Int }
 // A leaf that may yet be split, with the queries that reach it.
 data OpenLeaf { leaf: Size, demands: List<Demand>, candidates: List<Candidate> }
 
-pub fn plan(sample: [Row], log: [Condition], min_size: Int) -> Plan {
-  claim result.sampled.size == result.tree.splits.size + 1
-  claim every leaf, size in result.sampled {
-    size == sample.count(row => leaf_of(result.tree.splits, row) == leaf)
+// The first cut at this position would divide the sampled rows that reach it into these two sides.
+pub data TooSmall { at: Size, matching: Int, others: Int }
+
+pub fn plan(sample: [Row], log: [Condition], min_size: Int, first: [Condition] = []) -> Plan {
+  claim if succeeds { result.sampled.size == result.tree.splits.size + 1 }
+  claim if succeeds {
+    every leaf, size in result.sampled {
+      size == sample.count(row => leaf_of(result.tree.splits, row) == leaf)
+    }
   }
 
   // No cut leaves a side below the minimum size in the sample.
-  claim result.tree.splits.is_empty() or every size in result.sampled { size >= min_size }
+  claim if succeeds {
+    result.tree.splits.is_empty() or every size in result.sampled { size >= min_size }
+  }
 
   cuts = cuts_in(log)
   var draft = Draft.new(sample, min_size)
   candidates = tally(List.filled_by(cuts.size, at => at), cuts, sample)
   var open: List<OpenLeaf> = [OpenLeaf { leaf: 0, demands: demands_in(log), candidates }]
+  for at, condition in first {
+    if not draft.accept(Split { leaf: 0, cut: condition }) {
+      matching = draft.leaves[0].count(row => condition.matches(row))
+      fail TooSmall { at, matching, others: draft.leaves[0].size - matching }
+    }
+
+    // The two sides take their parent's place in the queue, as they do below.
+    place = open.find_where(parent => parent.leaf == 0) else panic("leaf 0 is still open")
+    sides = open.remove(place).children(Cut.new(condition), cuts, draft)
+    for offset, side in take sides { open.insert(place + offset, side) }
+  }
+
   loop {
     var parent = open.pop() else break
     leaf = parent.leaf
@@ -50,6 +70,8 @@ pub fn plan(sample: [Row], log: [Condition], min_size: Int) -> Plan {
   Plan { tree: draft.tree, sampled: draft.leaves.map(rows => rows.size) }
 }
 
+fn Cut.new(condition: Condition) -> Cut { Cut { condition, complement: condition.complement() } }
+
 fn demands_in(log: [Condition]) -> List<Demand> {
   var times_asked = Map<Condition, Int>()
   for query in log { times_asked.increment(query) }
@@ -59,7 +81,7 @@ fn demands_in(log: [Condition]) -> List<Demand> {
 fn cuts_in(log: [Condition]) -> List<Cut> {
   var found = Set<Condition>()
   for query in log { extract(query, edit found) }
-  found.map(condition => Cut { condition, complement: condition.complement() })
+  found.map(condition => Cut.new(condition))
 }
 
 // Every comparison is a possible cut. So is every OR as a whole, since no single part of it lets

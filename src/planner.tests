@@ -2,8 +2,9 @@ import ./printer
 import ./small { Formula, all_rows, columns, query }
 
 // The sample has 216 rows, and each value of a column is in 36 of them.
-fn cuts_for(log: [Str], min_size: Int) -> Text {
-  splits = plan(all_rows(), log.map(text => query(text)), min_size).tree.splits
+fn cuts_for(log: [Str], min_size: Int, first: [Str] = []) -> Text {
+  made = plan(all_rows(), log.map(text => query(text)), min_size, first.map(text => query(text)))
+  splits = made.tree.splits
   splits.map(split => "{split.leaf}: {printer.describe(split.cut, columns)}").join(", ")
 }
 
@@ -39,6 +40,44 @@ test "a lesser cut is taken when the best one is too small" {
 test "with no queries or no rows there's nothing to cut" {
   expect cuts_for([], 1) == ""
   expect plan([], [query("a < 1")], 1).sampled == [0]
+}
+
+test "a first cut is made whole, even if it saves the log nothing" {
+  expect cuts_for(["c = 0"], 40, first: ["a between 1 and 3"]) == "0: a >= 1 AND a <= 3"
+  expect plan(all_rows(), [query("c = 0")], 40, [query("a != 1")]).sampled == [72, 144]
+}
+
+test "each first cut divides the else side of the one before, and the log cuts every side" {
+  expect cuts_for(["c < 3"], 1, first: ["a = 0", "b = 0"])
+    == "0: a = 0, 0: b = 0, 1: c < 3, 2: c < 3, 0: c < 3"
+  expect cuts_for(["c < 3"], 1, first: ["a > 0", "b = 0"])
+    == "0: a > 0, 0: b = 0, 2: c < 3, 0: c < 3, 1: c < 3"
+}
+
+test "a query that skips a side of a first cut doesn't cut that side" {
+  expect cuts_for(["a = 0 and b = 0"], 1, first: ["a < 2"]) == "0: a < 2, 1: b = 0, 2: a = 0"
+}
+
+test "either side of a first cut may have exactly the minimum size, and no less" {
+  (cut, matching) = each(("a = 1", 36), ("a IS NOT BLANK", 180))
+  expect cuts_for([], 36, first: [cut]) == "0: {cut}"
+  expect cuts_for([], 37, first: [cut]) fails TooSmall { at: 0, matching, others: 216 - matching }
+}
+
+test "a first cut is measured on the rows that the earlier ones left" {
+  expect cuts_for([], 1, first: ["a < 3", each("a < 3", "a = 1")]) fails TooSmall {
+    at: 1,
+    matching: 0,
+    others: 108,
+  }
+
+  expect cuts_for([], 1, first: ["a < 3", "a >= 3 or a is blank"]) fails TooSmall {
+    at: 1,
+    matching: 108,
+    others: 0,
+  }
+
+  expect plan([], [], 1, [query("a < 1")]) fails TooSmall { at: 0, matching: 0, others: 0 }
 }
 
 // A slow model, which tries each cut on a copy of the tree and routes the whole log through that.
@@ -81,6 +120,43 @@ test "the planner makes the slow model's leaves" (formulas: [Formula; 3], min_si
     == expected.partition(rows).sorted()
 }
 
+test "below first cuts too, the planner makes the slow model's leaves" (
+  formulas: [Formula; 3],
+  chosen: [Formula; 2],
+  min_size: MinSize,
+) {
+  rows = all_rows()
+  log = [0, 1, 2, 1].map(at => formulas[at].condition())
+  var first = List<Condition>(), expected = Tree.new()
+  for formula in chosen {
+    var trial = copy expected
+    trial.add(Split { leaf: 0, cut: formula.condition() })
+    if trial.partition(rows).all(members => members.size >= min_size) {
+      first.push(formula.condition())
+      expected = trial
+    } else {
+      expect plan(rows, log, min_size, first + [formula.condition()]) fails TooSmall { .. }
+    }
+  }
+
+  beginning = copy expected.splits
+  for leaf in 0..=first.size { grow_slowly(edit expected, leaf, rows, log, min_size) }
+  made = plan(rows, log, min_size, first).tree
+  expect made.splits[..first.size] == beginning
+  expect made.partition(rows).sorted() == expected.partition(rows).sorted()
+}
+
+test "asking for the cut that the planner would have begun with changes nothing" (
+  formulas: [Formula; 3],
+  min_size: MinSize,
+) {
+  log = formulas.map(formula => formula.condition())
+  unasked = plan(all_rows(), log, min_size)
+  if unasked.tree.splits.first() is some(split) {
+    expect plan(all_rows(), log, min_size, [split.cut]) == unasked
+  }
+}
+
 // This counts the rows themselves, so it doesn't rely on what the tree finds contradictory.
 test "a tree that's made for one query lets it skip every row that it doesn't match" (
   formulas: [Formula; 4],
@@ -93,6 +169,18 @@ test "a tree that's made for one query lets it skip every row that it doesn't ma
   if matching == 0 { return }  // No cut may leave a side empty.
 
   made = plan(rows, [asked], 1)
+  expect rows_skipped(made.tree, made.sampled.map(size => Int(size)), [asked])
+    == rows.size - matching
+}
+
+test "a query that was a first cut skips every row that it doesn't match" (formulas: [Formula; 4]) {
+  [a, b, c, d] = formulas
+  asked = each(a, :both(a, b), :both(:either(a, b), :either(c, :both(d, a)))).condition()
+  rows = all_rows()
+  matching = rows.count(row => asked.matches(row))
+  if matching == 0 or matching == rows.size { return }  // No cut may leave a side empty.
+
+  made = plan(rows, [d.condition()], 1, [asked])
   expect rows_skipped(made.tree, made.sampled.map(size => Int(size)), [asked])
     == rows.size - matching
 }
