@@ -7,6 +7,7 @@ import scan
 import system
 import ./audit
 import ./change { Change }
+import ./condition { Condition }
 import ./display
 import ./ingest
 import ./layout
@@ -64,6 +65,7 @@ data UpdateOptions {
 type Count = Int where it >= 1
 
 data PlanOptions {
+  first: List<Text>,       // begin with this cut; each further one cuts the else side
   sample: Count = 10_000,  // plan on a random sample of this many rows
   min_size: Count = 100,   // leave at least this many sampled rows on each side of a cut
   seed: u64 = 1,           // another seed draws another sample
@@ -81,6 +83,7 @@ data QueryOptions {
 
 Command is cli.Cli
 LoadOptions is cli.Cli { text as "--text COLUMN" }
+PlanOptions is cli.Cli { first as "--first CONDITION" }
 UpdateOptions is cli.Cli { set as "--set COLUMN=VALUE" }
 
 fn run(command: Command) {
@@ -138,10 +141,26 @@ fn plan_layout(dir: Path, log_file: Path, options: PlanOptions) {
 
   log = query_log.parse(io.read_text(log_file), table.manifest.schema)
   if log.is_empty() { fail error.other("the log has no queries") }
-  sample = rewrite.sample(table, log, options.sample, options.seed)
-  plan = planner.plan(sample, log, options.min_size)
+  first = options.first.map(text => parse_first(text, table.manifest.schema))
+  sample = rewrite.sample(table, log + first, options.sample, options.seed)
+  plan = planner.plan(sample, log, options.min_size, first) catch e {
+    sides = "its sides would have {e.matching} and {e.others} sampled rows"
+    fail bad_first(options.first[e.at], "{sides}, but --min-size is {options.min_size}")
+  }
+
   rewrite.begin(edit table, plan)
   print_lines(display.proposal(plan, table.manifest.schema, search.predict(plan, log)))
+}
+
+// A bare line and column would seem to be the log's.
+fn parse_first(text: Str, columns: schema.Schema) -> Condition {
+  parser.parse(text, columns) catch e {
+    fail bad_first(text, "line {e.line}, column {e.column}: {e.message}")
+  }
+}
+
+fn bad_first(text: Str, reason: Str) -> error.Error {
+  error.other(system.unquoted_line("--first \"{text}\": {reason}"))
 }
 
 fn rewrite_table(dir: Path, options: RewriteOptions) {

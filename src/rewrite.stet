@@ -8,10 +8,10 @@ import ./reservoir { Reservoir }
 import ./schema { Cells }
 import ./store { Manifest, Rewrite, Table }
 
-// The sample has only the columns that the log asks about.
-pub fn sample(table: Table, log: [Condition], size: Int, seed: u64) -> List<Row> {
+// The sample has only the columns that the conditions ask about.
+pub fn sample(table: Table, conditions: [Condition], size: Int, seed: u64) -> List<Row> {
   schema = table.manifest.schema
-  wanted = schema.columns_where(column => log.any(query => query.reads(column)))
+  wanted = schema.columns_where(column => conditions.any(asked => asked.reads(column)))
   var kept = Reservoir<Row>.new(size, seed)
   for leaf in 0..table.manifest.current.extents.size {
     table.file(leaf).each_block(rows => {
