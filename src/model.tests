@@ -17,6 +17,7 @@ type Action =
   | delete(Formula)
   | update(Formula, Column, Digit?)
   | plan(Formula, Formula)
+  | plan_first(Formula, Formula, Formula?)
   | step
   | finish
   | query(Formula)
@@ -122,13 +123,45 @@ fn has_row(contents: [u8], at: Int) -> Bool { contents.contains("row{at};") }
 
 fn Model.plan(edit self, log: [Formula]) {
   write_file("log", log.map(formula => text_of(formula)).join("\n"))
-  printed = output("plan t log --sample 12 --min-size 2 --discard")
+  @note_plan(output("plan t log --sample 12 --min-size 2 --discard"), sample_size: 12)
+}
+
+// The sample is the whole table, so the list says which first cuts are too small.
+fn Model.plan_first(edit self, asked: Formula, first: [Formula]) {
+  write_file("log", text_of(asked))
+  options = first.map(formula => shlex.join(["--first", text_of(formula)])).join(" ")
+  command = "plan t log --sample 1000 --min-size 2 --discard {options}"
+  var left = @rows.values(), sides = List<Int>()
+  for formula in first {
+    sides.push(left.count(cells => is_true(formula, cells)))
+    left.retain(cells => not is_true(formula, cells))
+  }
+
+  if left.size < 2 or sides.any(size => size < 2) {
+    before = output("show t")
+    ended = run_command(command)
+    expect ended.exit_code == 1 and ended.stdout == "" and ended.stderr.contains("--min-size is 2")
+    expect output("show t") == before
+    return
+  }
+
+  // The lines that aren't indented are the chain of cuts on leaf 0.
+  printed = output(command)
+  chain = printed.lines().filter(text => not text.starts_with(" "))
+  for at, formula in first {
+    expect chain[at].trim_prefix("else ") == "if {text_of(formula)}"
+  }
+
+  @note_plan(printed, sample_size: 1000)
+}
+
+fn Model.note_plan(edit self, printed: Str, sample_size: Int) {
   var sampled = List<Int>()
   while printed.cut_text("leaf {sampled.size}: ").1 is some(rest) {
     sampled.push(rest.cut(' ').0.to_int() else panic("that's a count"))
   }
 
-  expect sampled.sum() == min(@rows.size, 12)
+  expect sampled.sum() == min(@rows.size, sample_size)
     and (sampled.size == 1 or sampled.all(size => size >= 2))
   @planned = Shape { number: (@planned?.number else @current.number) + 1, sampled }
 }
@@ -215,6 +248,8 @@ test "answers and savings agree with a plain list, whatever the commands" (
         :delete(formula) => model.delete(formula)
         :update(formula, column, value) => model.update(formula, column, value)
         :plan(one, other) => model.plan([one, other])
+        :plan_first(logged, one, other) =>
+          model.plan_first(logged, if other is some(next) { [one, next] } else { [one] })
         :step => model.rewrite("--steps 1 --step-rows 1")
         :finish => model.rewrite("")
         :query(formula) => model.check(formula)
@@ -224,6 +259,29 @@ test "answers and savings agree with a plain list, whatever the commands" (
     model.rewrite("")
     for formula in asked { model.check(formula) }
     model.check_all()
+  })
+}
+
+// Drawn cuts are often too small, so this test begins with two that aren't, before it tries others.
+test "answers and savings agree with a plain list, whatever the first cuts" (
+  formulas: [Formula; 3],
+  batch: Batch,
+  column: Column,
+  value: Digit?,
+) with scenarios {
+  set_time_limit(120s)
+  scenarios.run(main.main, autostart: false, () => {
+    [logged, one, other] = formulas
+    low = Formula.compare(0, Outcomes { less: true }, :digit(2))
+    ordered = Formula.compare(1, Outcomes { less: true, equal: true }, :column(2))
+    var model = planned_model([logged])
+    model.plan_first(logged, [:both(low, ordered), low])
+    model.plan_first(logged, [one])
+    model.plan_first(logged, [one, other])
+    model.rewrite("")
+    model.add("append t -", batch)
+    model.update(one, column, value)
+    for formula in formulas { model.check(formula) }
   })
 }
 

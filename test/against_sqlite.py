@@ -111,3 +111,15 @@ leafcut("rewrite", "t")
 compare(["id >= 0", *log[:5]])
 leafcut("verify", "t")
 assert sorted(os.listdir("t")) == ["layout-3", "lock", "manifest"]
+
+# A fourth layout begins with cuts that the log doesn't have. The newest rows get files of their own.
+first = ["id >= 270000", "tsys BETWEEN 28 AND 31 AND source < 'J0250'"]
+leafcut("plan", "t", "queries.log", *(f"--first={query}" for query in first))
+leafcut("rewrite", "t")
+compare(["id >= 0", *first, f"NOT ({first[1]})", *log[:5], *tangled[:10]])
+Path("new.log").write_text(first[0])
+actual, ideal = leafcut("report", "t", "new.log").splitlines()[-1].split()[3:5]
+assert actual == ideal, (actual, ideal)
+update(first[0], flag="'ok'")
+compare(["id >= 0"])
+leafcut("verify", "t")
