@@ -28,6 +28,11 @@ pub fn Draft.accept(edit self, split: Split) -> Bool {
     == ((old @leaves)[split.leaf].count(row => split.cut.holds(row)) >= @min_size
       and (old @leaves)[split.leaf].count(row => not split.cut.holds(row)) >= @min_size)
 
+  claim @tree.splits == if result { old @tree.splits + [split] } else { old @tree.splits }
+  claim if result {
+    @leaves[split.leaf] == (old @leaves)[split.leaf].filter(row => not split.cut.holds(row))
+  }
+
   matching = @leaves[split.leaf].filter(row => split.cut.matches(row))
   if not @allows(split.leaf, matching.size) { return false }
   proof splitting(@sample, @tree.splits, split)

@@ -132,6 +132,10 @@ fn change_rows(edit table: store.Table, condition: Str, take action: change.Acti
 }
 
 fn plan_layout(dir: Path, log_file: Path, options: PlanOptions) {
+  // An earlier plan is only replaced by one that the planner has accepted.
+  claim before rewrite.begin(_, saved) { planner.plan returned saved }
+  claim never uses files except [files.read, store.open_to_write, rewrite.begin]
+
   var table = store.open_to_write(dir)
   if table.manifest.rewrite is some(pending)
       and pending.target.row_count() > 0

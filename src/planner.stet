@@ -37,11 +37,31 @@ pub fn plan(sample: [Row], log: [Condition], min_size: Int, first: [Condition] =
     result.tree.splits.is_empty() or every size in result.sampled { size >= min_size }
   }
 
+  // The tree begins with the first cuts, in order. Each is on the else side of the one before.
+  claim if succeeds { result.tree.splits.size >= first.size }
+  claim if succeeds {
+    every at, cut in first { result.tree.splits[at] == Split { leaf: 0, cut } }
+  }
+
+  // A plan is refused just when one of them would leave a side too small.
+  claim succeeds == every at, cut in first { divides(left_by(first[..at], sample), cut, min_size) }
+
   cuts = cuts_in(log)
   var draft = Draft.new(sample, min_size)
   candidates = tally(List.filled_by(cuts.size, at => at), cuts, sample)
   var open: List<OpenLeaf> = [OpenLeaf { leaf: 0, demands: demands_in(log), candidates }]
   for at, condition in first {
+    invariant draft.sample == sample and draft.min_size == min_size
+    invariant draft.tree.splits.size == at
+    invariant every done in 0..at {
+      draft.tree.splits[done] == Split { leaf: 0, cut: first[done] }
+    }
+
+    invariant draft.leaves[0] == left_by(first[..at], sample)
+    invariant every done in 0..at {
+      divides(left_by(first[..done], sample), first[done], min_size)
+    }
+
     if not draft.accept(Split { leaf: 0, cut: condition }) {
       matching = draft.leaves[0].count(row => condition.matches(row))
       fail TooSmall { at, matching, others: draft.leaves[0].size - matching }
@@ -54,6 +74,9 @@ pub fn plan(sample: [Row], log: [Condition], min_size: Int, first: [Condition] =
   }
 
   loop {
+    invariant draft.tree.splits.size >= first.size
+    invariant every at, cut in first { draft.tree.splits[at] == Split { leaf: 0, cut } }
+
     var parent = open.pop() else break
     leaf = parent.leaf
 
@@ -68,6 +91,17 @@ pub fn plan(sample: [Row], log: [Condition], min_size: Int, first: [Condition] =
   }
 
   Plan { tree: draft.tree, sampled: draft.leaves.map(rows => rows.size) }
+}
+
+// The rows that match none of the cuts.
+spec fn left_by(cuts: [Condition], rows: [Row]) -> [Row] {
+  last = cuts.last() else return rows
+  left_by(cuts[..cuts.size - 1], rows).filter(row => not last.holds(row))
+}
+
+spec fn divides(rows: [Row], cut: Condition, min_size: Int) -> Bool {
+  rows.count(row => cut.holds(row)) >= min_size
+    and rows.count(row => not cut.holds(row)) >= min_size
 }
 
 fn Cut.new(condition: Condition) -> Cut { Cut { condition, complement: condition.complement() } }
