@@ -51,7 +51,6 @@ pub fn plan(sample: [Row], log: [Condition], min_size: Int, first: [Condition] =
   candidates = tally(List.filled_by(cuts.size, at => at), cuts, sample)
   var open: List<OpenLeaf> = [OpenLeaf { leaf: 0, demands: demands_in(log), candidates }]
   for at, condition in first {
-    invariant draft.sample == sample and draft.min_size == min_size
     invariant draft.tree.splits.size == at
     invariant every done in 0..at {
       draft.tree.splits[done] == Split { leaf: 0, cut: first[done] }
