@@ -61,6 +61,23 @@ A query is a WHERE clause, and a log has one on each line, with `#` before a com
 There are `< <= = != <> >= >`, between a column and a value or between two columns. A blank cell is
 SQL's NULL: it matches `IS BLANK` (or `IS NULL`), and no comparison. Numbers are compared exactly.
 
+## Choosing the first cuts
+
+The log only knows what has been asked so far. If you know what's coming, tell `plan`:
+
+    ./main plan obs queries.log --first "id >= 90000" --first "tsys BETWEEN 28 AND 31"
+
+The tree begins with those cuts, even if they save the log nothing. Each is written as a query is,
+and is one cut as a whole. Rows that don't match it, blanks among them, take its `else` side, which
+the next one cuts. Their matching sides are leaf 1, leaf 2 and so on, and the log's cuts go on below
+every side. The prediction is still for the log's queries alone, and may fall. A later `plan`
+doesn't remember `--first`.
+
+**The minimum size holds for these cuts too.** If one would leave a side with fewer sampled rows,
+the plan is refused, and the message gives both sides' counts. For a rare condition, lower
+`--min-size` or raise `--sample`. One that no row matches yet can't be a cut. A plan that's refused,
+for this or for a bad condition, leaves any earlier plan as it was.
+
 ## Deleting and updating rows
 
     ./main delete obs "flag = 'cal' OR elevation < horizon"
@@ -124,6 +141,9 @@ other rights than everyone else, as after `chmod o+w` alone. Saving it would cha
   were written, whatever their length, exponent or spelling, and lie between the two infinities.
 - **No cut is too small.** A plan with any cuts has at least the minimum size of the sample in every
   leaf, and its count for each leaf is right. That's because each cut is checked as it's accepted.
+- **A plan begins with its first cuts,** whole and in order, each on the `else` side of the one
+  before. The planner refuses them just when one would leave a side of the sample too small, and
+  only a plan that it has accepted is saved.
 - **Until its switch, a rewrite saves no change to the layout that queries read.** Adding to a file
   never overwrites or cuts off the bytes that the manifest counts, and syncs what it wrote. It may
   replace a hard-linked file by a copy, and that the copy has those bytes is only tested. A step
@@ -183,6 +203,8 @@ begins.
 - That a table and its hard-linked copies each keep their rows.
 - That a colleague can write to a shared table. That's by its files' modes, on a simulated disk.
 - That the sample is drawn evenly from every file, and that the same seed gives the same plan.
+- That each `--first` reaches the planner, with its columns in the sample, and that the log's cuts
+  go on below every side (against the slow model).
 - That no row is lost or doubled by a kill, a power cut, a failing disk or two commands at once, and
   that a delete or an update is then whole or absent. Those are simulated, with kills and faults
   between the blocks of a file too, and the real program is also killed.
