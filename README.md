@@ -135,22 +135,21 @@ other rights than everyone else, as after `chmod o+w` alone. Saving it would cha
   blanks. A batch of rows is added to the files of those leaves, each row once, and no command
   writes rows in any other way.
 - **A query misses nothing.** It reads to the end of every file in which a matching row could
-  belong. Of the rows that it reads, it hands on just those that match, once each. Reading only the
-  columns that a query or the tree asks about changes no answer, and no row's leaf.
-- **Numbers compare exactly.** Two numbers in digits that are accepted compare as the decimals that
-  were written, whatever their length, exponent or spelling, and lie between the two infinities.
-- **No cut is too small.** A plan with any cuts has at least the minimum size of the sample in every
-  leaf, and its count for each leaf is right. That's because each cut is checked as it's accepted.
+  belong. Of the rows that it reads, it gives just those that match, once each.
+- **Numbers compare exactly.** Two numbers in digits compare as the decimals that were written,
+  whatever their length, exponent or spelling, and lie between the two infinities.
+- **No cut is too small.** The planner checks each cut as it accepts it. So a plan with any cuts has
+  at least the minimum number of sampled rows in every leaf, and its count for each leaf is right.
 - **A plan begins with its first cuts,** whole and in order, each on the `else` side of the one
-  before. The planner refuses them just when one would leave a side of the sample too small, and
-  only a plan that it has accepted is saved.
-- **Until its switch, a rewrite saves no change to the layout that queries read.** Adding to a file
-  never overwrites or cuts off the bytes that the manifest counts, and syncs what it wrote. It may
-  replace a hard-linked file by a copy, and that the copy has those bytes is only tested. A step
-  adds only the rows that it has just read, and saves progress that counts as many rows as the new
-  files do.
+  before. The planner refuses them if, and only if, one would leave a side of the sample too small,
+  and `plan` then saves no plan.
+- **A rewrite leaves the table as it is until it switches to the new files.** A step adds only the
+  rows that it has just read, and saves progress that counts as many rows as the new files do.
 - **The switch comes only after `verify`'s check** has passed on the new files. That check reads
   each file to its end, and passes only if every row is in its own leaf.
+- **Adding to a file keeps its rows.** It never overwrites or cuts off the bytes that the manifest
+  counts, and it syncs what it wrote. It may replace a hard-linked file by a copy, and that the copy
+  has those bytes is only tested.
 - **A delete or an update looks where a query would.** It searches every file in which a matching
   row could belong, and none that the query skips, and counts each match there once.
 - **It keeps the other rows.** When it replaces a file, it reads the old one to its end, and adds
@@ -160,16 +159,26 @@ other rights than everyone else, as after `chmod o+w` alone. Saving it would cha
 - **It commits once,** after all of its writing, and not if any of that failed. The tree, its
   predictions and a rewrite's plan stay as they were. That the rewrite's progress counts as many
   rows as its files do is checked on every commit.
-- **Nothing is thrown away unchecked.** The clean-up never removes a layout or a file that the saved
-  manifest names, and removes none until the files that queries read have passed their seals' check.
-  A file's leftover tail is only cut off after the same check, and after the file is seen to have no
-  other hard link. That the check notices a wrong file is only tested.
+- **The clean-up never removes a file that the saved manifest names.** It removes old ones only
+  after checking the seals (see below) of all the files that queries read. Leftover bytes at a
+  file's end are only cut off after checking that file's own seal, and that it has no other hard
+  link.
 - **A query's savings are real.** The files and rows that it counts as skipped are just those that
   it didn't read. Its prediction is the sample's share of the same leaves, and shares are rounded
   down.
 
-These proofs start at parsed queries and rows of cells, and stop at the calls that write and read a
-file's blocks. They don't say that a command succeeds, or what a disk keeps after a crash.
+What these proofs leave out:
+
+- They start once a query or a CSV has been parsed, so the meaning of `NOT`, `BETWEEN` and `IN` is
+  only tested. They stop at the calls that write and read a file's blocks, and don't say that a
+  command succeeds, or what a disk keeps after a crash.
+- That the planner is given your `--min-size`, your `--first` cuts and the right sample is only
+  tested. So is that its plan is the one that's saved and carried out.
+- What a seal's check notices is only tested. It reads no rows, and misses damage inside a block and
+  a file that's cut short in its last block. So the old files may be removed although a new one is
+  damaged. `verify` finds both kinds of damage.
+- They assume that only leafcut changes the folder while a command runs. **Don't replace the folder,
+  or remove `lock`, while a command is writing.** Rows can then be lost with no warning.
 
 ## What's checked as it runs
 
@@ -203,8 +212,7 @@ begins.
 - That a table and its hard-linked copies each keep their rows.
 - That a colleague can write to a shared table. That's by its files' modes, on a simulated disk.
 - That the sample is drawn evenly from every file, and that the same seed gives the same plan.
-- That each `--first` reaches the planner, with its columns in the sample, and that the log's cuts
-  go on below every side (against the slow model).
+- That the log's cuts go on below every side of the first cuts (against the slow model).
 - That no row is lost or doubled by a kill, a power cut, a failing disk or two commands at once, and
   that a delete or an update is then whole or absent. Those are simulated, with kills and faults
   between the blocks of a file too, and the real program is also killed.
