@@ -1,0 +1,40 @@
+// A file that queries read has lost its end, so an old file may be the last sound copy of its rows.
+import server/scenarios { CommandResult, read_file_bytes, run_command, write_file }
+import ./machine { output, refused }
+import ./main
+
+fn contents(path: Str) -> List<u8> { read_file_bytes(path) else panic("{path} is missing") }
+
+// The ids up to `half` are in layout-1/leaf-1, and as many more in leaf-0. The file of layout-0 is
+// still there, as if a reader had kept it.
+fn with_old_layout(half: Size, scene: fn()) {
+  scenarios.run(main.main, autostart: false, () => {
+    _ = output("load t -", "id\n" + List.filled_by(2 * half, at => "{at + 1}\n").join(""))
+    write_file("log", "id <= {half}")
+    old_file = contents("t/layout-0/leaf-0")
+    for command in ["plan t log --min-size 1", "rewrite t"] { _ = output(command) }
+    write_file("t/layout-0/leaf-0", old_file)
+    scene()
+  })
+}
+
+fn cut(path: Str, size: Int) { write_file(path, contents(path)[..size]) }
+
+test "a file that's cut short in its last block keeps the old files, and refuses an append"
+    with scenarios {
+  with_old_layout(500, () => {
+    cut("t/layout-1/leaf-0", 100)
+    damaged = "the table's file layout-1/leaf-0 is damaged"
+    expect run_command("rewrite t")
+      == CommandResult { ..refused(damaged), stdout: "no rewrite is planned\n" }
+    expect run_command("append t -", "id\n0\n") == refused(damaged)
+    expect run_command("delete t id=1") == CommandResult {
+      stdout: "deleted 1 row\n",
+      stderr: "old files are left for later: {damaged}\n",
+    }
+
+    for name in ["layout-0/leaf-0", "layout-1/leaf-1"] {
+      expect read_file_bytes("t/{name}") is not none
+    }
+  })
+}
