@@ -1,5 +1,8 @@
 // A file that queries read has lost its end, so an old file may be the last sound copy of its rows.
-import server/scenarios { CommandResult, read_file_bytes, run_command, write_file }
+import io
+import server/scenarios {
+  CommandResult, main_host, read_file_bytes, run_command, start_command, write_file,
+}
 import ./machine { output, refused }
 import ./main
 
@@ -36,5 +39,45 @@ test "a file that's cut short in its last block keeps the old files, and refuses
     for name in ["layout-0/leaf-0", "layout-1/leaf-1"] {
       expect read_file_bytes("t/{name}") is not none
     }
+  })
+}
+
+test "wherever a file is cut, no command removes a file, and no append is taken" with scenarios {
+  set_time_limit(120s)
+  with_old_layout(2, () => {
+    _ = output("append t -", "id\n0\n5\n")  // Each leaf gets a second block.
+    path = each("t/layout-1/leaf-0", "t/layout-1/leaf-1")
+    cut(path, each(0..contents(path).size))
+    for command in [
+      "rewrite t",
+      "plan t log --discard",
+      "delete t id=1",
+      "delete t id=3",
+      "update t id=2 --set id=1",
+      "update t id=4 --set id=3",
+    ] {
+      expect run_command(command).stderr.contains("{path.trim_prefix("t/")} is damaged")
+    }
+
+    for id in [0, 5] {
+      expect run_command("append t -", "id\n{id}\n").exit_code == 1
+    }
+
+    for name in ["layout-0/leaf-0", "layout-1/leaf-0", "layout-1/leaf-1"] {
+      expect read_file_bytes("t/{name}") is not none
+    }
+  })
+}
+
+test "nor is one removed if the cut comes while the clean-up waits for a reader" with scenarios {
+  with_old_layout(2, () => {
+    reader = main_host().run_function(() => io.lock("t/", shared: true))
+    writer = start_command(each("rewrite t", "plan t log", "delete t id=1"))
+    expect writer.wait_for_exit(5s) is none
+    cut("t/layout-1/leaf-0", 5)
+    _ = take reader
+    expect writer.wait_for_exit(5s) is not none
+    expect read_file_bytes("t/layout-0/leaf-0") is not none
+    expect writer.stderr().contains("layout-1/leaf-0 is damaged")
   })
 }

@@ -134,6 +134,12 @@ fn LeafFile.open_trimmed(self) -> io.File {
 // copy of this one that has gone its own way. It reads only their headers. With no seal to go by,
 // they only have to be there.
 pub fn LeafFile.check_seal(self) -> Seals {
+  // A file that's cut short never passes, wherever it was cut.
+  claim never uses files except [files.read]
+  claim every contents: List<u8> {
+    if succeeds and io.holds(@path.display(), contents) { contents.size >= @extent.bytes }
+  }
+
   if @extent.bytes == 0 { return Set() }
   file = io.open(@path)
   var offset = 0, seal: u64? = none, seals: Seals = Set()
