@@ -24,6 +24,7 @@
    it sees all of the change or none.
 10. A row that doesn't match a `delete` or an `update` is never lost, doubled or changed.
 11. A deleted row or an old value never comes back, even when a rewrite that was under way finishes.
+12. No old file is removed while a file that queries read is cut short, even by one byte.
 
 ## Other rules
 - A CSV is UTF-8, with commas and a header. One bad row refuses the whole load or append.

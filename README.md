@@ -160,9 +160,10 @@ other rights than everyone else, as after `chmod o+w` alone. Saving it would cha
   predictions and a rewrite's plan stay as they were. That the rewrite's progress counts as many
   rows as its files do is checked on every commit.
 - **The clean-up never removes a file that the saved manifest names.** It removes old ones only
-  after checking the seals (see below) of all the files that queries read. Leftover bytes at a
-  file's end are only cut off after checking that file's own seal, and that it has no other hard
-  link.
+  after checking the seals (see below) of all the files that queries read, and a file that's cut
+  short never passes that check. That it checks again after a wait for readers is only tested.
+  Leftover bytes at a file's end are only cut off after checking that file's own seal, and that it
+  has no other hard link.
 - **A query's savings are real.** The files and rows that it counts as skipped are just those that
   it didn't read. Its prediction is the sample's share of the same leaves, and shares are rounded
   down.
@@ -174,9 +175,8 @@ What these proofs leave out:
   command succeeds, or what a disk keeps after a crash.
 - That the planner is given your `--min-size`, your `--first` cuts and the right sample is only
   tested. So is that its plan is the one that's saved and carried out.
-- What a seal's check notices is only tested. It reads no rows, and misses damage inside a block and
-  a file that's cut short in its last block. So the old files may be removed although a new one is
-  damaged. `verify` finds both kinds of damage.
+- What else a seal's check notices is only tested. It reads no rows, and misses damage inside a
+  block. So the old files may be removed although a new one is damaged. `verify` finds that damage.
 - They assume that only leafcut changes the folder while a command runs. **Don't replace the folder,
   or remove `lock`, while a command is writing.** Rows can then be lost with no warning.
 

@@ -131,8 +131,8 @@ fn LeafFile.open_trimmed(self) -> io.File {
 }
 
 // Fails unless these are the blocks that were committed, and not those of another table, or of a
-// copy of this one that has gone its own way. It reads only their headers. With no seal to go by,
-// they only have to be there.
+// copy of this one that has gone its own way. It reads only their headers and the file's size. With
+// no seal to go by, they only have to be there.
 pub fn LeafFile.check_seal(self) -> Seals {
   // A file that's cut short never passes, wherever it was cut.
   claim never uses files except [files.read]
@@ -142,6 +142,7 @@ pub fn LeafFile.check_seal(self) -> Seals {
 
   if @extent.bytes == 0 { return Set() }
   file = io.open(@path)
+  if file.size() < @extent.bytes { fail Damaged { label: @label } }
   var offset = 0, seal: u64? = none, seals: Seals = Set()
   while offset < @extent.bytes {
     header = file.read_exact(offset, frame.header_size) else fail Damaged { label: @label }

@@ -140,6 +140,7 @@ pub fn Table.sweep(self) {
     return report_readers(layouts, file_count)
   }
 
+  committed.current.check_seals(@dir)  // A file may have been damaged during the wait.
   for name in layouts { remove_layout(@dir, name) }
   remove_files(@dir, committed.current, files)
   if committed.rewrite is some(pending) { remove_files(@dir, pending.target, target_files) }
