@@ -38,6 +38,12 @@ expect_exit 0 "$PROGRAM" update notes 'id = 1' --set "note = '$note'"
 expect_exit 0 "$PROGRAM" query notes 'id = 1'
 printf 'id,note\n1,%s\n' "$note" | cmp - out
 
+# So is a condition, which otherwise means just those bytes.
+expect_exit 1 "$PROGRAM" delete notes "note != '$(printf 'caf\351')'"
+expect_text err "isn't valid UTF-8"
+expect_exit 0 "$PROGRAM" query notes "note = '$note'"
+printf 'id,note\n1,%s\n' "$note" | cmp - out
+
 # Everyone may write all of a table that's loaded with umask 000.
 (umask 000; "$PROGRAM" load shared in.csv)
 test -z "$(find shared ! -perm -666)"
