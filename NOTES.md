@@ -25,6 +25,7 @@
 10. A row that doesn't match a `delete` or an `update` is never lost, doubled or changed.
 11. A deleted row or an old value never comes back, even when a rewrite that was under way finishes.
 12. No old file is removed while a file that queries read is cut short, even by one byte.
+13. A condition means just what was written, or is refused.
 
 ## Other rules
 - A CSV is UTF-8, with commas and a header. One bad row refuses the whole load or append.
@@ -40,6 +41,8 @@
 - A number may have any count of digits, but its exponent has to fit in 32 bits, or it's a word.
 - Text is compared by its bytes, and never with a number. Case matters in a column's name, but not
   in a keyword.
+- A condition, a `--set`, a `--text` or a log that isn't UTF-8 is refused, with exit 1 and no
+  change. A cut that an earlier release took from such a condition goes on dividing rows as it did.
 - Parentheses nest 99 deep, so that any query can be saved as a cut.
 - One bad line refuses a whole log. A query that's in it twice counts twice.
 - Rows that don't match a cut, blanks among them, take the `else` side.

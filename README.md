@@ -60,6 +60,7 @@ A query is a WHERE clause, and a log has one on each line, with `#` before a com
 
 There are `< <= = != <> >= >`, between a column and a value or between two columns. A blank cell is
 SQL's NULL: it matches `IS BLANK` (or `IS NULL`), and no comparison. Numbers are compared exactly.
+A condition that isn't UTF-8, as from a Latin-1 script, is refused.
 
 ## Choosing the first cuts
 
@@ -200,6 +201,7 @@ begins.
   that's printed, including `report`'s totals and `explain`'s reasons. Whole answers are compared
   with SQLite's on 300,000 rows. Answers and exact savings are compared with a plain list's, over
   generated commands.
+- That text on the command line means just its bytes, or is refused if they aren't UTF-8.
 - That numbers in digits are never compared as text without `--text`, over generated loads and
   appends.
 - That a file gives back the rows that were added to it, and that the checks above notice damage.

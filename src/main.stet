@@ -88,9 +88,7 @@ UpdateOptions is cli.Cli { set as "--set COLUMN=VALUE" }
 
 fn run(command: Command) {
   match command {
-    :load(folder, source, options) => Console.print(
-      "loaded {display.rows(ingest.load(folder.path(), source.path(), options.text))}"
-    )
+    :load(folder, source, options) => load_table(folder.path(), source.path(), options)
     :append(folder, source) =>
       Console.print("appended {display.rows(ingest.append(folder.path(), source.path()))}")
     :delete(folder, condition) => delete_rows(folder.path(), condition)
@@ -105,25 +103,35 @@ fn run(command: Command) {
   }
 }
 
+// Bytes that aren't UTF-8 come escaped in an argument, and so do a few real characters. Text
+// mustn't be stored or compared that way.
+fn as_written(argument: Str, name: Literal) -> Text {
+  system.raw_name_bytes(argument).into_text() else fail error.other("{name} isn't valid UTF-8")
+}
+
+fn parse_condition(argument: Str, columns: schema.Schema) -> Condition {
+  parser.parse(as_written(argument, "the condition"), columns)
+}
+
+fn load_table(dir: Path, source: Path?, options: LoadOptions) {
+  text_columns = options.text.map(argument => as_written(argument, "--text"))
+  Console.print("loaded {display.rows(ingest.load(dir, source, text_columns))}")
+}
+
 fn delete_rows(dir: Path, condition: Str) {
   var table = store.open_to_write(dir)
   change_rows(edit table, condition, :delete, "deleted")
 }
 
 fn update_rows(dir: Path, condition: Str, arguments: [Text]) {
-  // Bytes that aren't UTF-8 come escaped in an argument, and mustn't be stored that way.
-  assignments = arguments.map(
-    argument => system.raw_name_bytes(argument).into_text()
-      else fail error.other("--set isn't valid UTF-8")
-  )
-
+  assignments = arguments.map(argument => as_written(argument, "--set"))
   var table = store.open_to_write(dir)
   action = change.Action.update(parser.parse_assignments(assignments, table.manifest.schema))
   change_rows(edit table, condition, action, "updated")
 }
 
 fn change_rows(edit table: store.Table, condition: Str, take action: change.Action, verb: Str) {
-  query = parser.parse(condition, table.manifest.schema)
+  query = parse_condition(condition, table.manifest.schema)
   matched = revise.apply(edit table, Change.new(table.manifest.schema, query, action))
   Console.print("{verb} {display.rows(matched)}")
 
@@ -145,11 +153,12 @@ fn plan_layout(dir: Path, log_file: Path, options: PlanOptions) {
 
   log = query_log.parse(io.read_text(log_file), table.manifest.schema)
   if log.is_empty() { fail error.other("the log has no queries") }
-  first = options.first.map(text => parse_first(text, table.manifest.schema))
+  first_texts = options.first.map(argument => as_written(argument, "--first"))
+  first = first_texts.map(text => parse_first(text, table.manifest.schema))
   sample = rewrite.sample(table, log + first, options.sample, options.seed)
   plan = planner.plan(sample, log, options.min_size, first) catch e {
     sides = "its sides would have {e.matching} and {e.others} sampled rows"
-    fail bad_first(options.first[e.at], "{sides}, but --min-size is {options.min_size}")
+    fail bad_first(first_texts[e.at], "{sides}, but --min-size is {options.min_size}")
   }
 
   rewrite.begin(edit table, plan)
@@ -183,7 +192,7 @@ fn rewrite_table(dir: Path, options: RewriteOptions) {
 
 fn query_table(dir: Path, condition: Str, options: QueryOptions) {
   table = store.open_to_read(dir)
-  query = parser.parse(condition, table.manifest.schema)
+  query = parse_condition(condition, table.manifest.schema)
   if not options.count { print_csv_row(table.manifest.schema.names()) }
   summary = search.run(table, query, cells => if not options.count { print_csv_row(cells) })
   if options.count { Console.print("{summary.matched}") }
@@ -192,7 +201,9 @@ fn query_table(dir: Path, condition: Str, options: QueryOptions) {
 
 fn explain_query(dir: Path, condition: Str) {
   table = store.open_to_read(dir)
-  print_lines(display.explanation(parser.parse(condition, table.manifest.schema), table.manifest))
+  print_lines(
+    display.explanation(parse_condition(condition, table.manifest.schema), table.manifest)
+  )
 }
 
 fn report_savings(dir: Path, log_file: Path) {
