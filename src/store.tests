@@ -71,3 +71,18 @@ test "the clean-up waits once for a reader, however much there is to remove" {
   table.sweep()
   expect io.list_names("t/layout-0").is_empty() and not io.exists("t/layout-7")
 }
+
+// The backup's manifest is the same, so only the file shows that it was restored.
+test "rows that a restore has taken out of a file aren't committed" {
+  var table = renewed_table()
+  (manifest, backup) = (io.read("t/manifest"), io.read("t/layout-0/leaf-0.v1"))
+  table.add([["3"]])
+  if each(true, false) {
+    io.save("t/layout-0/leaf-0.v1", backup)
+  } else {
+    io.remove("t/layout-0/leaf-0.v1")
+  }
+
+  expect table.commit() fails _
+  expect io.read("t/manifest") == manifest
+}

@@ -1,0 +1,159 @@
+// Someone changes a table's folder while a command is writing to it.
+import io
+import sim
+import server/scenarios {
+  CommandResult, main_host, read_file_bytes, run_command, start_command, write_file,
+}
+import ./machine { output }
+import ./main
+
+// The table t has the ids 1 to 4 in two blocks, and a rewrite has copied the first.
+fn with_table(scene: fn()) {
+  files: List<(Str, [u8])> = [("log", "id IN (1, 3, 5)"), ("more.csv", "id\n5\n")]
+  scenarios.run(main.main, autostart: false, files: files, () => {
+    _ = output("load t -", "id\n1\n2\n")
+    _ = output("append t -", "id\n3\n4\n")
+    for command in ["plan t log --min-size 1", "rewrite t --steps 1 --step-rows 1"] {
+      _ = output(command)
+    }
+
+    scene()
+  })
+}
+
+// Each has the ids that it leaves in its table.
+table Writer | arguments: Str                      | ids: Str {
+  load       | "load t more.csv"                   | "5"
+  append     | "append t more.csv"                 | "1 2 3 4 5"
+  delete     | "delete t id=1"                     | "2 3 4"
+  update     | "update t id=2 --set id=5"          | "1 3 4 5"
+  plan       | "plan t log --min-size 1 --discard" | "1 2 3 4"
+  finish     | "rewrite t"                         | "1 2 3 4"
+}
+
+fn ids_in(table: Str) -> Text {
+  _ = output("verify {table}")
+  output("query {table} id>0").lines()[1..].sorted().join(" ")
+}
+
+// The contents of each file in the folder, by name. A folder inside it has none.
+fn snapshot(folder: Path) -> Map<Text, List<u8>?> {
+  main_host().run_function(() => Map.of(io.walk(folder, _ => true), entry => {
+    path = folder.inside(entry.name) else panic("it was listed there")
+    (entry.name, if entry.stat.kind is :folder { none } else { io.read(path) })
+  }))
+}
+
+fn copy_files(from: Path, to: Str) {
+  for name, contents in snapshot(from) {
+    if contents is some(bytes) { write_file("{to}/{name}", bytes) }
+  }
+}
+
+fn move(from: Path, to: Path) { main_host().run_function(() => io.rename(from, to)) }
+
+fn remove_all(folder: Path) { main_host().run_function(() => io.remove_tree(folder)) }
+
+// Runs the writer, and `meddle` just before each of its file operations in turn. The first is left
+// out, since a command that hasn't looked at the folder yet hasn't begun. Returns none if it had
+// fewer operations than that.
+fn interrupt<T: Owned>(writer: Writer, meddle: concurrent fn() -> T) -> (CommandResult, T)? {
+  if writer is :load {
+    remove_all("t")
+    write_file("t/loading", "")
+  }
+
+  last = 250
+  operation = each(2..=last)
+  (ended, meddled) =
+    sim.pause_at_file_operation(operation, 1m, () => run_command(writer.arguments), _ => meddle())
+  if operation == last { expect meddled is none }  // So none was left out.
+  (ended, try meddled)
+}
+
+const replaced = "the table was replaced or removed while this command ran"
+
+test "whenever a table is moved into its folder's place, a writer finishes on the old one"
+    with scenarios {
+  set_time_limit(120s)
+  with_table(() => {
+    writer = each(Writer.all)
+    copy_files("t", "backup")
+    _ = output("append backup -", "id\n7\n8\n")
+    (ended, restored) = interrupt(writer, () => {
+      move("t", "old")
+      move("backup", "t")
+      snapshot("t")
+    }) else return
+
+    expect snapshot("t") == restored
+    expect ended.exit_code == 0 and ids_in("old") == writer.ids
+  })
+}
+
+test "whenever a table is removed and loaded again, a writer leaves the new one alone"
+    with scenarios {
+  set_time_limit(120s)
+  with_table(() => {
+    (ended, loaded) = interrupt(each(Writer.all), () => {
+      remove_all("t")
+      _ = output("load t -", "id\n1\n2\n9\n")
+      snapshot("t")
+    }) else return
+
+    expect snapshot("t") == loaded
+    expect ended.exit_code == 0 or (ended.exit_code == 1 and ended.stderr.contains(replaced))
+  })
+}
+
+test "an append that's still waiting for its header has begun" with scenarios {
+  with_table(() => {
+    writer = start_command("append t -")
+    expect writer.wait_for_exit(1s) is none
+    move("t", "old")
+    _ = output("load t -", "id\n9\n")
+    writer.type_text("id\n5\n")
+    writer.close_input()
+    expect writer.wait_for_exit(1s) == 0
+    expect ids_in("t") == "9" and ids_in("old") == "1 2 3 4 5"
+  })
+}
+
+// The backup has gone its own way since it was copied.
+fn restore_in_place(changes: [Str]) -> Map<Text, List<u8>?> {
+  for command in changes { _ = output(command) }
+  copy_files("backup", "t")
+  snapshot("t")
+}
+
+test "a backup that's copied over the files is left alone by a writer that waits for input"
+    with scenarios {
+  with_table(() => {
+    copy_files("t", "backup")
+    (command, rows) = (each("append t -", "load t -"), each("", "6\n"))
+    if command.starts_with("load") { remove_all("t") }
+    writer = start_command(command)
+    writer.type_text("id\n")
+    expect writer.wait_for_exit(1s) is none
+    restored =
+      restore_in_place([each("append backup more.csv", "delete backup id=1", "rewrite backup")])
+
+    writer.type_text(rows)
+    writer.close_input()
+    expect writer.wait_for_exit(1s) == 1 and writer.stderr().contains(replaced)
+    expect snapshot("t") == restored
+  })
+}
+
+test "and by one that waits to remove old files" with scenarios {
+  with_table(() => {
+    copy_files("t", "backup")
+    reader = main_host().run_function(() => io.lock("t/", shared: true))
+    writer = start_command(each(Writer.delete, Writer.update, Writer.plan, Writer.finish).arguments)
+    expect writer.wait_for_exit(5s) is none
+    restored = restore_in_place([])
+    _ = take reader
+    expect writer.wait_for_exit(5s) is not none and writer.stderr().contains(replaced)
+    expect snapshot("t") == restored and ids_in("t") == "1 2 3 4"
+  })
+}
