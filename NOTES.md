@@ -26,6 +26,8 @@
 11. A deleted row or an old value never comes back, even when a rewrite that was under way finishes.
 12. No old file is removed while a file that queries read is cut short, even by one byte.
 13. A condition means just what was written, or is refused.
+14. A writer never undoes what was committed or restored while it ran. README.md gives the limit for
+    a backup that's copied into the table's own folder.
 
 ## Other rules
 - A CSV is UTF-8, with commas and a header. One bad row refuses the whole load or append.
@@ -87,6 +89,10 @@
 - Commands that write take turns, and queries run beside them. Old files wait up to 10 seconds in
   all for their readers, and are otherwise left for the next `delete`, `update`, `plan` or `rewrite`
   to remove. What a killed `append` or `update` added to a file's end goes when it next gains a row.
+- A command keeps to the folder that it began with, even an `append` that has no input yet. If that
+  was moved, the command finishes there. If a writer's was removed, or has a backup copied into it,
+  the writer exits with 1 and says so. A `delete` or an `update` that had committed only warns.
+- The folder may be named by a symbolic link, but no link inside it is followed.
 - New files follow their writer's umask. A writer who can't keep the manifest's access as it is gets
   refused, even if they may write it.
 - A lock file that's missing is made again with the manifest's permissions.

@@ -3,6 +3,7 @@ import ./fingerprint { Fingerprint }
 import ./layout { Layout, rows_for }
 import ./leaf_file { Damaged, LeafFile }
 import ./schema { Cells, Schema }
+import ./table_folder { TableFolder }
 import ./tree { leaf_of }
 
 pub data WrongRows { folder: Text }
@@ -14,7 +15,12 @@ pub WrongRows is Shown {
 }
 
 // Returns the fingerprint of the rows, which has to be the one that's expected, if any is.
-pub fn verify(dir: Path, schema: Schema, layout: Layout, expected: Fingerprint?) -> Fingerprint {
+pub fn verify(
+  dir: TableFolder,
+  schema: Schema,
+  layout: Layout,
+  expected: Fingerprint?,
+) -> Fingerprint {
   claim if succeeds and expected is some(loaded) { result == loaded }
   claim before verify_leaf(from, kinds, checked, _, _) {
     identical(from, dir) and kinds == schema and checked == layout
@@ -31,7 +37,13 @@ pub fn verify(dir: Path, schema: Schema, layout: Layout, expected: Fingerprint?)
   sum
 }
 
-fn verify_leaf(dir: Path, schema: Schema, layout: Layout, leaf: Size, edit sum: Fingerprint) {
+fn verify_leaf(
+  dir: TableFolder,
+  schema: Schema,
+  layout: Layout,
+  leaf: Size,
+  edit sum: Fingerprint,
+) {
   claim before LeafFile.next_block(file, _, _) {
     identical(file, layout.file(dir, leaf)) and LeafFile.check_seal(file) returned _
   }

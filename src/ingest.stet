@@ -7,12 +7,13 @@ import ./layout { Layout }
 import ./planner { Plan }
 import ./schema { Cells, Column, Schema }
 import ./store
+import ./table_folder
 import ./tree { Tree }
 import ./value { Kind }
 
 // Makes a table of one file, and returns how many rows it has. A column holds numbers unless it has
 // words and no digits, or it's among `text_columns`.
-pub fn load(dir: Path, source: Path?, text_columns: [Text]) -> Int {
+pub fn load(path: Path, source: Path?, text_columns: [Text]) -> Int {
   var input = CsvInput.open(source)
   for name in text_columns {
     if not input.rows.names.has(name) { fail error.other("there's no column named {name}") }
@@ -23,6 +24,11 @@ pub fn load(dir: Path, source: Path?, text_columns: [Text]) -> Int {
     kind: if text_columns.has(name) { :text } else { :number },
   })
 
+  io.make_folders(path)
+  table_folder.writing(path, dir => fill(dir, columns, edit input))
+}
+
+fn fill(dir: io.Folder, columns: [Column], edit input: CsvInput) -> Int {
   unsplit = Layout.new(0, Plan { tree: Tree.new(), sampled: [0] })
   empty = store.Manifest { schema: Schema { columns }, current: unsplit, fingerprint: 0 }
   var table = store.create(dir, empty)
@@ -69,13 +75,13 @@ fn survey_row(edit surveys: [Survey], columns: [Column], reader: csv.LineReader)
 
 // Adds each row to its leaf, and returns how many there were. A rewrite that's under way finds them
 // there, since it goes on until it has copied each file to its end.
-pub fn append(dir: Path, source: Path?) -> Int {
+pub fn append(dir: io.Folder, source: Path?) -> Int {
   var input = CsvInput.open(source), table = store.open_to_write(dir), added = 0
   if input.rows.names != table.manifest.schema.names() {
     fail error.other("the CSV's header isn't the same as the table's")
   }
 
-  table.manifest.current.check_seals(dir)  // Rows that went into a wrong file would be lost.
+  table.manifest.current.check_seals(table.dir)  // Rows that went into a wrong file would be lost.
   while input.next_batch(reader => check_row(table.manifest.schema.columns, reader)) is some(rows) {
     table.add(rows)
     added += rows.size

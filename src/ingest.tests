@@ -41,14 +41,15 @@ test "a table holds just the rows of its CSV" (
     if not rows.all(cells => Kind.number.accepts(cells[at])) { with_words.push(name) }
   }
 
-  expect load("t", "in.csv", with_words) == rows.size and append("t", "in.csv") == rows.size
+  expect load("t", "in.csv", with_words) == rows.size
+    and append(io.Folder.open_to_edit("t"), "in.csv") == rows.size
 
   expect stored_rows() == rows + rows
 }
 
 fn stored_rows() -> List<Cells> {
   var stored = List<Cells>()
-  store.open_to_read("t").file(0).each_block(block => stored.extend(block))
+  store.open_to_read(io.Folder.open_to_read("t")).file(0).each_block(block => stored.extend(block))
   stored
 }
 

@@ -7,6 +7,7 @@ import ./condition { Row }
 import ./leaf_file { Extent, LeafFile }
 import ./planner { Plan }
 import ./schema { Cells, Schema }
+import ./table_folder { TableFolder }
 import ./tree { Split, leaf_of, positions_in }
 
 // A file can't lose rows, so a leaf that does gets a new version of it, under another name.
@@ -47,13 +48,18 @@ fn is_file_name(name: Str) -> Bool {
   leaf.to_u64() is not none and (version else "0").to_u64() is not none
 }
 
-pub fn Layout.file(self, dir: Path, leaf: Size) -> LeafFile {
-  (folder, name) = (@folder_name(), @file_name(leaf))
-  LeafFile { path: "{dir}/{folder}/{name}", label: "{folder}/{name}", extent: @extents[leaf] }
+pub fn Layout.file(self, dir: TableFolder, leaf: Size) -> LeafFile {
+  from dir
+
+  LeafFile { dir, label: "{@folder_name()}/{@file_name(leaf)}", extent: @extents[leaf] }
+}
+
+pub fn Layout.files(self, dir: TableFolder) -> List<LeafFile> {
+  List.filled_by(@extents.size, leaf => @file(dir, leaf))
 }
 
 // Empties the leaf, by moving it on to its file's next version. The old file is left for readers.
-pub fn Layout.renew(edit self, dir: Path, leaf: Size) {
+pub fn Layout.renew(edit self, dir: TableFolder, leaf: Size) {
   claim @number == old @number and @plan == old @plan
   claim if succeeds {
     @extents == (old @extents).with_item_at(leaf, Extent {}) and every other in 0..@extents.size {
@@ -62,11 +68,12 @@ pub fn Layout.renew(edit self, dir: Path, leaf: Size) {
   }
 
   // It removes nothing but that next version, and only after the check of the seals.
-  claim never uses files except [files.read, io.remove]
-  claim before io.remove(removed, _) {
+  claim never uses files except [files.read, io.Folder.remove]
+  claim before io.Folder.remove(from, removed) {
     last Layout.check_seals(renewed, _) returned _
       and renewed.version(leaf) > (old self).version(leaf)
-      and identical(removed, renewed.file(dir, leaf).path)
+      and identical(from, dir.files)
+      and removed == renewed.file(dir, leaf).label
   }
 
   @versions.grow_to(@extents.size, 0)
@@ -74,10 +81,11 @@ pub fn Layout.renew(edit self, dir: Path, leaf: Size) {
   @extents[leaf] = Extent {}
 
   // A writer that was killed may have left this name, on a file that only its user may write.
-  path = @file(dir, leaf).path
-  if io.exists(path) {
+  path = @file(dir, leaf).label
+  if dir.files.exists(path) {
     @check_seals(dir)  // It may be an old manifest, which doesn't know of that version.
-    io.remove(path)
+    dir.check_unchanged()
+    dir.files.remove(path)
   }
 }
 
@@ -87,11 +95,11 @@ pub spec fn Layout.can_spare(self, names: [Text]) -> Bool {
 }
 
 // The names in this layout's folder of versions that it has outgrown, or that were never committed.
-pub fn Layout.leftovers(self, dir: Path) -> List<Text> {
+pub fn Layout.leftovers(self, dir: TableFolder) -> List<Text> {
   claim if succeeds { @can_spare(result) }
 
   in_use = Set.of(List.filled_by(@extents.size, leaf => @file_name(leaf)))
-  names = io.list_names("{dir}/{@folder_name()}") catch io.Error { reason: :missing, .. } { [] }
+  names = dir.files.list_names(@folder_name()) catch io.Error { reason: :missing, .. } { [] }
   names.filter(
     name => not in_use.has(name) and (is_file_name(name) or file_trees.is_unfinished(name))
   )
@@ -99,7 +107,7 @@ pub fn Layout.leftovers(self, dir: Path) -> List<Text> {
 
 // Fails if a file is missing or isn't this layout's. That visits every block, so a command does it
 // once, and not for each batch.
-pub fn Layout.check_seals(self, dir: Path) {
+pub fn Layout.check_seals(self, dir: TableFolder) {
   for leaf in 0..@extents.size { _ = @file(dir, leaf).check_seal() }
 }
 
@@ -151,10 +159,15 @@ pub fn Layout.leaves_of(self, schema: Schema, rows: [Cells]) -> Set<Size> {
 }
 
 // Adds each row to its leaf's file. The rows don't count until this layout is committed.
-pub fn Layout.add(edit self, dir: Path, schema: Schema, rows: [Cells]) {
+pub fn Layout.add(edit self, dir: TableFolder, schema: Schema, rows: [Cells]) {
   spec splits = old @plan.tree.splits
   claim @number == old @number and @plan == old @plan
-  claim never uses files except [io.make_folders, io.sync, Layout.add_to_leaf]
+  claim never uses files except [
+    files.read,
+    io.Folder.make_folders,
+    io.Folder.sync,
+    Layout.add_to_leaf,
+  ]
 
   // A leaf's file gets just the rows that belong there, and gets them once.
   claim before Layout.add_to_leaf(_, to, leaf, added) {
@@ -177,9 +190,11 @@ pub fn Layout.add(edit self, dir: Path, schema: Schema, rows: [Cells]) {
     prove rows_for(leaf_of(splits, schema.row_of(cells)), splits, schema, rows).has(cells)
   }
 
-  folder: Path = "{dir}/{@folder_name()}"
-  io.make_folders(folder)
-  io.sync(folder)  // The last writer may have replaced a file, and died before that was durable.
+  dir.check_unchanged()
+  dir.files.make_folders(@folder_name())
+
+  // The last writer may have replaced a file, and died before that was durable.
+  dir.files.sync(@folder_name())
   for leaf, members in leaves {
     invariant @number == old @number and @plan == old @plan
     invariant every Layout.add_to_leaf(_, _, earlier, _) returned _ { earlier < leaf }
@@ -197,7 +212,7 @@ pub fn Layout.add(edit self, dir: Path, schema: Schema, rows: [Cells]) {
   }
 }
 
-fn Layout.add_to_leaf(edit self, dir: Path, leaf: Size, rows: [Cells]) {
+fn Layout.add_to_leaf(edit self, dir: TableFolder, leaf: Size, rows: [Cells]) {
   claim never uses files except [LeafFile.add]
   claim before LeafFile.add(file, added) {
     identical(file, (old self).file(dir, leaf)) and added == rows and not LeafFile.add called

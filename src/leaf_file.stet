@@ -5,6 +5,7 @@ import io
 import xxh
 import ./frame
 import ./schema { Cells }
+import ./table_folder { TableFolder }
 
 const rows_per_block = 1000
 
@@ -26,8 +27,9 @@ fn sealed(earlier: u64?, header: [u8]) -> u64 {
 // check, so every block is held to these as it's read.
 pub type Seals = Set<u64>
 
-// Only `extent` counts. Anything after it was left by a command that never committed.
-pub data LeafFile { path: Path, label: Text, extent: Extent }
+// Only `extent` counts. Anything after it was left by a command that never committed. `label` is
+// the file's path inside the table's folder.
+pub data LeafFile { dir: TableFolder, label: Text, extent: Extent }
 
 data Block { rows: List<Cells> }
 
@@ -48,8 +50,8 @@ pub fn LeafFile.add(self, rows: [Cells]) -> Extent {
   // Committed bytes are never written over or cut off.
   claim never uses files except [
     files.read,
-    io.open_to_write,
-    io.save_with,
+    io.Folder.open_to_write,
+    io.Folder.save_with,
     io.File.lock,
     io.File.resize,
     io.File.write_at,
@@ -57,13 +59,13 @@ pub fn LeafFile.add(self, rows: [Cells]) -> Extent {
   ]
   claim before io.File.resize(_, kept) { kept == @extent.bytes }
   claim before io.File.write_at(file, at, _) {
-    file.name == @path.display() and at == @extent.bytes
+    file.name == @dir.files.name_of(@label) and at == @extent.bytes
   }
 
   // No file is cut or replaced until it's known to be the right one.
   claim before io.File.resize(_, _) { LeafFile.check_seal(self) returned _ }
-  claim before io.save_with(path, _, _) {
-    identical(path, @path) and LeafFile.check_seal(self) returned _
+  claim before io.Folder.save_with(folder, path) {
+    identical(folder, @dir.files) and path == @label and LeafFile.check_seal(self) returned _
   }
 
   // Nothing is cut off a file that has another name, where it may be another table's rows.
@@ -84,7 +86,6 @@ pub fn LeafFile.add(self, rows: [Cells]) -> Extent {
     }
   }
 
-  file = @open_trimmed()
   var blocks = List<u8>(), grown = @extent
   for chunk in rows.chunks(rows_per_block) {
     invariant grown.rows + _rest.remaining().sum(left => left.size) == @extent.rows + rows.size
@@ -95,15 +96,18 @@ pub fn LeafFile.add(self, rows: [Cells]) -> Extent {
     blocks.append(framed)
   }
 
+  file = @open_trimmed()
   file.write_at(@extent.bytes, blocks)
   file.sync()
   grown
 }
 
 // Whether there's anything after the extent, which `add` would cut off.
-pub fn LeafFile.has_tail(self) -> Bool {
-  io.stat(@path) is some(stat) and stat.size > @extent.bytes
-}
+pub fn LeafFile.has_tail(self) -> Bool { @size() > @extent.bytes }
+
+pub fn LeafFile.is_cut_short(self) -> Bool { @size() < @extent.bytes }
+
+fn LeafFile.size(self) -> Int { @dir.files.stat(@label)?.size else 0 }
 
 // Returns the file, locked and with nothing after the extent.
 //
@@ -111,22 +115,24 @@ pub fn LeafFile.has_tail(self) -> Bool {
 // what follows the extent may be the other's rows. So this table then leaves the file to the other,
 // and takes a copy of its own part.
 fn LeafFile.open_trimmed(self) -> io.File {
-  claim if succeeds { result.name == @path.display() }
+  claim if succeeds { result.name == @dir.files.name_of(@label) }
 
   loop {
-    file = io.open_to_write(@path, create: @extent.bytes == 0)
+    @dir.check_unchanged()
+    file = @dir.files.open_to_write(@label, create: @extent.bytes == 0)
     file.lock()  // The two tables needn't have the same lock file.
     size = file.size()
     if size < @extent.bytes { fail Damaged { label: @label } }
     if size == @extent.bytes { return file }
 
     _ = @check_seal()
+    @dir.check_unchanged()  // That took a while, and so may the lock have.
     if file_details.metadata_of(file).links == 1 {
       file.resize(@extent.bytes)
       return file
     }
 
-    io.save_with(@path, add => file.read_with(max_bytes: @extent.bytes, f: add))
+    @dir.files.save_with(@label, fill: add => file.read_with(max_bytes: @extent.bytes, f: add))
   }
 }
 
@@ -137,11 +143,13 @@ pub fn LeafFile.check_seal(self) -> Seals {
   // A file that's cut short never passes, wherever it was cut.
   claim never uses files except [files.read]
   claim every contents: List<u8> {
-    if succeeds and io.holds(@path.display(), contents) { contents.size >= @extent.bytes }
+    if succeeds and io.holds(@dir.files.name_of(@label), contents) {
+      contents.size >= @extent.bytes
+    }
   }
 
   if @extent.bytes == 0 { return Set() }
-  file = io.open(@path)
+  file = @dir.files.open(@label)
   if file.size() < @extent.bytes { fail Damaged { label: @label } }
   var offset = 0, seal: u64? = none, seals: Seals = Set()
   while offset < @extent.bytes {
@@ -194,7 +202,7 @@ pub fn LeafFile.each_block<E>(self, visit: fn([Cells]) fails E) {
 }
 
 fn LeafFile.read_frame(self, offset: Size) -> List<u8>? {
-  file = io.open(@path)
+  file = @dir.files.open(@label)
   header = try file.read_exact(offset, frame.header_size)
   file.read_exact(offset, try @frame_size(offset, header))
 }

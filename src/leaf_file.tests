@@ -6,8 +6,10 @@ fn numbered(from: Int, count: Size) -> List<Cells> {
   List.filled_by(count, at => ["{from + at}", ""])
 }
 
-fn file_of(rows: [Cells]) -> LeafFile {
-  empty = LeafFile { path: "leaf", label: "leaf", extent: Extent {} }
+fn file_of(folder: io.Folder, rows: [Cells]) -> LeafFile {
+  from folder
+
+  empty = LeafFile { dir: TableFolder { files: folder }, label: "leaf", extent: Extent {} }
   LeafFile { ..empty, extent: empty.add(rows) }
 }
 
@@ -18,14 +20,16 @@ fn LeafFile.rows(self) -> List<Cells> {
 }
 
 test "rows read back in order, across blocks and additions" {
+  folder = io.Folder.open_to_edit(".")
   count = each(0, 1, 1000, 2001)
-  var file = file_of(numbered(0, count))
+  var file = file_of(folder, numbered(0, count))
   file.extent = file.add(numbered(count, 2))
   expect file.rows() == numbered(0, count + 2)
 }
 
 test "rows that weren't committed are ignored, and then replaced" {
-  var file = file_of(numbered(0, 2))
+  folder = io.Folder.open_to_edit(".")
+  var file = file_of(folder, numbered(0, 2))
   _ = file.add(numbered(50, 9))
   expect file.rows() == numbered(0, 2)
   file.extent = file.add(numbered(2, 1))
@@ -33,7 +37,8 @@ test "rows that weren't committed are ignored, and then replaced" {
 }
 
 test "any changed byte or lost tail is noticed" {
-  file = file_of(numbered(0, 3))
+  folder = io.Folder.open_to_edit(".")
+  file = file_of(folder, numbered(0, 3))
   var contents = io.read("leaf")
   at = each(0..contents.size)
   if each(true, false) { contents[at] ^= 0x81 } else { contents.truncate(at) }
@@ -42,12 +47,15 @@ test "any changed byte or lost tail is noticed" {
 }
 
 test "another leaf's file is noticed" {
-  expect LeafFile { ..file_of(numbered(0, 3)), label: "other" }.rows() fails Damaged { .. }
+  folder = io.Folder.open_to_edit(".")
+  file = file_of(folder, numbered(0, 3))
+  io.rename("leaf", "other")
+  expect LeafFile { ..file, label: "other" }.rows() fails Damaged { .. }
 }
 
 // Writes three blocks over whatever was there. The file's size doesn't depend on `odd_one`.
-fn three_blocks(odd_one: Int?) -> LeafFile {
-  var file = file_of([])
+fn three_blocks(folder: io.Folder, odd_one: Int?) -> LeafFile {
+  var file = file_of(folder, [])
   for block in 0..3 {
     file.extent = file.add(numbered(if block == odd_one { 7 } else { 1 }, 2))
   }
@@ -56,34 +64,38 @@ fn three_blocks(odd_one: Int?) -> LeafFile {
 }
 
 test "a file with one block of another table's gives no rows at all" {
-  file = three_blocks(none)
-  expect three_blocks(each(0..3)).extent.bytes == file.extent.bytes
+  folder = io.Folder.open_to_edit(".")
+  file = three_blocks(folder, none)
+  expect three_blocks(folder, each(0..3)).extent.bytes == file.extent.bytes
   expect file.each_block(_ => panic("rows were handed on")) fails Damaged { .. }
 }
 
 test "a file that's replaced while it's being read is noticed at the first wrong block" {
-  (file, odd_one) = (three_blocks(none), each(1, 2))
+  folder = io.Folder.open_to_edit(".")
+  (file, odd_one) = (three_blocks(folder, none), each(1, 2))
   checked = file.check_seal()
   var done = Extent {}
   _ = file.next_block(edit done, checked)
-  _ = three_blocks(odd_one)
+  _ = three_blocks(folder, odd_one)
   for _ in 1..odd_one { _ = file.next_block(edit done, checked) }
   expect file.next_block(edit done, checked) fails Damaged { .. }
 }
 
 test "a file that's replaced while it's being read gives none of the other's rows" {
-  file = three_blocks(none)
+  folder = io.Folder.open_to_edit(".")
+  file = three_blocks(folder, none)
   var given = List<Cells>()
   expect file.each_block(block => {
     given.extend(block)
-    _ = three_blocks(odd_one: 1)
+    _ = three_blocks(folder, odd_one: 1)
   }) fails Damaged { .. }
 
   expect given == numbered(1, 2)
 }
 
 test "a damaged block gives no rows, whether or not its file has a seal" {
-  var file = three_blocks(odd_one: 1)
+  folder = io.Folder.open_to_edit(".")
+  var file = three_blocks(folder, odd_one: 1)
   if each(true, false) { file.extent.seal = none }
   (rows, sound) = (file.rows(), io.read("leaf"))
   size = sound.size / 3
@@ -104,7 +116,8 @@ test "a damaged block gives no rows, whether or not its file has a seal" {
 }
 
 test "a file with no seal fails its check if it's cut short" {
-  var file = file_of(numbered(0, 3))
+  folder = io.Folder.open_to_edit(".")
+  var file = file_of(folder, numbered(0, 3))
   file.extent.seal = none
   _ = file.check_seal()
   io.save("leaf", "")
@@ -112,7 +125,8 @@ test "a file with no seal fails its check if it's cut short" {
 }
 
 test "nothing is added to a file that has lost its tail" {
-  file = file_of(numbered(0, 3))
+  folder = io.Folder.open_to_edit(".")
+  file = file_of(folder, numbered(0, 3))
   io.save("leaf", "")
   expect file.add(numbered(3, 1)) fails Damaged { .. }
 }

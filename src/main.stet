@@ -20,13 +20,16 @@ import ./rewrite
 import ./schema
 import ./search
 import ./store
+import ./table_folder { writing }
 
 // These are the only ways in which a table's files change, so their claims hold for every command.
 claim never uses files except [
   files.read,
-  io.lock,
   io.make_folders,
-  io.sync,
+  io.Folder.lock,
+  io.Folder.make_folders,
+  io.Folder.open_to_edit,
+  io.Folder.sync,
   layout.Layout.renew,
   leaf_file.LeafFile.add,
   store.clear_loading,
@@ -89,19 +92,22 @@ UpdateOptions is cli.Cli { set as "--set COLUMN=VALUE" }
 fn run(command: Command) {
   match command {
     :load(folder, source, options) => load_table(folder.path(), source.path(), options)
-    :append(folder, source) =>
-      Console.print("appended {display.rows(ingest.append(folder.path(), source.path()))}")
-    :delete(folder, condition) => delete_rows(folder.path(), condition)
-    :update(folder, condition, options) => update_rows(folder.path(), condition, options.set)
-    :plan(folder, log, options) => plan_layout(folder.path(), log.path(), options)
-    :rewrite(folder, options) => rewrite_table(folder.path(), options)
-    :query(folder, condition, options) => query_table(folder.path(), condition, options)
-    :explain(folder, condition) => explain_query(folder.path(), condition)
-    :report(folder, log) => report_savings(folder.path(), log.path())
-    :show(folder) => print_lines(display.overview(store.open_to_read(folder.path()).manifest))
-    :verify(folder) => verify_table(folder.path())
+    :append(folder, source) => writing(folder.path(), dir => append_rows(dir, source.path()))
+    :delete(folder, condition) => writing(folder.path(), dir => delete_rows(dir, condition))
+    :update(folder, condition, options) =>
+      writing(folder.path(), dir => update_rows(dir, condition, options.set))
+    :plan(folder, log, options) =>
+      writing(folder.path(), dir => plan_layout(dir, log.path(), options))
+    :rewrite(folder, options) => writing(folder.path(), dir => rewrite_table(dir, options))
+    :query(folder, condition, options) => query_table(reading(folder), condition, options)
+    :explain(folder, condition) => explain_query(reading(folder), condition)
+    :report(folder, log) => report_savings(reading(folder), log.path())
+    :show(folder) => print_lines(display.overview(store.open_to_read(reading(folder)).manifest))
+    :verify(folder) => verify_table(reading(folder))
   }
 }
+
+fn reading(folder: cli.File) -> io.Folder { table_folder.open_to_read(folder.path()) }
 
 // Bytes that aren't UTF-8 come escaped in an argument, and so do a few real characters. Text
 // mustn't be stored or compared that way.
@@ -118,12 +124,16 @@ fn load_table(dir: Path, source: Path?, options: LoadOptions) {
   Console.print("loaded {display.rows(ingest.load(dir, source, text_columns))}")
 }
 
-fn delete_rows(dir: Path, condition: Str) {
+fn append_rows(dir: io.Folder, source: Path?) {
+  Console.print("appended {display.rows(ingest.append(dir, source))}")
+}
+
+fn delete_rows(dir: io.Folder, condition: Str) {
   var table = store.open_to_write(dir)
   change_rows(edit table, condition, :delete, "deleted")
 }
 
-fn update_rows(dir: Path, condition: Str, arguments: [Text]) {
+fn update_rows(dir: io.Folder, condition: Str, arguments: [Text]) {
   assignments = arguments.map(argument => as_written(argument, "--set"))
   var table = store.open_to_write(dir)
   action = change.Action.update(parser.parse_assignments(assignments, table.manifest.schema))
@@ -139,7 +149,7 @@ fn change_rows(edit table: store.Table, condition: Str, take action: change.Acti
   table.sweep() catch e { io.print_error("old files are left for later: {e}") }
 }
 
-fn plan_layout(dir: Path, log_file: Path, options: PlanOptions) {
+fn plan_layout(dir: io.Folder, log_file: Path, options: PlanOptions) {
   // An earlier plan is only replaced by one that the planner has accepted.
   claim before rewrite.begin(_, saved) { planner.plan returned saved }
   claim never uses files except [files.read, store.open_to_write, rewrite.begin]
@@ -176,7 +186,7 @@ fn bad_first(text: Str, reason: Str) -> error.Error {
   error.other(system.unquoted_line("--first \"{text}\": {reason}"))
 }
 
-fn rewrite_table(dir: Path, options: RewriteOptions) {
+fn rewrite_table(dir: io.Folder, options: RewriteOptions) {
   var table = store.open_to_write(dir), steps_taken = 0
   row_limit = options.step_rows else schema.rows_per_batch(table.manifest.schema.columns.size)
   sources = rewrite.check_files(table)
@@ -190,7 +200,7 @@ fn rewrite_table(dir: Path, options: RewriteOptions) {
   table.sweep()
 }
 
-fn query_table(dir: Path, condition: Str, options: QueryOptions) {
+fn query_table(dir: io.Folder, condition: Str, options: QueryOptions) {
   table = store.open_to_read(dir)
   query = parse_condition(condition, table.manifest.schema)
   if not options.count { print_csv_row(table.manifest.schema.names()) }
@@ -199,25 +209,27 @@ fn query_table(dir: Path, condition: Str, options: QueryOptions) {
   io.print_error(display.savings(summary))
 }
 
-fn explain_query(dir: Path, condition: Str) {
+fn explain_query(dir: io.Folder, condition: Str) {
   table = store.open_to_read(dir)
   print_lines(
     display.explanation(parse_condition(condition, table.manifest.schema), table.manifest)
   )
 }
 
-fn report_savings(dir: Path, log_file: Path) {
+fn report_savings(dir: io.Folder, log_file: Path) {
   table = store.open_to_read(dir)
   log = query_log.parse(io.read_text(log_file), table.manifest.schema)
   runs = log.map(query => (query, search.run(table, query, _ => {})))
   Console.print(display.report(runs, table.manifest.schema))
 }
 
-fn verify_table(dir: Path) {
+fn verify_table(dir: io.Folder) {
   table = store.open_to_read(dir)
-  _ = audit.verify(dir, table.manifest.schema, table.manifest.current, table.manifest.fingerprint)
+  _ = audit.verify(
+    table.dir, table.manifest.schema, table.manifest.current, table.manifest.fingerprint,
+  )
   if table.manifest.rewrite is some(pending) {
-    _ = audit.verify(dir, table.manifest.schema, pending.target, expected: none)
+    _ = audit.verify(table.dir, table.manifest.schema, pending.target, expected: none)
   }
 
   Console.print("verified {display.rows(table.manifest.current.row_count())}")

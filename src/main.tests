@@ -152,30 +152,32 @@ test "verify finds a row that was never loaded"
     with Fs, Disk, FileInfo, FileControl = FakeDisk.new() {
   io.save("in.csv", "id\n1\n")
   _ = ingest.load("t", "in.csv", [])
-  var table = store.open_to_write("t")
-  table.manifest.current.add("t", table.manifest.schema, [["2"]])
+  folder = io.Folder.open_to_edit("t")
+  var table = store.open_to_write(folder)
+  table.manifest.current.add(table.dir, table.manifest.schema, [["2"]])
   table.commit()
-  expect verify_table("t") fails audit.WrongRows { folder: "layout-0" }
+  expect verify_table(folder) fails audit.WrongRows { folder: "layout-0" }
 }
 
 test "a delete or an update doesn't hide a row that something else lost, doubled or changed"
     with Fs, Disk, FileInfo, FileControl = FakeDisk.new() {
   io.save("in.csv", "id\n1\n2\n")
   _ = ingest.load("t", "in.csv", [])
-  var table = store.open_to_write("t")
-  table.manifest.current.renew("t", 0)
+  folder = io.Folder.open_to_edit("t")
+  var table = store.open_to_write(folder)
+  table.manifest.current.renew(table.dir, 0)
   wrong: List<schema.Cells> = each([["1"]], [["1"], ["2"], ["2"]], [["1"], ["3"]])
-  table.manifest.current.add("t", table.manifest.schema, wrong)
+  table.manifest.current.add(table.dir, table.manifest.schema, wrong)
   table.commit()
   _ = take table
 
   if each(true, false) {
-    delete_rows("t", "id > 0")
+    delete_rows(folder, "id > 0")
   } else {
-    update_rows("t", "id > 0", ["id = 2"])
+    update_rows(folder, "id > 0", ["id = 2"])
   }
 
-  expect verify_table("t") fails audit.WrongRows { folder: "layout-0" }
+  expect verify_table(folder) fails audit.WrongRows { folder: "layout-0" }
 }
 
 // For the second cut, `elev >= limit` ties with `elev < limit`, and comes first in the log.

@@ -4,7 +4,7 @@ import sim
 import server/scenarios {
   CommandResult, main_host, read_file_bytes, run_command, start_command, write_file,
 }
-import ./machine { output }
+import ./machine { output, refused }
 import ./main
 
 // The table t has the ids 1 to 4 in two blocks, and a rewrite has copied the first.
@@ -73,6 +73,9 @@ fn interrupt<T: Owned>(writer: Writer, meddle: concurrent fn() -> T) -> (Command
 
 const replaced = "the table was replaced or removed while this command ran"
 
+// A load makes its folder before it opens it, so it may be the new table's that it opens.
+const load_came_late = refused("there's already a table in that folder")
+
 test "whenever a table is moved into its folder's place, a writer finishes on the old one"
     with scenarios {
   set_time_limit(120s)
@@ -87,7 +90,11 @@ test "whenever a table is moved into its folder's place, a writer finishes on th
     }) else return
 
     expect snapshot("t") == restored
-    expect ended.exit_code == 0 and ids_in("old") == writer.ids
+    if ended == load_came_late {
+      expect snapshot("old").keys() == ["loading"]
+    } else {
+      expect ended.exit_code == 0 and ids_in("old") == writer.ids
+    }
   })
 }
 
@@ -102,7 +109,9 @@ test "whenever a table is removed and loaded again, a writer leaves the new one 
     }) else return
 
     expect snapshot("t") == loaded
-    expect ended.exit_code == 0 or (ended.exit_code == 1 and ended.stderr.contains(replaced))
+    expect ended.exit_code == 0
+      or ended == load_came_late
+      or (ended.exit_code == 1 and ended.stderr.contains(replaced))
   })
 }
 

@@ -10,6 +10,7 @@ import ./leaf_file { Extent, LeafFile, rows_read }
 import ./rewrite { is_balanced }
 import ./schema { Cells }
 import ./store { Table }
+import ./table_folder { TableFolder }
 import ./tree { leaf_of }
 
 // Returns how many rows matched.
@@ -170,7 +171,13 @@ fn take_out(edit table: Table, change: Change, found: Survey) {
 
 // Gives the leaf a new file of the rows that stay. Returns the part of it that came from the old
 // file's first `copied_rows`, which ends with a block so that a rewrite can go on from there.
-fn sift(edit layout: Layout, dir: Path, change: Change, leaf: Size, copied_rows: Size) -> Extent {
+fn sift(
+  edit layout: Layout,
+  dir: TableFolder,
+  change: Change,
+  leaf: Size,
+  copied_rows: Size,
+) -> Extent {
   claim layout.plan == old layout.plan
 
   // The old file is read to its end, and just the rows that stay are added, once each and in order.
@@ -228,6 +235,7 @@ fn put_back(edit table: Table, change: Change, before: Layout, losing: Set<Size>
       and added == batch
   }
 
+  dir = copy table.dir
   var arriving = Batch {}
   for leaf in losing {
     invariant change.action.replaces(
@@ -236,7 +244,7 @@ fn put_back(edit table: Table, change: Change, before: Layout, losing: Set<Size>
     )
     invariant Table.add.calls.size == Batch.drain.calls.size
 
-    file = before.file(table.dir, leaf)
+    file = before.file(dir, leaf)
     checked = file.check_seal()
     var done = Extent {}
     while file.next_block(edit done, checked) is some(rows) {

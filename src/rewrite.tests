@@ -7,27 +7,29 @@ import ./parser
 with Fs, Disk, FileInfo, FileControl = FakeDisk.new()
 
 // The ids from 1 to `count`, with a plan for the queries.
-fn planned_table(count: Size = 4, queries: [Str] = ["id < 3"]) -> Table {
+fn planned_table(folder: io.Folder, count: Size = 4, queries: [Str] = ["id < 3"]) -> Table {
   io.save("in.csv", "id\n" + List.filled_by(count, at => "{at + 1}\n").join(""))
   _ = ingest.load("t", "in.csv", [])
-  var table = store.open_to_write("t")
+  var table = store.open_to_write(folder)
   log = queries.map(text => parser.parse(text, table.manifest.schema))
   begin(edit table, planner.plan(sample(table, log, count, seed: 1), log, min_size: 1))
   table
 }
 
 fn saved() -> Manifest {
-  table = store.open_to_read("t")
+  folder = io.Folder.open_to_read("t")
+  table = store.open_to_read(folder)
   table.manifest
 }
 
 // No command makes this mistake. It stands for a bug in the copying.
 test "there's no switch to files that have lost one row and doubled another of its leaf" {
-  var table = planned_table()
+  folder = io.Folder.open_or_create("t")
+  var table = planned_table(folder)
   if each(false, true) { table.manifest.fingerprint = none }
   before = saved()
   if edit table.manifest.rewrite is some(pending) {
-    pending.target.add("t", before.schema, [["1"], ["1"], ["3"], ["4"]])
+    pending.target.add(table.dir, before.schema, [["1"], ["1"], ["3"], ["4"]])
     pending.copied = before.current.extents
   }
 
@@ -37,7 +39,8 @@ test "there's no switch to files that have lost one row and doubled another of i
 }
 
 test "a table with no fingerprint gets one from its rewrite" {
-  var table = planned_table()
+  folder = io.Folder.open_or_create("t")
+  var table = planned_table(folder)
   loaded = table.manifest.fingerprint.take()
   sources = check_files(table)
   expect step(edit table, sources, 4) == :copied(4) and step(edit table, sources, 4) == :finished
@@ -45,7 +48,8 @@ test "a table with no fingerprint gets one from its rewrite" {
 }
 
 test "a rewritten table's sample is drawn evenly from all of its files and blocks" {
-  var table = planned_table(16, ["id <= 1", "id <= 5"])
+  folder = io.Folder.open_or_create("t")
+  var table = planned_table(folder, 16, ["id <= 1", "id <= 5"])
   sources = check_files(table)
   while step(edit table, sources, 16) is :copied(_) {}
   table.add([["17"], ["18"], ["19"], ["20"]])
@@ -68,10 +72,10 @@ test "a rewritten table's sample is drawn evenly from all of its files and block
 }
 
 // The file has a block for each id, and `odd_one` has another id of the same size in its place.
-fn table_of_blocks(dir: Path, odd_one: Int?) -> Table {
+fn table_of_blocks(dir: Path, folder: io.Folder, odd_one: Int?) -> Table {
   io.save("in.csv", "id\n")
   _ = ingest.load(dir, "in.csv", [])
-  var table = store.open_to_write(dir)
+  var table = store.open_to_write(folder)
   for id in 0..4 { table.add([["{if id == odd_one { 9 } else { id }}"]]) }
   log = [parser.parse("id < 2", table.manifest.schema)]
   begin(edit table, planner.plan(sample(table, log, 4, seed: 1), log, min_size: 1))
@@ -80,8 +84,9 @@ fn table_of_blocks(dir: Path, odd_one: Int?) -> Table {
 
 test "whenever a file is replaced, and wherever the other differs, none of its rows is read" {
   (blocks_read, odd_one) = (each(1..4), each(0..4))
-  _ = table_of_blocks("fork", odd_one)
-  table = table_of_blocks("t", none)
+  (fork, folder) = (io.Folder.open_or_create("fork"), io.Folder.open_or_create("t"))
+  _ = table_of_blocks("fork", fork, odd_one)
+  table = table_of_blocks("t", folder, none)
   wrong = io.read("fork/layout-0/leaf-0")
 
   var seen = 0
@@ -96,8 +101,9 @@ test "whenever a file is replaced, and wherever the other differs, none of its r
 
 test "whenever a file is replaced, a rewrite stops at the wrong block, and can go on later" {
   odd_one = each(0..4)
-  _ = table_of_blocks("fork", odd_one)
-  var table = table_of_blocks("t", none)
+  (fork, folder) = (io.Folder.open_or_create("fork"), io.Folder.open_or_create("t"))
+  _ = table_of_blocks("fork", fork, odd_one)
+  var table = table_of_blocks("t", folder, none)
   right = io.read("t/layout-0/leaf-0")
 
   sources = check_files(table)

@@ -15,8 +15,8 @@ import ./frame
 import ./layout { Layout }
 import ./leaf_file { Damaged, Extent, LeafFile }
 import ./schema { Cells, Schema }
+import ./table_folder { Replaced, TableFolder, manifest_name }
 
-const manifest_name = "manifest"
 const loading_name = "loading"
 const lock_name = "lock"
 
@@ -38,53 +38,65 @@ Manifest is Bytes { is_saved = true }
 
 // A table stays locked for as long as it's open.
 pub type Table {
-  pub readonly dir: Path,
+  pub readonly dir: TableFolder,
   pub manifest: Manifest,
-  is_new: Bool = false,
-  _lock: io.Lock,
+  // A writer keeps what the saved manifest says of each file.
+  committed: Map<Text, Extent> = Map(),
+  _lock: Lock,
 }
 
-pub fn open_to_read(dir: Path) -> Table {
+type Lock = reading(io.Lock) | writing(io.File)
+
+pub fn open_to_read(folder: io.Folder) -> Table {
+  dir = TableFolder { files: folder }
   check_exists(dir)
-  lock = io.lock("{dir}/", shared: true)
-  Table { dir, manifest: read_manifest(dir), _lock: lock }
+  lock = dir.files.lock(shared: true)
+  Table { dir, manifest: read_manifest(folder), _lock: :reading(lock) }
 }
 
-pub fn open_to_write(dir: Path) -> Table {
+pub fn open_to_write(folder: io.Folder) -> Table {
+  var dir = TableFolder { files: folder }
   check_exists(dir)
   lock = take_turn(dir)
+  framed = dir.files.read(manifest_name)
+  manifest = decode_manifest(framed)
+  dir.manifest_checksum = frame.checksum_in(framed)
   clear_loading(dir)
 
   // This writer builds on the manifest, and the last may have been killed before that was durable.
-  io.sync(dir)
-  Table { dir, manifest: read_manifest(dir), _lock: lock }
+  dir.files.sync()
+  Table { committed: manifest.extents(dir), dir, manifest, _lock: lock }
 }
 
 // There's no table on disk until this one is committed.
-pub fn create(dir: Path, take manifest: Manifest) -> Table {
-  io.make_folders(dir)
+pub fn create(folder: io.Folder, take manifest: Manifest) -> Table {
+  dir = TableFolder { files: folder }
   check_unused(dir, manifest.current)  // This keeps the lock file out of someone else's folder.
   lock = take_turn(dir)
   check_unused(dir, manifest.current)
   mark_loading(dir)
-  Table { dir, manifest, is_new: true, _lock: lock }
+  Table { dir, manifest, _lock: lock }
 }
 
-fn take_turn(dir: Path) -> io.Lock {
-  claim never uses files except [io.create_new, io.lock]
+fn take_turn(dir: TableFolder) -> Lock {
+  claim never uses files except [io.Folder.create_new, io.Folder.open_to_write, io.File.lock]
 
-  // Left to itself, `io.lock` would make a file that no other user may lock. This one gets the
-  // manifest's permissions, or the umask's if there's no manifest yet.
-  path: Path = "{dir}/{lock_name}"
-  manifest: Path = "{dir}/{manifest_name}"
-  _ = io.create_new(path, replacing: manifest) catch io.Error { reason: :exists, .. } {}
-  io.lock(path)
+  // The file gets the manifest's permissions, or the umask's if there's no manifest yet.
+  file = dir.files.create_new(
+    lock_name,
+    replacing: manifest_name,
+  ) catch io.Error { reason: :exists, .. } {
+    dir.files.open_to_write(lock_name, durable: false)
+  }
+
+  file.lock()
+  :writing(file)
 }
 
-fn mark_loading(dir: Path) { io.save("{dir}/{loading_name}", "") }
+fn mark_loading(dir: TableFolder) { dir.files.save(loading_name, "") }
 
 // A table that was restored over an unfinished load has both names.
-fn clear_loading(dir: Path) { io.remove("{dir}/{loading_name}", durable: false) }
+fn clear_loading(dir: TableFolder) { dir.files.remove(loading_name, durable: false) }
 
 // Takes in new rows, which don't count until they're committed.
 pub fn Table.add(edit self, rows: [Cells]) {
@@ -92,12 +104,35 @@ pub fn Table.add(edit self, rows: [Cells]) {
   @manifest.fingerprint = @manifest.fingerprint.map(sum => fingerprint.with_rows(sum, rows))
 }
 
-pub fn Table.commit(self) {
+pub fn Table.commit(edit self) {
+  // A backup with the very same manifest only shows in the files that have since been added to.
+  extents = @manifest.extents(@dir)
+  for label, extent in extents {
+    if @committed.get(label) != extent and LeafFile { dir: @dir, label, extent }.is_cut_short() {
+      fail Replaced {}
+    }
+  }
+
   var payload = List<u8>()
   bytes.encode_deep_to(@manifest, edit payload)
-  name = if @is_new { loading_name } else { manifest_name }
-  io.save("{@dir}/{name}", frame.wrap(payload, manifest_name))
-  if @is_new { io.rename("{@dir}/{name}", "{@dir}/{manifest_name}") }
+  framed = frame.wrap(payload, manifest_name)
+  @dir.check_unchanged()
+  if @dir.manifest_checksum is none {
+    @dir.files.save(loading_name, framed)
+    @dir.files.rename_new(loading_name, manifest_name)
+  } else {
+    @dir.files.save(manifest_name, framed)
+  }
+
+  @dir.manifest_checksum = frame.checksum_in(framed)
+  @committed = extents
+}
+
+// How much of each file is the table's, by label.
+fn Manifest.extents(self, dir: TableFolder) -> Map<Text, Extent> {
+  var files = @current.files(dir)
+  if @rewrite is some(pending) { files.append(pending.target.files(dir)) }
+  Map.of(files, file => (file.label, file.extent))
 }
 
 // Removes the layouts and the files that the manifest doesn't name.
@@ -119,10 +154,10 @@ pub fn Table.sweep(self) {
   // Nothing goes until the files that stay are known to be there.
   claim before remove_layout(_, _) { are_seals_checked(@dir) }
   claim before remove_files(_, _, _) { are_seals_checked(@dir) }
-  claim never uses files except [files.read, io.lock, remove_layout, remove_files]
+  claim never uses files except [files.read, io.Folder.lock, remove_layout, remove_files]
 
-  committed = read_manifest(@dir)
-  layouts = io.list_names(@dir).filter(name => committed.has_left(name))
+  committed = read_manifest(@dir.files)
+  layouts = @dir.files.list_names().filter(name => committed.has_left(name))
   files = committed.current.leftovers(@dir)
   target_files = if committed.rewrite is some(pending) {
     pending.target.leftovers(@dir)
@@ -136,17 +171,19 @@ pub fn Table.sweep(self) {
   committed.current.check_seals(@dir)  // It may be an old manifest, or another table's.
 
   // A reader that's stuck, as behind a pager, mustn't hold up every writer.
-  _no_readers = io.lock("{@dir}/", wait: 10s) catch io.Error { reason: :busy, .. } {
+  _no_readers = @dir.files.lock(wait: 10s) catch io.Error { reason: :busy, .. } {
     return report_readers(layouts, file_count)
   }
 
-  committed.current.check_seals(@dir)  // A file may have been damaged during the wait.
+  // A backup may have been restored during the wait, or a file damaged.
+  @dir.check_unchanged()
+  committed.current.check_seals(@dir)
   for name in layouts { remove_layout(@dir, name) }
   remove_files(@dir, committed.current, files)
   if committed.rewrite is some(pending) { remove_files(@dir, pending.target, target_files) }
 }
 
-spec fn are_seals_checked(dir: Path) -> Bool {
+spec fn are_seals_checked(dir: TableFolder) -> Bool {
   last read_manifest returned saved and every leaf in 0..saved.current.extents.size {
     LeafFile.check_seal(saved.current.file(dir, leaf)) returned _
   }
@@ -171,27 +208,34 @@ fn report_readers(layouts: [Text], file_count: Int) {
   }
 }
 
-fn remove_layout(dir: Path, name: Str) { io.remove_tree("{dir}/{name}") }
+fn remove_layout(dir: TableFolder, name: Str) {
+  dir.check_unchanged()
+  dir.files.remove_tree(name)
+}
 
-fn remove_files(dir: Path, from: Layout, names: [Text]) {
-  for name in names { io.remove("{dir}/{from.folder_name()}/{name}") }
+fn remove_files(dir: TableFolder, from: Layout, names: [Text]) {
+  for name in names {
+    dir.check_unchanged()
+    dir.files.remove("{from.folder_name()}/{name}")
+  }
 }
 
 pub fn Table.file(self, leaf: Size) -> LeafFile { @manifest.current.file(@dir, leaf) }
 
-fn read_manifest(dir: Path) -> Manifest {
-  framed = io.read("{dir}/{manifest_name}")
+fn read_manifest(folder: io.Folder) -> Manifest { decode_manifest(folder.read(manifest_name)) }
+
+fn decode_manifest(framed: [u8]) -> Manifest {
   payload = frame.unwrap(framed, manifest_name) else fail Damaged { label: manifest_name }
   bytes.try_decode<Manifest>(payload) else fail Damaged { label: manifest_name }
 }
 
-fn check_exists(dir: Path) {
-  if not io.exists("{dir}/{manifest_name}") { fail error.other("there's no table in that folder") }
+fn check_exists(dir: TableFolder) {
+  if not dir.files.exists(manifest_name) { fail table_folder.no_table() }
 }
 
 // A folder is free for a new table if it has only what an unfinished load leaves.
-fn check_unused(dir: Path, first: Layout) {
-  names = io.list_names(dir)
+fn check_unused(dir: TableFolder, first: Layout) {
+  names = dir.files.list_names()
   if names.has(manifest_name) { fail error.other("there's already a table in that folder") }
   for name in names {
     if name == lock_name or name == loading_name or file_trees.is_unfinished(name) { continue }
