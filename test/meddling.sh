@@ -43,3 +43,16 @@ printf 'id\n7\n8\n9\n' | "$PROGRAM" load t -
 finish 1 'id < 2\n'
 grep -q 'replaced or removed' err
 expect_rows t 3
+
+# Writers take turns even if `lock` is removed. The first holds it while it waits for its rows.
+begin append
+printf 'id\n' >&3
+sleep 1
+rm t/lock
+{ echo id; seq 100 1099; } > more.csv
+"$PROGRAM" append t more.csv 3>&- &
+second=$!
+sleep 1
+finish 0 '3\n'
+wait "$second"
+expect_rows t 1,003
