@@ -166,3 +166,56 @@ test "and by one that waits to remove old files" with scenarios {
     expect snapshot("t") == restored and ids_in("t") == "1 2 3 4"
   })
 }
+
+fn remove_lock() { remove_all("t/lock") }
+
+// Each of these leaves the same rows whether it runs before a Writer or after it.
+table Rival | arguments: Str             | loses: Text | gains: Text {
+  append    | "append t other.csv"       | ""          | "6"
+  update    | "update t id=3 --set id=6" | "3"         | "6"
+  plan      | "plan t log --discard"     | ""          | ""
+  finish    | "rewrite t"                | ""          | ""
+}
+
+test "whenever the lock is removed, two writers still take turns" with scenarios {
+  set_time_limit(120s)
+  with_table(() => {
+    write_file("other.csv", "id\n6\n")
+    (writer, rival) = (each(Writer.all[1..]), each(Rival.all))
+    (first, second) = interrupt(writer, () => {
+      remove_lock()
+      run_command(rival.arguments)
+    }) else return
+
+    expected = "{writer.ids} {rival.gains}".words().filter(id => id != rival.loses).join(" ")
+    expect first.exit_code == 0 and second.exit_code == 0 and ids_in("t") == expected
+  })
+}
+
+test "whenever the lock is removed, just one of two loads makes the table" with scenarios {
+  set_time_limit(120s)
+  with_table(() => {
+    (first, second) = interrupt(:load, () => {
+      remove_lock()
+      run_command("load t -", "id\n6\n7\n")
+    }) else return
+
+    expect (ids_in("t") == "5" and first.exit_code == 0 and second == load_came_late)
+      or (ids_in("t") == "6 7" and second.exit_code == 0 and first == load_came_late)
+  })
+}
+
+test "a folder that's emptied and loaded with the same rows has another table" with scenarios {
+  scenarios.run(main.main, autostart: false, () => {
+    _ = output("load t -", "id\n1\n")
+    writer = start_command("append t -")
+    writer.type_text("id\n")
+    expect writer.wait_for_exit(1s) is none
+    for name in ["lock", "manifest", "layout-0"] { remove_all("t/{name}") }
+    _ = output("load t -", "id\n1\n")
+    writer.type_text("2\n")
+    writer.close_input()
+    expect writer.wait_for_exit(1s) == 1 and writer.stderr().contains(replaced)
+    expect ids_in("t") == "1"
+  })
+}
