@@ -95,14 +95,15 @@
 - The folder may be named by a symbolic link, but no link inside it is followed.
 - New files follow their writer's umask. A writer who can't keep the manifest's access as it is gets
   refused, even if they may write it.
-- A lock file that's missing is made again with the manifest's permissions.
+- A lock file that's missing is made again with the manifest's permissions. Writers take turns even
+  if it's removed while one is running.
 - A file from another table, or from a copy of this one that has gone its own way, counts as
   damaged. A rewrite copies nothing from it or to it, and goes on once it's put right.
   But a file that's replaced while a command is adding to it is only noticed when it's next read.
 - If any of the files that queries read is missing, cut short or the wrong one, `append` is refused
   and no old file is removed. Damage inside a block is only found when its rows are read.
-- `load` only writes over `layout-0` if `loading` is beside it. A table that's copied into such a
-  folder isn't safe from that until a command next writes to it, so empty it first.
+- `load` only writes over files in `layout-0` if `loading` is beside it. A table that's copied into
+  such a folder isn't safe from that until a command next writes to it, so empty it first.
 - Whatever is named `layout-N` in a table's folder is taken to be that table's. Another table's
   manifest that counts no rows can't be told from an older one, so restoring it gives up the rows.
 - `verify` checks an unfinished rewrite's new files too. `plan --discard` gets rid of a damaged one.

@@ -110,6 +110,20 @@ gives up the rows that were added since.** They look like what a crash leaves, s
 them off or remove them without a warning. One from before a `delete` or an `update` names files
 that are gone. Back up and restore the whole folder.
 
+**Restore a table by moving it into place,** as with `mv obs obs.old; mv backup obs`, or remove the
+folder and load it again. That's safe at any moment. A command that had already begun finishes on
+the table that it began with, or exits with 1 if that's gone.
+
+Copying a backup's files into the table's own folder isn't always safe. A running writer looks
+before each change, and stops if it finds another manifest. But it can't see a copy that hasn't
+reached the manifest yet, or that comes between its look and its change, and rows can then be lost.
+One that's still waiting for its turn or for a CSV's header works on whichever files it finds. So
+let writers end before you restore that way.
+
+The file `lock` is never stale, since a lock ends with its command. Removing it does no harm, as
+writers also lock the current layout's folder. But an earlier release goes by `lock` alone, and so
+may a writer on another machine, over NFS or SMB. Don't remove it while one of those is running.
+
 If the manifest is lost, `load` refuses the folder, and putting the manifest back restores the
 table. A load that's refused or killed leaves a file named `loading`, and can just be repeated. What
 an earlier release's unfinished load left looks like a table, and has to be removed by hand.
@@ -178,8 +192,8 @@ What these proofs leave out:
   tested. So is that its plan is the one that's saved and carried out.
 - What else a seal's check notices is only tested. It reads no rows, and misses damage inside a
   block. So the old files may be removed although a new one is damaged. `verify` finds that damage.
-- They assume that only leafcut changes the folder while a command runs. **Don't replace the folder,
-  or remove `lock`, while a command is writing.** Rows can then be lost with no warning.
+- They assume that only leafcut changes the folder while a command runs. What happens if the folder
+  is replaced, a backup is copied into it or `lock` is removed is only tested.
 
 ## What's checked as it runs
 
@@ -211,6 +225,8 @@ begins.
 - That files do get skipped, and that the planner takes the best cut (against a slow model).
 - That commands refuse files that have been mixed up or have lost their manifest, and lose no row
   for when they're put back.
+- That a writer leaves alone a table that's put in its folder's place, and that writers take turns
+  when `lock` is removed. Both are tried at each of a writer's file operations.
 - That a table and its hard-linked copies each keep their rows.
 - That a colleague can write to a shared table. That's by its files' modes, on a simulated disk.
 - That the sample is drawn evenly from every file, and that the same seed gives the same plan.

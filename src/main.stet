@@ -34,7 +34,7 @@ claim never uses files except [
   leaf_file.LeafFile.add,
   store.clear_loading,
   store.mark_loading,
-  store.take_turn,
+  store.lock_file,
   store.Table.commit,
   store.Table.sweep,
 ]

@@ -54,21 +54,29 @@ fn move(from: Path, to: Path) { main_host().run_function(() => io.rename(from, t
 
 fn remove_all(folder: Path) { main_host().run_function(() => io.remove_tree(folder)) }
 
-// Runs the writer, and `meddle` just before each of its file operations in turn. The first is left
-// out, since a command that hasn't looked at the folder yet hasn't begun. Returns none if it had
-// fewer operations than that.
-fn interrupt<T: Owned>(writer: Writer, meddle: concurrent fn() -> T) -> (CommandResult, T)? {
-  if writer is :load {
+// This is time enough for a whole command. One that's waiting for a lock tries every millisecond.
+const pause = 200ms
+
+// Runs the writer on a fresh copy of t for each of its file operations, with `meddle` just before
+// that one. The first is left out, since a command that hasn't looked at the folder hasn't begun.
+fn interrupt<T: Owned>(writer: Writer, meddle: concurrent fn() -> T, check: fn(CommandResult, T)) {
+  move("t", "original")
+  var operation = 2
+  loop {
+    if writer is :load { write_file("t/loading", "") } else { copy_files("original", "t") }
+    Log.line("meddling at operation {operation}")
+    (ended, meddled) = sim.pause_at_file_operation(
+      operation,
+      pause,
+      () => run_command(writer.arguments),
+      _ => meddle(),
+    )
+    check(ended, meddled else break)
     remove_all("t")
-    write_file("t/loading", "")
+    operation += 1
   }
 
-  last = 250
-  operation = each(2..=last)
-  (ended, meddled) =
-    sim.pause_at_file_operation(operation, 1m, () => run_command(writer.arguments), _ => meddle())
-  if operation == last { expect meddled is none }  // So none was left out.
-  (ended, try meddled)
+  expect operation > 10
 }
 
 const replaced = "the table was replaced or removed while this command ran"
@@ -83,18 +91,22 @@ test "whenever a table is moved into its folder's place, a writer finishes on th
     writer = each(Writer.all)
     copy_files("t", "backup")
     _ = output("append backup -", "id\n7\n8\n")
-    (ended, restored) = interrupt(writer, () => {
-      move("t", "old")
-      move("backup", "t")
-      snapshot("t")
-    }) else return
-
-    expect snapshot("t") == restored
-    if ended == load_came_late {
-      expect snapshot("old").keys() == ["loading"]
-    } else {
-      expect ended.exit_code == 0 and ids_in("old") == writer.ids
-    }
+    interrupt(
+      writer,
+      () => {
+        remove_all("old")
+        move("t", "old")
+        copy_files("backup", "t")
+      },
+      (ended, _) => {
+        expect snapshot("t") == snapshot("backup")
+        if ended == load_came_late {
+          expect snapshot("old").keys() == ["loading"]
+        } else {
+          expect ended.exit_code == 0 and ids_in("old") == writer.ids
+        }
+      },
+    )
   })
 }
 
@@ -102,16 +114,20 @@ test "whenever a table is removed and loaded again, a writer leaves the new one 
     with scenarios {
   set_time_limit(120s)
   with_table(() => {
-    (ended, loaded) = interrupt(each(Writer.all), () => {
-      remove_all("t")
-      _ = output("load t -", "id\n1\n2\n9\n")
-      snapshot("t")
-    }) else return
-
-    expect snapshot("t") == loaded
-    expect ended.exit_code == 0
-      or ended == load_came_late
-      or (ended.exit_code == 1 and ended.stderr.contains(replaced))
+    interrupt(
+      each(Writer.all),
+      () => {
+        remove_all("t")
+        _ = output("load t -", "id\n1\n2\n9\n")
+        snapshot("t")
+      },
+      (ended, loaded) => {
+        expect snapshot("t") == loaded
+        expect ended.exit_code == 0
+          or ended == load_came_late
+          or (ended.exit_code == 1 and ended.stderr.contains(replaced))
+      },
+    )
   })
 }
 
@@ -167,7 +183,10 @@ test "and by one that waits to remove old files" with scenarios {
   })
 }
 
-fn remove_lock() { remove_all("t/lock") }
+fn run_without_lock(arguments: Str, input: Str = "") -> CommandResult {
+  remove_all("t/lock")
+  run_command(arguments, input)
+}
 
 // Each of these leaves the same rows whether it runs before a Writer or after it.
 table Rival | arguments: Str             | loses: Text | gains: Text {
@@ -182,26 +201,28 @@ test "whenever the lock is removed, two writers still take turns" with scenarios
   with_table(() => {
     write_file("other.csv", "id\n6\n")
     (writer, rival) = (each(Writer.all[1..]), each(Rival.all))
-    (first, second) = interrupt(writer, () => {
-      remove_lock()
-      run_command(rival.arguments)
-    }) else return
-
     expected = "{writer.ids} {rival.gains}".words().filter(id => id != rival.loses).join(" ")
-    expect first.exit_code == 0 and second.exit_code == 0 and ids_in("t") == expected
+    interrupt(
+      writer,
+      () => run_without_lock(rival.arguments),
+      (first, second) => {
+        expect first.exit_code == 0 and second.exit_code == 0 and ids_in("t") == expected
+      },
+    )
   })
 }
 
 test "whenever the lock is removed, just one of two loads makes the table" with scenarios {
   set_time_limit(120s)
   with_table(() => {
-    (first, second) = interrupt(:load, () => {
-      remove_lock()
-      run_command("load t -", "id\n6\n7\n")
-    }) else return
-
-    expect (ids_in("t") == "5" and first.exit_code == 0 and second == load_came_late)
-      or (ids_in("t") == "6 7" and second.exit_code == 0 and first == load_came_late)
+    interrupt(
+      :load,
+      () => run_without_lock("load t -", "id\n6\n7\n"),
+      (first, second) => {
+        expect (ids_in("t") == "5" and first.exit_code == 0 and second == load_came_late)
+          or (ids_in("t") == "6 7" and second.exit_code == 0 and first == load_came_late)
+      },
+    )
   })
 }
 

@@ -1,8 +1,10 @@
 // A table's folder. Its manifest says which bytes of which files are the table, so a change is made
 // by writing past those bytes, or to new files, and then replacing the manifest in one atomic save.
 //
-// Writers take turns by a lock on the file `lock`. They never touch committed bytes, so readers run
-// beside them. A reader shares a lock on the folder, which only keeps its files from being removed.
+// Writers take turns by a lock on the current layout's folder, which can't be removed without the
+// rows. They first lock the file `lock`, which is all that earlier releases and other machines see.
+// They never touch committed bytes, so readers run beside them. A reader shares a lock on the
+// table's folder, which only keeps its files from being removed.
 //
 // A load begins its manifest under the name `loading`, before it writes any rows, and commits by
 // renaming it. So rows with neither name beside them are a table's that has lost its manifest.
@@ -40,57 +42,57 @@ Manifest is Bytes { is_saved = true }
 pub type Table {
   pub readonly dir: TableFolder,
   pub manifest: Manifest,
-  // A writer keeps what the saved manifest says of each file.
-  committed: Map<Text, Extent> = Map(),
-  _lock: Lock,
+  committed: Map<Text, Extent> = Map(),  // what a writer's saved manifest says of each file
+  _folder_lock: io.Lock,
+  _lock_file: io.File? = none,
 }
-
-type Lock = reading(io.Lock) | writing(io.File)
 
 pub fn open_to_read(folder: io.Folder) -> Table {
   dir = TableFolder { files: folder }
   check_exists(dir)
   lock = dir.files.lock(shared: true)
-  Table { dir, manifest: read_manifest(folder), _lock: :reading(lock) }
+  Table { dir, manifest: read_manifest(folder), _folder_lock: lock }
 }
 
 pub fn open_to_write(folder: io.Folder) -> Table {
   var dir = TableFolder { files: folder }
   check_exists(dir)
-  lock = take_turn(dir)
-  framed = dir.files.read(manifest_name)
-  manifest = decode_manifest(framed)
-  dir.manifest_checksum = frame.checksum_in(framed)
-  clear_loading(dir)
+  file = lock_file(dir)
+  loop {
+    framed = folder.read(manifest_name)
+    manifest = decode_manifest(framed)
+    (lock, locked) = dir.lock_subfolder(manifest.current.folder_name())
+    (dir.manifest_checksum, dir.locked) = (frame.checksum_in(framed), locked)
+    if not dir.is_unchanged() { continue }  // The writer that it waited for has committed.
+    clear_loading(dir)
 
-  // This writer builds on the manifest, and the last may have been killed before that was durable.
-  dir.files.sync()
-  Table { committed: manifest.extents(dir), dir, manifest, _lock: lock }
+    // The last writer may have been killed before its manifest was durable.
+    folder.sync()
+    committed = manifest.extents(dir)
+    return Table { dir, manifest, committed, _folder_lock: lock, _lock_file: file }
+  }
 }
 
 // There's no table on disk until this one is committed.
 pub fn create(folder: io.Folder, take manifest: Manifest) -> Table {
-  dir = TableFolder { files: folder }
+  var dir = TableFolder { files: folder }
   check_unused(dir, manifest.current)  // This keeps the lock file out of someone else's folder.
-  lock = take_turn(dir)
+  file = lock_file(dir)
+  (lock, locked) = dir.lock_subfolder(manifest.current.folder_name())
+  dir.locked = locked
   check_unused(dir, manifest.current)
   mark_loading(dir)
-  Table { dir, manifest, _lock: lock }
+  Table { dir, manifest, _folder_lock: lock, _lock_file: file }
 }
 
-fn take_turn(dir: TableFolder) -> Lock {
+fn lock_file(dir: TableFolder) -> io.File {
   claim never uses files except [io.Folder.create_new, io.Folder.open_to_write, io.File.lock]
 
   // The file gets the manifest's permissions, or the umask's if there's no manifest yet.
-  file = dir.files.create_new(
-    lock_name,
-    replacing: manifest_name,
-  ) catch io.Error { reason: :exists, .. } {
-    dir.files.open_to_write(lock_name, durable: false)
-  }
-
+  _ = dir.files.create_new(lock_name, manifest_name) catch io.Error { reason: :exists, .. } {}
+  file = dir.files.open_to_write(lock_name, durable: false)
   file.lock()
-  :writing(file)
+  file
 }
 
 fn mark_loading(dir: TableFolder) { dir.files.save(loading_name, "") }
@@ -116,6 +118,11 @@ pub fn Table.commit(edit self) {
   var payload = List<u8>()
   bytes.encode_deep_to(@manifest, edit payload)
   framed = frame.wrap(payload, manifest_name)
+
+  // The next writer waits for whichever layout the saved manifest names.
+  current = @manifest.current.folder_name()
+  next = if @dir.locked?.name == current { none } else { @dir.lock_subfolder(current) }
+
   @dir.check_unchanged()
   if @dir.manifest_checksum is none {
     @dir.files.save(loading_name, framed)
@@ -126,6 +133,7 @@ pub fn Table.commit(edit self) {
 
   @dir.manifest_checksum = frame.checksum_in(framed)
   @committed = extents
+  if take next is some((lock, locked)) { (@_folder_lock, @dir.locked) = (lock, locked) }
 }
 
 // How much of each file is the table's, by label.
@@ -239,7 +247,10 @@ fn check_unused(dir: TableFolder, first: Layout) {
   if names.has(manifest_name) { fail error.other("there's already a table in that folder") }
   for name in names {
     if name == lock_name or name == loading_name or file_trees.is_unfinished(name) { continue }
-    if name == first.folder_name() and names.has(loading_name) { continue }
+    if name == first.folder_name() {
+      if names.has(loading_name) or dir.files.list_names(name).is_empty() { continue }
+    }
+
     if layout.number_in(name) is none { fail error.other("that folder isn't empty") }
     fail error.other("that folder has a table's files but no manifest: put it back, or remove them")
   }

@@ -37,16 +37,40 @@ fn is_same_file(one: io.Stat?, other: io.Stat?) -> Bool {
   one is some(first) and other is some(second) and first.is_same_file(second)
 }
 
-// A writer knows the manifest that it's building on by its checksum. A load begins with none.
-pub data TableFolder { files: read io.Folder, manifest_checksum: u32? = none }
+// A writer also keeps what it's building on: the manifest's checksum, which a load doesn't have
+// yet, and the layout's folder that it has locked.
+pub data TableFolder {
+  files: read io.Folder,
+  manifest_checksum: u32? = none,
+  locked: Subfolder? = none,
+}
+
+pub data Subfolder { name: Text, stat: io.Stat? }
+
+// Makes the folder if it's missing, as it is for a layout that has never had a row.
+pub fn TableFolder.lock_subfolder(self, name: Str) -> (io.Lock, Subfolder) {
+  claim never uses files except [files.read, io.Folder.make_folders, io.Folder.lock]
+
+  loop {
+    @files.make_folders(name, durable: false)
+    subfolder = @files.subfolder(name) catch io.Error { reason: :missing, .. } { continue }
+    return (subfolder.lock(), Subfolder { name, stat: subfolder.stat() })
+  }
+}
 
 // A backup may be copied into this very folder, and its rows would look like what a crash leaves.
 // So a writer calls this just before it changes anything.
 pub fn TableFolder.check_unchanged(self) {
+  if not @is_unchanged() { fail Replaced {} }
+}
+
+pub fn TableFolder.is_unchanged(self) -> Bool {
   header = @files.open(manifest_name)
       .read_exact(0, frame.header_size) catch io.Error { reason: :missing, .. } {
     none
   }
 
-  if frame.checksum_in(header else []) != @manifest_checksum { fail Replaced {} }
+  if frame.checksum_in(header else []) != @manifest_checksum { return false }
+  locked = @locked else return true
+  is_same_file(@files.stat(locked.name), locked.stat)
 }
