@@ -56,7 +56,7 @@ pub spec fn Comparison.holds(self, row: Row) -> Bool {
   }
 }
 
-pub spec fn Outcomes.allow(self, left: Value, right: Value) -> Bool {
+pub spec fn Outcomes.allow(self, left: [u8], right: [u8]) -> Bool {
   (@less and left < right) or (@equal and left == right) or (@greater and right < left)
 }
 
@@ -82,11 +82,18 @@ fn Comparison.outcome(self, row: Row) -> Outcome {
   }
 }
 
+pub fn Comparison.matches(self, row: Row) -> Bool {
+  claim result == @holds(row)
+
+  @accepts.has(@outcome(row))
+}
+
+// This tries each part in turn. For many rows, make a Matcher.
 pub fn Condition.matches(self, row: Row) -> Bool {
   claim result == @holds(row)
 
   match self {
-    :compare(comparison) => comparison.accepts.has(comparison.outcome(row))
+    :compare(comparison) => comparison.matches(row)
     :all_of(parts) => parts.all(part => part.matches(row))
     :any_of(parts) => parts.any(part => part.matches(row))
   }

@@ -1,5 +1,8 @@
 // The claims say that no contradiction is false. These tests check that the true ones are found.
-import ./small { Formula, all_rows, query }
+import ./condition { Condition }
+import ./small { Column, Digit, Formula, all_rows }
+
+fn query(text: Str) -> Matcher { Matcher.new(small.query(text)) }
 
 test "contradictions that are found, whichever is the fact" {
   (one, other) = each(
@@ -29,8 +32,8 @@ test "a cut's other side rules out the queries that contain the cut" {
 
 // There are rows below, between and above 1 and 3, so trying each row gives the exact answer.
 test "every contradiction between two bounds is found" (first: Outcomes, second: Outcomes) {
-  fact = Formula.compare(0, first, :digit(each(1, 3))).condition()
-  asked = Formula.compare(0, second, :digit(each(1, 3))).condition()
+  fact = Matcher.new(Formula.compare(0, first, :digit(each(1, 3))).condition())
+  asked = Matcher.new(Formula.compare(0, second, :digit(each(1, 3))).condition())
   expect contradicts(fact, asked)
     == not all_rows().any(row => fact.matches(row) and asked.matches(row))
 }
@@ -39,4 +42,83 @@ test "two facts rule out an OR between them" {
   asked = query("c = 0 and (a = 1 or b = 1)")
   expect not contradicts(query("a > 1"), asked) and not contradicts(query("b > 1"), asked)
   expect contradicts(query("b > 1"), narrowed(asked, query("a > 1")))
+}
+
+// A slow model, which knows nothing of lists, and sets each comparison against each.
+fn slowly_contradicts(fact: Condition, asked: Condition) -> Bool {
+  match asked {
+    :compare(_) => slowly_clashes(fact, asked)
+    :any_of(parts) => parts.all(part => slowly_contradicts(fact, part))
+    :all_of(parts) => parts.any(part => slowly_contradicts(fact, part))
+      or slowly_clashes(fact, asked)
+      or slowly_counters(fact, asked)
+  }
+}
+
+fn slowly_clashes(fact: Condition, asked: Condition) -> Bool {
+  match (fact, asked) {
+    (:any_of(cases), _) => cases.all(case => slowly_clashes(case, asked))
+    (:all_of(facts), _) => facts.any(one => slowly_clashes(one, asked))
+    (:compare(known), :compare(other)) => are_exclusive(Test.of(known), Test.of(other))
+    else => slowly_clashes(asked, fact)
+  }
+}
+
+fn slowly_counters(one: Condition, other: Condition) -> Bool {
+  match (one, other) {
+    (_, :any_of(cases)) => cases.all(case => slowly_counters(one, case))
+    (:all_of(parts), _) => parts.any(part => slowly_counters(part, other))
+    (:compare(_), :compare(_)) => slowly_clashes(one, other)
+    else => slowly_counters(other, one)
+  }
+}
+
+fn slowly_narrowed(asked: Condition, fact: Condition) -> Condition {
+  match asked {
+    :compare(_) => asked
+    :all_of(parts) => :all_of(parts.map(part => slowly_narrowed(part, fact)))
+    :any_of(parts) => :any_of(
+      parts
+        .filter(part => not slowly_contradicts(fact, part))
+        .map(part => slowly_narrowed(part, fact))
+    )
+  }
+}
+
+// Half of the runs are on the first column and are an IN or a NOT IN, so that they often meet.
+data Run { column: Column?, accepts: Outcomes?, is_any: Bool, digits: [Digit; 3] }
+
+type Shape = run(Run) | mixed(Run, Formula) | both(Shape, Shape) | either(Shape, Shape)
+
+fn Run.condition(self, others: [Condition]) -> Condition {
+  accepts = @accepts else Outcomes { less: not @is_any, equal: @is_any, greater: not @is_any }
+  parts = @digits.map(digit => Formula.compare(@column else 0, accepts, :digit(digit)).condition())
+  if @is_any { :any_of(others + parts) } else { :all_of(others + parts) }
+}
+
+fn Shape.condition(self) -> Condition {
+  match self {
+    :run(run) => run.condition([])
+    :mixed(run, other) => run.condition([other.condition()])
+    :both(left, right) => :all_of([left.condition(), right.condition()])
+    :either(left, right) => :any_of([left.condition(), right.condition()])
+  }
+}
+
+test "lists are ruled out at just the step where their comparisons would be" (
+  shapes: [Shape; 3],
+  plain: Formula,
+) {
+  conditions = shapes.map(shape => shape.condition()) + [plain.condition()]
+  path = conditions + conditions.map(cut => cut.complement())
+  for asked in path {
+    for start in 0..path.size {
+      var slow = copy asked, fast = Matcher.new(asked)
+      for fact in path[start..] {
+        expect contradicts(Matcher.new(fact), fast) == slowly_contradicts(fact, slow)
+        if slowly_contradicts(fact, slow) { break }
+        (slow, fast) = (slowly_narrowed(slow, fact), narrowed(fast, Matcher.new(fact)))
+      }
+    }
+  }
 }

@@ -1,5 +1,6 @@
 // A tree as it grows over a sample. The planner proposes cuts, and this is what accepts them.
 import ./condition { Row }
+import ./matcher { Matcher }
 import ./tree { Split, Tree, leaf_of }
 
 pub type Draft {
@@ -33,10 +34,11 @@ pub fn Draft.accept(edit self, split: Split) -> Bool {
     @leaves[split.leaf] == (old @leaves)[split.leaf].filter(row => not split.cut.holds(row))
   }
 
-  matching = @leaves[split.leaf].filter(row => split.cut.matches(row))
+  cut = Matcher.new(split.cut)
+  matching = @leaves[split.leaf].filter(row => cut.matches(row))
   if not @allows(split.leaf, matching.size) { return false }
   proof splitting(@sample, @tree.splits, split)
-  @leaves[split.leaf].retain(row => not split.cut.matches(row))
+  @leaves[split.leaf].retain(row => not cut.matches(row))
   @leaves.push(matching)
   @tree.add(split)
   true

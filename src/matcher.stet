@@ -1,11 +1,13 @@
-// A condition that's been made ready for many rows. An IN is a run of ORs, and a NOT IN of ANDs,
-// which may have thousands of values, so here they're looked up and not tried in turn.
-import ./condition { Condition, Outcomes, Row }
+// A condition that's been made ready for many rows, and to be set against others. An IN is a run of
+// ORs, and a NOT IN of ANDs, which may have thousands of values. So here each such run is one list,
+// whose values are looked up and not tried in turn.
+import ./condition { Comparison, Condition, Outcomes, Row }
 import ./value { Value }
+import ./value_list { ValueList }
 
 pub type Matcher =
-  | plain(Condition)
-  | lookup(column: Size, values: Set<Value>, is_in: Bool)
+  | compare(Comparison)
+  | list(ValueList)
   | all_of(List<Matcher>)
   | any_of(List<Matcher>)
 
@@ -13,58 +15,54 @@ pub fn Matcher.new(condition: Condition) -> Matcher {
   claim result.stands_for(condition)
 
   match condition {
-    :compare(_) => :plain(condition)
-    :any_of(parts) =>
-      lookup_for(parts, is_in: true) else :any_of(parts.map(part => Matcher.new(part)))
-    :all_of(parts) =>
-      lookup_for(parts, is_in: false) else :all_of(parts.map(part => Matcher.new(part)))
+    :compare(comparison) => :compare(comparison)
+    :any_of(parts) => Matcher.joined(gathered(parts, is_any: true), is_any: true)
+    :all_of(parts) => Matcher.joined(gathered(parts, is_any: false), is_any: false)
   }
 }
 
-// Returns none unless each part says that one and the same column is a value, or that it isn't.
-fn lookup_for(parts: [Condition], is_in: Bool) -> Matcher? {
-  claim if result is some(lookup) {
-    every row: Row { lookup.holds(row) == joined(parts, is_in, row) }
-  }
+fn Matcher.joined(take parts: List<Matcher>, is_any: Bool) -> Matcher {
+  if parts is [only] { only } else if is_any { :any_of(parts) } else { :all_of(parts) }
+}
 
-  some(:compare(first)) = parts.first() else return none
-  accepts = Outcomes { less: not is_in, equal: is_in, greater: not is_in }
-  var values = Set<Value>()
-  for done, part in parts {
-    invariant every row: Row {
-      if row.get(first.column) is some(some(cell)) {
-        joined(parts[..done], is_in, row) == (values.has(cell) == is_in)
-      } else {
-        done == 0 or not joined(parts[..done], is_in, row)
-      }
+// Gathers the parts that compare one column with a value in the same way.
+fn gathered(parts: [Condition], is_any: Bool) -> List<Matcher> {
+  var matchers = List<Matcher>(), runs = Map<(Size, Outcomes), Set<Value>>()
+  for part in parts {
+    if part is :compare(Comparison { column, operand: :literal(value, _), accepts }) {
+      runs.get_or_insert((column, accepts), Set()).add(value)
+    } else {
+      matchers.push(Matcher.new(part))
     }
-
-    :compare(comparison) = part else return none
-    :literal(value, _) = comparison.operand else return none
-    if comparison.column != first.column or comparison.accepts != accepts { return none }
-    values.add(value)
   }
 
-  :lookup(first.column, values, is_in)
+  for (column, accepts), values in take runs {
+    matchers.push(Matcher.of_values(column, accepts, values, is_any))
+  }
+
+  matchers
 }
 
-spec fn joined(parts: [Condition], is_in: Bool, row: Row) -> Bool {
-  if is_in {
-    any part in parts { part.holds(row) }
-  } else {
-    every part in parts { part.holds(row) }
-  }
+pub fn Matcher.of_values(
+  column: Size,
+  accepts: Outcomes,
+  take values: Set<Value>,
+  is_any: Bool,
+) -> Matcher {
+  list = ValueList.of(column, accepts, values, is_any) else return Matcher.joined([], is_any)
+  if list.values.lowest != list.values.highest { return :list(list) }
+  :compare(Comparison { column, operand: :literal(list.values.lowest, ""), accepts })
 }
 
 pub spec fn Matcher.stands_for(self, condition: Condition) -> Bool {
-  every row: Row { @holds(row) == condition.holds(row) }
+  (every row: Row { @holds(row) == condition.holds(row) })
+    and every column: Int { @mentions(column) == condition.mentions(column) }
 }
 
 pub spec fn Matcher.holds(self, row: Row) -> Bool {
   match self {
-    :plain(condition) => condition.holds(row)
-    :lookup(column, values, is_in) =>
-      row.get(column) is some(some(cell)) and values.has(cell) == is_in
+    :compare(comparison) => comparison.holds(row)
+    :list(list) => list.holds(row)
     :all_of(parts) => every part in parts { part.holds(row) }
     :any_of(parts) => any part in parts { part.holds(row) }
   }
@@ -74,9 +72,40 @@ pub fn Matcher.matches(self, row: Row) -> Bool {
   claim result == @holds(row)
 
   match self {
-    :plain(condition) => condition.matches(row)
-    :lookup(column, values, is_in) => row[column] is some(cell) and values.has(cell) == is_in
+    :compare(comparison) => comparison.matches(row)
+    :list(list) => list.matches(row)
     :all_of(parts) => parts.all(part => part.matches(row))
     :any_of(parts) => parts.any(part => part.matches(row))
+  }
+}
+
+// The other side of a cut.
+pub fn Matcher.complement(self) -> Matcher {
+  claim every row: Row { result.holds(row) == not @holds(row) }
+
+  match self {
+    :compare(comparison) =>
+      :compare(Comparison { ..comparison, accepts: comparison.accepts.others() })
+    :list(list) => :list(list.complement())
+    :all_of(parts) => :any_of(parts.map(part => part.complement()))
+    :any_of(parts) => :all_of(parts.map(part => part.complement()))
+  }
+}
+
+pub spec fn Matcher.mentions(self, column: Int) -> Bool {
+  match self {
+    :compare(comparison) => comparison.column == column or comparison.other_column() == column
+    :list(list) => list.column == column
+    :all_of(parts) | :any_of(parts) => any part in parts { part.mentions(column) }
+  }
+}
+
+pub fn Matcher.reads(self, column: Int) -> Bool {
+  claim result == @mentions(column)
+
+  match self {
+    :compare(comparison) => comparison.column == column or comparison.other_column() == column
+    :list(list) => list.column == column
+    :all_of(parts) | :any_of(parts) => parts.any(part => part.reads(column))
   }
 }

@@ -2,18 +2,20 @@
 // the log's conditions lets the log's queries skip the most rows of the sample, until no condition
 // that's allowed saves anything.
 import parallel
-import ./condition { Condition, Row }
+import ./condition { Comparison, Condition, Outcomes, Row }
 import ./contradiction { contradicts, narrowed }
 import ./draft { Draft }
+import ./matcher { Matcher }
 import ./tree { Split, Tree, leaf_of }
+import ./value { Value }
 
 // A tree, and how many rows of the sample fell in each leaf. Savings are predicted from those.
 pub data Plan { tree: Tree, sampled: List<Size> }
 
 // A query, or what's left of it at some leaf, and how many times the log has it.
-data Demand { query: Condition, times: Int }
+data Demand { query: Matcher, times: Int }
 
-data Cut { condition: Condition, complement: Condition }
+data Cut { condition: Condition, matcher: Matcher, complement: Matcher }
 
 // A position in the list of cuts, and how many of a leaf's rows that cut matches.
 data Candidate { cut: Size, matching: Int }
@@ -61,14 +63,15 @@ pub fn plan(sample: [Row], log: [Condition], min_size: Int, first: [Condition] =
       divides(left_by(first[..done], sample), first[done], min_size)
     }
 
+    chosen = Cut.new(condition)
     if not draft.accept(Split { leaf: 0, cut: condition }) {
-      matching = draft.leaves[0].count(row => condition.matches(row))
+      matching = draft.leaves[0].count(row => chosen.matcher.matches(row))
       fail TooSmall { at, matching, others: draft.leaves[0].size - matching }
     }
 
     // The two sides take their parent's place in the queue, as they do below.
     place = open.find_where(parent => parent.leaf == 0) else panic("leaf 0 is still open")
-    sides = open.remove(place).children(Cut.new(condition), cuts, draft)
+    sides = open.remove(place).children(chosen, cuts, draft)
     for offset, side in take sides { open.insert(place + offset, side) }
   }
 
@@ -103,12 +106,15 @@ spec fn divides(rows: [Row], cut: Condition, min_size: Int) -> Bool {
     and rows.count(row => not cut.holds(row)) >= min_size
 }
 
-fn Cut.new(condition: Condition) -> Cut { Cut { condition, complement: condition.complement() } }
+fn Cut.new(condition: Condition) -> Cut {
+  matcher = Matcher.new(condition)
+  Cut { condition, complement: matcher.complement(), matcher }
+}
 
 fn demands_in(log: [Condition]) -> List<Demand> {
   var times_asked = Map<Condition, Int>()
   for query in log { times_asked.increment(query) }
-  times_asked.map((query, times) => Demand { query, times })
+  times_asked.map((query, times) => Demand { query: Matcher.new(query), times })
 }
 
 fn cuts_in(log: [Condition]) -> List<Cut> {
@@ -126,18 +132,51 @@ fn extract(query: Condition, edit found: Set<Condition>) {
   }
 }
 
+// Each value of a list is a cut too, so those cuts are counted together, in one pass over the rows.
 fn tally(chosen: [Size], cuts: [Cut], rows: [Row]) -> List<Candidate> {
-  parallel.map(chosen, cut => Candidate {
-    cut,
-    matching: rows.count(row => cuts[cut].condition.matches(row)),
+  var counts = Map<Size, Map<Value?, Int>>()
+  for cut in chosen {
+    if cuts[cut].sought() is some((comparison, value)) {
+      counts.get_or_insert(comparison.column, Map.of_pairs([(none, 0)]))[value] = 0
+    }
+  }
+
+  for column, edit by_value in counts {
+    for row in rows {
+      if edit by_value.get(row[column]) is some(count) { count += 1 }
+    }
+  }
+
+  parallel.map(chosen, cut => {
+    matching = if cuts[cut].sought() is some((comparison, value)) {
+      by_value = counts[comparison.column]
+      accepted(comparison.accepts, equal: by_value[value], blank: by_value[none], total: rows.size)
+    } else {
+      rows.count(row => cuts[cut].matcher.matches(row))
+    }
+
+    Candidate { cut, matching }
   })
+}
+
+fn accepted(accepts: Outcomes, equal: Int, blank: Int, total: Int) -> Int {
+  (if accepts.equal { equal } else { 0 })
+    + (if accepts.blank { blank } else { 0 })
+    + if accepts.less { total - equal - blank } else { 0 }
+}
+
+// Returns none unless the cut only asks whether a column has one value.
+fn Cut.sought(self) -> (read Comparison, read Value)? {
+  :compare(comparison) = @condition else return none
+  :literal(value, _) = comparison.operand else return none
+  if comparison.accepts.less == comparison.accepts.greater { (comparison, value) } else { none }
 }
 
 // A tie goes to the cut that comes first in the log.
 fn OpenLeaf.best_cut(self, cuts: [Cut], size: Size) -> Size? {
   gains = parallel.map(@candidates, candidate => {
     cut = cuts[candidate.cut]
-    candidate.matching * @times_skipped(cut.condition)
+    candidate.matching * @times_skipped(cut.matcher)
       + (size - candidate.matching) * @times_skipped(cut.complement)
   })
 
@@ -146,14 +185,14 @@ fn OpenLeaf.best_cut(self, cuts: [Cut], size: Size) -> Size? {
 }
 
 // How many of the queries that reach this leaf could skip a side of which `fact` is true.
-fn OpenLeaf.times_skipped(self, fact: Condition) -> Int {
+fn OpenLeaf.times_skipped(self, fact: Matcher) -> Int {
   @demands.sum(demand => if contradicts(fact, demand.query) { demand.times } else { 0 })
 }
 
 // The two sides of the draft's latest split. Only the smaller one's rows are counted, and the other
 // gets the remainder, so a long chain of small cuts doesn't count the sample again at every link.
 fn OpenLeaf.children(self, cut: Cut, cuts: [Cut], draft: Draft) -> List<OpenLeaf> {
-  var small = @child(draft.tree.splits.size, cut.condition), large = @child(@leaf, cut.complement)
+  var small = @child(draft.tree.splits.size, cut.matcher), large = @child(@leaf, cut.complement)
   if draft.leaves[small.leaf].size > draft.leaves[large.leaf].size { swap(edit small, edit large) }
   small.candidates =
     tally(@candidates.map(candidate => candidate.cut), cuts, draft.leaves[small.leaf])
@@ -167,7 +206,7 @@ fn OpenLeaf.children(self, cut: Cut, cuts: [Cut], draft: Draft) -> List<OpenLeaf
   [large, small]
 }
 
-fn OpenLeaf.child(self, leaf: Size, fact: Condition) -> OpenLeaf {
+fn OpenLeaf.child(self, leaf: Size, fact: Matcher) -> OpenLeaf {
   demands = @demands
     .filter(demand => not contradicts(fact, demand.query))
     .map(demand => Demand { query: narrowed(demand.query, fact), times: demand.times })

@@ -10,25 +10,45 @@ import ./matcher { Matcher }
 pub data Split { leaf: Size, cut: Condition }
 
 // A tree is the splits that grew it from leaf 0, in order. The nth split makes leaf n, so there are
-// no links to go wrong, and even a very deep tree is walked by one loop.
-pub type Tree { pub readonly splits: List<Split> }
+// no links to go wrong, and even a very deep tree is walked by one loop. Each cut's
+// matcher is made just once, since that takes a while for a long list.
+pub type Tree { pub readonly splits: List<Split>, matchers: List<Matcher> }
   claim every at, split in @splits { split.leaf <= at }
+  claim @matchers.size == @splits.size
+    and every at, split in @splits { @matchers[at].stands_for(split.cut) }
+
+pub data SavedTree { splits: List<Split> }
+
+pub Tree is StandIn {
+  fn stand_in(self) -> SavedTree { SavedTree { splits: @splits } }
+
+  fn from_stand_in(take saved: SavedTree) -> Tree? {
+    var tree = Tree.new()
+    for split in take saved.splits {
+      if split.leaf >= tree.leaf_count() { return none }
+      tree.add(split)
+    }
+
+    tree
+  }
+}
 
 pub Tree is Bytes
 
-pub fn Tree.new() -> Tree { Tree { splits: [] } }
+pub fn Tree.new() -> Tree { Tree { splits: [], matchers: [] } }
 
 pub fn Tree.leaf_count(self) -> Size { @splits.size + 1 }
 
 pub fn Tree.reads(self, column: Int) -> Bool {
   claim result == any split in @splits { split.cut.mentions(column) }
 
-  @splits.any(split => split.cut.reads(column))
+  @matchers.any(cut => cut.reads(column))
 }
 
 pub fn Tree.add(edit self, take split: Split) {
   require split.leaf < @leaf_count()
 
+  @matchers.push(Matcher.new(split.cut))
   @splits.push(split)
 }
 
@@ -79,7 +99,7 @@ pub fn Tree.partition(self, rows: [Row]) -> List<List<Size>> {
     }
 
     proof splitting(@splits[..done], split, rows, rows.size)
-    cut = Matcher.new(split.cut)
+    cut = @matchers[done]
     members.push(members[split.leaf].filter(at => cut.matches(rows[at])))
     members[split.leaf].retain(at => not cut.matches(rows[at]))
   }
@@ -106,7 +126,7 @@ pub fn Tree.fact(self, turn: Turn) -> Condition {
 }
 
 // A leaf is read for what's left of the query, or skipped at the turn that left nothing of it.
-pub type Verdict = visit(Condition) | skip(Turn)
+pub type Verdict = visit(Matcher) | skip(Turn)
 
 // Returns a verdict for each leaf.
 pub fn Tree.route(self, query: Condition) -> List<Verdict> {
@@ -117,7 +137,7 @@ pub fn Tree.route(self, query: Condition) -> List<Verdict> {
     if query.holds(row) { result[leaf_of(@splits, row)] is :visit(_) }
   }
 
-  var verdicts: List<Verdict> = [:visit(query)]
+  var verdicts: List<Verdict> = [:visit(Matcher.new(query))]
   for at, split in @splits {
     invariant every row: Row {
       if query.holds(row) { verdicts[leaf_of(@splits[..at], row)].finds(row) }
@@ -141,6 +161,7 @@ fn Tree.after(self, verdict: Verdict, turn: Turn) -> Verdict {
   }
 
   :visit(rest) = verdict else return verdict
-  fact = @fact(turn)
+  cut = @matchers[turn.split]
+  fact = if turn.is_match { cut } else { cut.complement() }
   if contradicts(fact, rest) { :skip(turn) } else { :visit(narrowed(rest, fact)) }
 }
