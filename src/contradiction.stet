@@ -60,6 +60,13 @@ fn narrowed_list(list: ValueList, fact: Matcher) -> Matcher {
 
   var left = Set<Value>()
   for value in list.values.set {
+    invariant every kept in left { list.values.set.has(kept) }
+    invariant every done in list.values.set {
+      _rest.has(done) or left.has(done) or every row: Row {
+        not (fact.holds(row) and passes(row, list.column, list.accepts, done))
+      }
+    }
+
     if not rules_out(fact, Test.in_list(list, value)) { left.add(value) }
   }
 

@@ -3,7 +3,7 @@
 // whose values are looked up and not tried in turn.
 import ./condition { Comparison, Condition, Outcomes, Row }
 import ./value { Value }
-import ./value_list { ValueList }
+import ./value_list { ValueList, passes }
 
 pub type Matcher =
   | compare(Comparison)
@@ -27,8 +27,32 @@ fn Matcher.joined(take parts: List<Matcher>, is_any: Bool) -> Matcher {
 
 // Gathers the parts that compare one column with a value in the same way.
 fn gathered(parts: [Condition], is_any: Bool) -> List<Matcher> {
+  // One part decides the whole: one that holds for an OR, or one that doesn't for an AND.
+  claim every row: Row {
+    (any matcher in result { matcher.holds(row) == is_any })
+      == any part in parts { part.holds(row) == is_any }
+  }
+
+  claim every column: Int {
+    (any matcher in result { matcher.mentions(column) })
+      == any part in parts { part.mentions(column) }
+  }
+
   var matchers = List<Matcher>(), runs = Map<(Size, Outcomes), Set<Value>>()
-  for part in parts {
+  for done, part in parts {
+    invariant every _, values in runs { not values.is_empty() }
+    invariant every row: Row {
+      ((any matcher in matchers { matcher.holds(row) == is_any })
+          or any run, values in runs { decides(row, run.0, run.1, values, is_any) })
+        == any earlier in parts[..done] { earlier.holds(row) == is_any }
+    }
+
+    invariant every column: Int {
+      ((any matcher in matchers { matcher.mentions(column) })
+          or any run, _ in runs { run.0 == column })
+        == any earlier in parts[..done] { earlier.mentions(column) }
+    }
+
     if part is :compare(Comparison { column, operand: :literal(value, _), accepts }) {
       runs.get_or_insert((column, accepts), Set()).add(value)
     } else {
@@ -36,11 +60,17 @@ fn gathered(parts: [Condition], is_any: Bool) -> List<Matcher> {
     }
   }
 
-  for (column, accepts), values in take runs {
-    matchers.push(Matcher.of_values(column, accepts, values, is_any))
-  }
+  matchers + runs.map((run, values) => Matcher.of_values(run.0, run.1, copy values, is_any))
+}
 
-  matchers
+pub spec fn decides(
+  row: Row,
+  column: Size,
+  accepts: Outcomes,
+  values: Set<Value>,
+  is_any: Bool,
+) -> Bool {
+  any value in values { passes(row, column, accepts, value) == is_any }
 }
 
 pub fn Matcher.of_values(
@@ -49,6 +79,14 @@ pub fn Matcher.of_values(
   take values: Set<Value>,
   is_any: Bool,
 ) -> Matcher {
+  claim every row: Row {
+    (result.holds(row) == is_any) == decides(row, column, accepts, values, is_any)
+  }
+
+  claim every other: Int {
+    result.mentions(other) == (other == column and not values.is_empty())
+  }
+
   list = ValueList.of(column, accepts, values, is_any) else return Matcher.joined([], is_any)
   if list.values.lowest != list.values.highest { return :list(list) }
   :compare(Comparison { column, operand: :literal(list.values.lowest, ""), accepts })

@@ -235,7 +235,7 @@ fn put_back(edit table: Table, change: Change, before: Layout, losing: Set<Size>
       and added == batch
   }
 
-  dir = copy table.dir
+  dir = copy table.dir  // The old files are read while the table is added to.
   var arriving = Batch {}
   for leaf in losing {
     invariant change.action.replaces(
@@ -255,7 +255,10 @@ fn put_back(edit table: Table, change: Change, before: Layout, losing: Set<Size>
       invariant Table.add.calls.size == Batch.drain.calls.size
 
       arriving.add(change.action.replacements(change.leaving(rows)))
+      spec replaced = rows_batched() + arriving.rows
+      prove change.action.replaces(rows_read().filter(cells => change.affects(cells)), replaced)
       if arriving.is_full() { table.add(arriving.drain()) }
+      prove rows_batched() + arriving.rows == replaced
     }
   }
 
