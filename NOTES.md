@@ -1,17 +1,17 @@
 # Notes
 
 ## Open questions
-- Should `--first` be allowed to make a side that's below the minimum size? The ticket says that the
-  tree begins with that cut, but rule 3 allows no such cut, and outranks it. So the plan is refused,
-  and the message gives the counts, so that `--min-size` or `--sample` can be changed.
-- Should `--first` work with a log that has no queries? That's still refused, as it is without it.
+- Does anyone keep a symbolic link inside a table's folder, such as `layout-1` leading to another
+  name there? Earlier releases followed one that stayed inside the folder. Rule 14 needs files to be
+  reached through the open folder, which follows none, so such a table is refused until the link is
+  replaced by what it leads to.
 
 ## Rules that must always hold
 1. Every row lives in exactly one leaf, including rows with blanks.
 2. A file is skipped only when its path through the tree contradicts the query, so a query never
    misses a row.
 3. No cut is accepted that leaves a side below the minimum size in the sample, not even from
-   `--first`.
+   `--first`, which refuses the plan.
 4. A rewrite can stop anywhere, even by a power cut, and go on later. No row is lost or doubled,
    and queries give the same rows before, during and after it, whatever the cuts are.
 5. A damaged file is reported, and never read as if it held other rows.
@@ -47,6 +47,9 @@
   change. A cut that an earlier release took from such a condition goes on dividing rows as it did.
 - Parentheses nest 99 deep, so that any query can be saved as a cut.
 - One bad line refuses a whole log. A query that's in it twice counts twice.
+- `plan` refuses a log with no queries, even with `--first`.
+- Wherever a list is given, its cost grows about in step with its length. It's planned for, and
+  skipped by, just as the ORs or ANDs that it stands for.
 - Rows that don't match a cut, blanks among them, take the `else` side.
 - A tree begins with the `--first` conditions, each as one whole cut, even if it saves nothing. Each
   cuts the `else` side of the one before, and the nth makes leaf n. A later plan doesn't keep them.

@@ -223,6 +223,8 @@ begins.
 - That a delete or an update writes only the files that lose or gain a row, and writes nothing if
   one that it needs is damaged.
 - That files do get skipped, and that the planner takes the best cut (against a slow model).
+- That a list skips the same files as its comparisons would (against a slow model), and that a long
+  one is quick in every command.
 - That commands refuse files that have been mixed up or have lost their manifest, and lose no row
   for when they're put back.
 - That a writer leaves alone a table that's put in its folder's place, and that writers take turns
@@ -248,5 +250,11 @@ Rows are loaded and rewritten a million cells at a time, so long cells need more
 50,000 rows of 10 KB each took 1.5 GB. For a rewrite, `--step-rows` lowers that.
 
 Planning grows with the log's distinct conditions, times its distinct queries, times the tree's
-depth. It took 6 s for 10,000 different ranges, and as long for one list of 10,000 ids. A tiny
-`--min-size` with thousands of lookups by id can take minutes.
+depth. It took 6 s for 10,000 different ranges. A tiny `--min-size` with thousands of lookups by id
+can take minutes.
+
+A list, as in `id IN (…)`, costs about in step with its length. On the demo's table, a plan with
+15,000 ids in the log took 0.1 s, and a query with them under 0.1 s. A million ids took 24 s to plan
+for. The manifest holds a list once for each place where it's a cut, and every command reads that,
+so a query then took 3 s. Thousands of ranges or pairs that are joined by OR aren't a list, and
+still cost their number squared.
