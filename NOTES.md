@@ -1,11 +1,5 @@
 # Notes
 
-## Open questions
-- Does anyone keep a symbolic link inside a table's folder, such as `layout-1` leading to another
-  name there? Earlier releases followed one that stayed inside the folder. Rule 14 needs files to be
-  reached through the open folder, which follows none, so such a table is refused until the link is
-  replaced by what it leads to.
-
 ## Rules that must always hold
 1. Every row lives in exactly one leaf, including rows with blanks.
 2. A file is skipped only when its path through the tree contradicts the query, so a query never
@@ -19,7 +13,8 @@
 7. Numbers written in digits are never compared as text, unless `--text` asked for that, or the
    table was loaded by a release from before this rule.
 8. No command destroys rows that were committed to another table, or to one whose manifest is
-   missing.
+   missing. The exception is whatever is under a `layout-N` in a table's folder, which is taken to
+   be that table's own.
 9. A `delete` or an `update` happens wholly or not at all, even through a power cut. A query beside
    it sees all of the change or none.
 10. A row that doesn't match a `delete` or an `update` is never lost, doubled or changed.
@@ -89,9 +84,9 @@
   that the old files stay until it's put right.
 - A rewrite keeps its plan and its progress through them. Its count of copied rows falls by the
   copied rows that were deleted or changed, and it copies the changed ones again.
-- Commands that write take turns, and queries run beside them. Old files wait up to 10 seconds in
-  all for their readers, and are otherwise left for the next `delete`, `update`, `plan` or `rewrite`
-  to remove. What a killed `append` or `update` added to a file's end goes when it next gains a row.
+- Commands that write take turns, and queries run beside them. Each command waits up to 10 seconds
+  for the readers of old files, and otherwise leaves those to the next `delete`, `update`, `plan` or
+  `rewrite`. What a killed `append` or `update` added to a file's end goes when it next gains a row.
 - A command keeps to the folder that it began with, even an `append` that has no input yet. If that
   was moved, the command finishes there. If a writer's was removed, or has a backup copied into it,
   the writer exits with 1 and says so. A `delete` or an `update` that had committed only warns.
@@ -107,8 +102,8 @@
   and no old file is removed. Damage inside a block is only found when its rows are read.
 - `load` only writes over files in `layout-0` if `loading` is beside it. A table that's copied into
   such a folder isn't safe from that until a command next writes to it, so empty it first.
-- Whatever is named `layout-N` in a table's folder is taken to be that table's. Another table's
-  manifest that counts no rows can't be told from an older one, so restoring it gives up the rows.
+- Another table's manifest that counts no rows can't be told from an older one, so restoring it
+  gives up the rows.
 - `verify` checks an unfinished rewrite's new files too. `plan --discard` gets rid of a damaged one.
 - A table from any earlier release still works.
 - Until a rewrite gives a table from the first release its seals, another table's file with blocks
