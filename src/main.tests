@@ -428,3 +428,72 @@ test "a table with no rows can be planned, rewritten and added to" with scenario
 test "of two loads at once, one makes the table" with scenarios {
   with_files(() => check_concurrent("load t catalog.csv", "load t more.csv", reads: [every_row]))
 }
+
+test "show, explain, report and verify describe a table through its rewrite" with scenarios {
+  rows = """
+    id,freq,elevation,horizon,flag
+    1,1420.4,45,20,ok
+    2,1612.2,15,20,rfi
+    3,327.4,N/A,20,
+    4,1420.1,12,10,cal
+    5,4829.7,60,30,ok
+    6,1665.4,8,30,cal
+    7,1420.3,5,10,ok
+    8,,20,,ok
+
+    """
+  with_files(() => {
+    expect output("load t -", rows) == "loaded 8 rows\n"
+    write_file(
+      "log",
+      """
+        elevation < horizon
+        # asked twice, so it counts twice
+        freq < 1500
+
+        freq < 1500
+
+        """,
+    )
+    expect output("plan t log --min-size 2") == """
+      if freq < 1500
+        leaf 1: 4 sampled
+      else if elevation < horizon
+        leaf 2: 2 sampled
+      else leaf 0: 2 sampled
+      planned 3 files from a sample of 8 rows
+      the log's queries are predicted to skip 41.6% of the rows
+
+      """
+    expect output("rewrite t --steps 1") == "copied 8 of 8 rows\n"
+    expect output("show t") == """
+      columns: id (number), freq (number), elevation (number), horizon (number), flag (text)
+      8 rows in 1 file
+      leaf 0: 8 rows
+      planned: 3 files, with 8 rows copied so far
+      if freq < 1500
+        leaf 1: 4 rows
+      else if elevation < horizon
+        leaf 2: 2 rows
+      else leaf 0: 2 rows
+
+      """
+    expect output("rewrite t") == "finished: 8 rows in 3 files\n"
+    expect output("explain t 'freq IN (1612.2, 4829.7) AND horizon <= elevation'") == """
+      read leaf 0 (2 rows)
+      skip leaf 1 (4 rows), where freq < 1500
+      skip leaf 2 (2 rows), where elevation < horizon
+
+      """
+    write_file("later.log", "freq IS NULL\nhorizon > elevation\nflag NOT IN ('ok', 'rfi')\n")
+    expect output("report t later.log") == """
+      matched  files skipped  predicted  actual  ideal  query
+            1            1/3      50.0%   50.0%  87.5%  freq IS BLANK
+            3            1/3      25.0%   25.0%  62.5%  horizon > elevation
+            2            0/3       0.0%    0.0%  75.0%  flag != 'ok' AND flag != 'rfi'
+            6            2/9      25.0%   25.0%  75.0%  (total)
+
+      """
+    expect output("verify t") == "verified 8 rows\n"
+  })
+}
