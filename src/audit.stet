@@ -1,9 +1,9 @@
 // Reads a layout back, and fails unless each file is sound and holds only its own leaf's rows.
+import io
 import ./fingerprint { Fingerprint }
 import ./layout { Layout, rows_for }
 import ./leaf_file { Damaged, LeafFile }
 import ./schema { Cells, Schema }
-import ./table_folder { TableFolder }
 import ./tree { leaf_of }
 
 pub data WrongRows { folder: Text }
@@ -16,7 +16,7 @@ pub WrongRows is Shown {
 
 // Returns the fingerprint of the rows, which has to be the one that's expected, if any is.
 pub fn verify(
-  dir: TableFolder,
+  dir: io.Folder,
   schema: Schema,
   layout: Layout,
   expected: Fingerprint?,
@@ -37,13 +37,7 @@ pub fn verify(
   sum
 }
 
-fn verify_leaf(
-  dir: TableFolder,
-  schema: Schema,
-  layout: Layout,
-  leaf: Size,
-  edit sum: Fingerprint,
-) {
+fn verify_leaf(dir: io.Folder, schema: Schema, layout: Layout, leaf: Size, edit sum: Fingerprint) {
   claim before LeafFile.next_block(file, _, _) {
     identical(file, layout.file(dir, leaf)) and LeafFile.check_seal(file) returned _
   }

@@ -81,7 +81,8 @@ pub fn append(dir: io.Folder, source: Path?) -> Int {
     fail error.other("the CSV's header isn't the same as the table's")
   }
 
-  table.manifest.current.check_seals(table.dir)  // Rows that went into a wrong file would be lost.
+  // Rows that went into a wrong file would be lost.
+  table.manifest.current.check_seals(table.guard.dir)
   while input.next_batch(reader => check_row(table.manifest.schema.columns, reader)) is some(rows) {
     table.add(rows)
     added += rows.size

@@ -7,8 +7,8 @@ import ./condition { Row }
 import ./leaf_file { Extent, LeafFile }
 import ./planner { Plan }
 import ./schema { Cells, Schema }
-import ./table_folder { TableFolder }
 import ./tree { Split, leaf_of, positions_in }
+import ./write_guard { WriteGuard }
 
 // A file can't lose rows, so a leaf that does gets a new version of it, under another name.
 // `versions` is empty until that first happens.
@@ -48,18 +48,18 @@ fn is_file_name(name: Str) -> Bool {
   leaf.to_u64() is not none and (version else "0").to_u64() is not none
 }
 
-pub fn Layout.file(self, dir: TableFolder, leaf: Size) -> LeafFile {
+pub fn Layout.file(self, dir: io.Folder, leaf: Size) -> LeafFile {
   from dir
 
   LeafFile { dir, label: "{@folder_name()}/{@file_name(leaf)}", extent: @extents[leaf] }
 }
 
-pub fn Layout.files(self, dir: TableFolder) -> List<LeafFile> {
+pub fn Layout.files(self, dir: io.Folder) -> List<LeafFile> {
   List.filled_by(@extents.size, leaf => @file(dir, leaf))
 }
 
 // Empties the leaf, by moving it on to its file's next version. The old file is left for readers.
-pub fn Layout.renew(edit self, dir: TableFolder, leaf: Size) {
+pub fn Layout.renew(edit self, guard: WriteGuard, leaf: Size) {
   claim @number == old @number and @plan == old @plan
   claim if succeeds {
     @extents == (old @extents).with_item_at(leaf, Extent {}) and every other in 0..@extents.size {
@@ -72,8 +72,8 @@ pub fn Layout.renew(edit self, dir: TableFolder, leaf: Size) {
   claim before io.Folder.remove(from, removed) {
     last Layout.check_seals(renewed, _) returned _
       and renewed.version(leaf) > (old self).version(leaf)
-      and identical(from, dir.files)
-      and removed == renewed.file(dir, leaf).label
+      and identical(from, guard.dir)
+      and removed == renewed.file(guard.dir, leaf).label
   }
 
   @versions.grow_to(@extents.size, 0)
@@ -81,11 +81,11 @@ pub fn Layout.renew(edit self, dir: TableFolder, leaf: Size) {
   @extents[leaf] = Extent {}
 
   // A writer that was killed may have left this name, on a file that only its user may write.
-  path = @file(dir, leaf).label
-  if dir.files.exists(path) {
-    @check_seals(dir)  // It may be an old manifest, which doesn't know of that version.
-    dir.check_unchanged()
-    dir.files.remove(path)
+  path = @file(guard.dir, leaf).label
+  if guard.dir.exists(path) {
+    @check_seals(guard.dir)  // It may be an old manifest, which doesn't know of that version.
+    guard.check_unchanged()
+    guard.dir.remove(path)
   }
 }
 
@@ -95,11 +95,11 @@ pub spec fn Layout.can_spare(self, names: [Text]) -> Bool {
 }
 
 // The names in this layout's folder of versions that it has outgrown, or that were never committed.
-pub fn Layout.leftovers(self, dir: TableFolder) -> List<Text> {
+pub fn Layout.leftovers(self, dir: io.Folder) -> List<Text> {
   claim if succeeds { @can_spare(result) }
 
   in_use = Set.of(List.filled_by(@extents.size, leaf => @file_name(leaf)))
-  names = dir.files.list_names(@folder_name()) catch io.Error { reason: :missing, .. } { [] }
+  names = dir.list_names(@folder_name()) catch io.Error { reason: :missing, .. } { [] }
   names.filter(
     name => not in_use.has(name) and (is_file_name(name) or file_trees.is_unfinished(name))
   )
@@ -107,7 +107,7 @@ pub fn Layout.leftovers(self, dir: TableFolder) -> List<Text> {
 
 // Fails if a file is missing or isn't this layout's. That visits every block, so a command does it
 // once, and not for each batch.
-pub fn Layout.check_seals(self, dir: TableFolder) {
+pub fn Layout.check_seals(self, dir: io.Folder) {
   for leaf in 0..@extents.size { _ = @file(dir, leaf).check_seal() }
 }
 
@@ -159,7 +159,7 @@ pub fn Layout.leaves_of(self, schema: Schema, rows: [Cells]) -> Set<Size> {
 }
 
 // Adds each row to its leaf's file. The rows don't count until this layout is committed.
-pub fn Layout.add(edit self, dir: TableFolder, schema: Schema, rows: [Cells]) {
+pub fn Layout.add(edit self, guard: WriteGuard, schema: Schema, rows: [Cells]) {
   spec splits = old @plan.tree.splits
   claim @number == old @number and @plan == old @plan
   claim never uses files except [
@@ -171,7 +171,7 @@ pub fn Layout.add(edit self, dir: TableFolder, schema: Schema, rows: [Cells]) {
 
   // A leaf's file gets just the rows that belong there, and gets them once.
   claim before Layout.add_to_leaf(_, to, leaf, added) {
-    identical(to, dir)
+    identical(to, guard)
       and added == rows_for(leaf, splits, schema, rows)
       and not Layout.add_to_leaf(leaf: leaf) called
   }
@@ -190,11 +190,11 @@ pub fn Layout.add(edit self, dir: TableFolder, schema: Schema, rows: [Cells]) {
     prove rows_for(leaf_of(splits, schema.row_of(cells)), splits, schema, rows).has(cells)
   }
 
-  dir.check_unchanged()
-  dir.files.make_folders(@folder_name())
+  guard.check_unchanged()
+  guard.dir.make_folders(@folder_name())
 
   // The last writer may have replaced a file, and died before that was durable.
-  dir.files.sync(@folder_name())
+  guard.dir.sync(@folder_name())
   for leaf, members in leaves {
     invariant @number == old @number and @plan == old @plan
     invariant every Layout.add_to_leaf(_, _, earlier, _) returned _ { earlier < leaf }
@@ -208,14 +208,14 @@ pub fn Layout.add(edit self, dir: TableFolder, schema: Schema, rows: [Cells]) {
         + rows.count(cells => leaf_of(splits, schema.row_of(cells)) < leaf)
 
     proof one_more_leaf(leaf, splits, schema, rows)
-    if not members.is_empty() { @add_to_leaf(dir, leaf, members.map(at => rows[at])) }
+    if not members.is_empty() { @add_to_leaf(guard, leaf, members.map(at => rows[at])) }
   }
 }
 
-fn Layout.add_to_leaf(edit self, dir: TableFolder, leaf: Size, rows: [Cells]) {
+fn Layout.add_to_leaf(edit self, guard: WriteGuard, leaf: Size, rows: [Cells]) {
   claim never uses files except [LeafFile.add]
-  claim before LeafFile.add(file, added) {
-    identical(file, (old self).file(dir, leaf)) and added == rows and not LeafFile.add called
+  claim before LeafFile.add(file, _, added) {
+    identical(file, (old self).file(guard.dir, leaf)) and added == rows and not LeafFile.add called
   }
 
   // What's recorded for the leaf is what its file now holds.
@@ -223,5 +223,5 @@ fn Layout.add_to_leaf(edit self, dir: TableFolder, leaf: Size, rows: [Cells]) {
     last LeafFile.add returned grown and @extents == (old @extents).with_item_at(leaf, grown)
   }
 
-  @extents[leaf] = @file(dir, leaf).add(rows)
+  @extents[leaf] = @file(guard.dir, leaf).add(guard, rows)
 }

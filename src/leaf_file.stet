@@ -5,7 +5,7 @@ import io
 import xxh
 import ./frame
 import ./schema { Cells }
-import ./table_folder { TableFolder }
+import ./write_guard { WriteGuard }
 
 const rows_per_block = 1000
 
@@ -29,7 +29,7 @@ pub type Seals = Set<u64>
 
 // Only `extent` counts. Anything after it was left by a command that never committed. `label` is
 // the file's path inside the table's folder.
-pub data LeafFile { dir: TableFolder, label: Text, extent: Extent }
+pub data LeafFile { dir: read io.Folder, label: Text, extent: Extent }
 
 data Block { rows: List<Cells> }
 
@@ -42,7 +42,7 @@ pub Damaged is Shown {
 }
 
 // Adds the rows durably, and returns the extent that takes them in.
-pub fn LeafFile.add(self, rows: [Cells]) -> Extent {
+pub fn LeafFile.add(self, guard: WriteGuard, rows: [Cells]) -> Extent {
   claim if succeeds {
     io.File.sync returned _ and result.rows == @extent.rows + rows.size
   }
@@ -59,13 +59,13 @@ pub fn LeafFile.add(self, rows: [Cells]) -> Extent {
   ]
   claim before io.File.resize(_, kept) { kept == @extent.bytes }
   claim before io.File.write_at(file, at, _) {
-    file.name == @dir.files.name_of(@label) and at == @extent.bytes
+    file.name == @dir.name_of(@label) and at == @extent.bytes
   }
 
   // No file is cut or replaced until it's known to be the right one.
   claim before io.File.resize(_, _) { LeafFile.check_seal(self) returned _ }
   claim before io.Folder.save_with(folder, path) {
-    identical(folder, @dir.files) and path == @label and LeafFile.check_seal(self) returned _
+    identical(folder, @dir) and path == @label and LeafFile.check_seal(self) returned _
   }
 
   // Nothing is cut off a file that has another name, where it may be another table's rows.
@@ -96,43 +96,39 @@ pub fn LeafFile.add(self, rows: [Cells]) -> Extent {
     blocks.append(framed)
   }
 
-  file = @open_trimmed()
+  file = @open_trimmed(guard)
   file.write_at(@extent.bytes, blocks)
   file.sync()
   grown
 }
 
 // Whether there's anything after the extent, which `add` would cut off.
-pub fn LeafFile.has_tail(self) -> Bool { @size() > @extent.bytes }
-
-pub fn LeafFile.is_cut_short(self) -> Bool { @size() < @extent.bytes }
-
-fn LeafFile.size(self) -> Int { @dir.files.stat(@label)?.size else 0 }
+pub fn LeafFile.has_tail(self) -> Bool { (@dir.stat(@label)?.size else 0) > @extent.bytes }
 
 // Returns the file, locked and with nothing after the extent.
 //
 // A hard link may have put it in a copy of this table too. Adding to its end harms neither, but
 // what follows the extent may be the other's rows. So this table then leaves the file to the other,
 // and takes a copy of its own part.
-fn LeafFile.open_trimmed(self) -> io.File {
-  claim if succeeds { result.name == @dir.files.name_of(@label) }
+fn LeafFile.open_trimmed(self, guard: WriteGuard) -> io.File {
+  claim if succeeds { result.name == @dir.name_of(@label) }
 
   loop {
-    @dir.check_unchanged()
-    file = @dir.files.open_to_write(@label, create: @extent.bytes == 0)
+    guard.check_unchanged()
+    file = @dir.open_to_write(@label, create: @extent.bytes == 0)
     file.lock()  // The two tables needn't have the same lock file.
     size = file.size()
     if size < @extent.bytes { fail Damaged { label: @label } }
     if size == @extent.bytes { return file }
 
     _ = @check_seal()
-    @dir.check_unchanged()  // That took a while, and so may the lock have.
+    guard.check_unchanged()  // That took a while, and so may the lock have.
     if file_details.metadata_of(file).links == 1 {
       file.resize(@extent.bytes)
       return file
     }
 
-    @dir.files.save_with(@label, fill: add => file.read_with(max_bytes: @extent.bytes, f: add))
+    @dir.save_with(@label, fill: add => file.read_with(max_bytes: @extent.bytes, f: add))
   }
 }
 
@@ -143,13 +139,11 @@ pub fn LeafFile.check_seal(self) -> Seals {
   // A file that's cut short never passes, wherever it was cut.
   claim never uses files except [files.read]
   claim every contents: List<u8> {
-    if succeeds and io.holds(@dir.files.name_of(@label), contents) {
-      contents.size >= @extent.bytes
-    }
+    if succeeds and io.holds(@dir.name_of(@label), contents) { contents.size >= @extent.bytes }
   }
 
   if @extent.bytes == 0 { return Set() }
-  file = @dir.files.open(@label)
+  file = @dir.open(@label)
   if file.size() < @extent.bytes { fail Damaged { label: @label } }
   var offset = 0, seal: u64? = none, seals: Seals = Set()
   while offset < @extent.bytes {
@@ -202,7 +196,7 @@ pub fn LeafFile.each_block<E>(self, visit: fn([Cells]) fails E) {
 }
 
 fn LeafFile.read_frame(self, offset: Size) -> List<u8>? {
-  file = @dir.files.open(@label)
+  file = @dir.open(@label)
   header = try file.read_exact(offset, frame.header_size)
   file.read_exact(offset, try @frame_size(offset, header))
 }

@@ -6,11 +6,15 @@ fn numbered(from: Int, count: Size) -> List<Cells> {
   List.filled_by(count, at => ["{from + at}", ""])
 }
 
+fn LeafFile.add_guarded(self, rows: [Cells]) -> Extent {
+  @add(WriteGuard.for_load(@dir, "layout-0"), rows)
+}
+
 fn file_of(folder: io.Folder, rows: [Cells]) -> LeafFile {
   from folder
 
-  empty = LeafFile { dir: TableFolder { files: folder }, label: "leaf", extent: Extent {} }
-  LeafFile { ..empty, extent: empty.add(rows) }
+  empty = LeafFile { dir: folder, label: "leaf", extent: Extent {} }
+  LeafFile { ..empty, extent: empty.add_guarded(rows) }
 }
 
 fn LeafFile.rows(self) -> List<Cells> {
@@ -23,16 +27,16 @@ test "rows read back in order, across blocks and additions" {
   folder = io.Folder.open_to_edit(".")
   count = each(0, 1, 1000, 2001)
   var file = file_of(folder, numbered(0, count))
-  file.extent = file.add(numbered(count, 2))
+  file.extent = file.add_guarded(numbered(count, 2))
   expect file.rows() == numbered(0, count + 2)
 }
 
 test "rows that weren't committed are ignored, and then replaced" {
   folder = io.Folder.open_to_edit(".")
   var file = file_of(folder, numbered(0, 2))
-  _ = file.add(numbered(50, 9))
+  _ = file.add_guarded(numbered(50, 9))
   expect file.rows() == numbered(0, 2)
-  file.extent = file.add(numbered(2, 1))
+  file.extent = file.add_guarded(numbered(2, 1))
   expect file.rows() == numbered(0, 3) and io.read("leaf").size == file.extent.bytes
 }
 
@@ -57,7 +61,7 @@ test "another leaf's file is noticed" {
 fn three_blocks(folder: io.Folder, odd_one: Int?) -> LeafFile {
   var file = file_of(folder, [])
   for block in 0..3 {
-    file.extent = file.add(numbered(if block == odd_one { 7 } else { 1 }, 2))
+    file.extent = file.add_guarded(numbered(if block == odd_one { 7 } else { 1 }, 2))
   }
 
   file
@@ -128,5 +132,5 @@ test "nothing is added to a file that has lost its tail" {
   folder = io.Folder.open_to_edit(".")
   file = file_of(folder, numbered(0, 3))
   io.save("leaf", "")
-  expect file.add(numbered(3, 1)) fails Damaged { .. }
+  expect file.add_guarded(numbered(3, 1)) fails Damaged { .. }
 }

@@ -20,7 +20,8 @@ import ./rewrite
 import ./schema
 import ./search
 import ./store
-import ./table_folder { writing }
+import ./table_folder { reading, writing }
+import ./write_guard
 
 // These are the only ways in which a table's files change, so their claims hold for every command.
 claim never uses files except [
@@ -34,9 +35,9 @@ claim never uses files except [
   leaf_file.LeafFile.add,
   store.clear_loading,
   store.mark_loading,
-  store.lock_file,
   store.Table.commit,
   store.Table.sweep,
+  write_guard.lock_file,
 ]
 
 claim never uses leaf_file.LeafFile.add except [layout.Layout.add]
@@ -99,15 +100,14 @@ fn run(command: Command) {
     :plan(folder, log, options) =>
       writing(folder.path(), dir => plan_layout(dir, log.path(), options))
     :rewrite(folder, options) => writing(folder.path(), dir => rewrite_table(dir, options))
-    :query(folder, condition, options) => query_table(reading(folder), condition, options)
-    :explain(folder, condition) => explain_query(reading(folder), condition)
-    :report(folder, log) => report_savings(reading(folder), log.path())
-    :show(folder) => print_lines(display.overview(store.open_to_read(reading(folder)).manifest))
-    :verify(folder) => verify_table(reading(folder))
+    :query(folder, condition, options) => query_table(reading(folder.path()), condition, options)
+    :explain(folder, condition) => explain_query(reading(folder.path()), condition)
+    :report(folder, log) => report_savings(reading(folder.path()), log.path())
+    :show(folder) =>
+      print_lines(display.overview(store.open_to_read(reading(folder.path())).manifest))
+    :verify(folder) => verify_table(reading(folder.path()))
   }
 }
-
-fn reading(folder: cli.File) -> io.Folder { table_folder.open_to_read(folder.path()) }
 
 // Bytes that aren't UTF-8 come escaped in an argument, and so do a few real characters. Text
 // mustn't be stored or compared that way.

@@ -154,7 +154,7 @@ test "verify finds a row that was never loaded"
   _ = ingest.load("t", "in.csv", [])
   folder = io.Folder.open_to_edit("t")
   var table = store.open_to_write(folder)
-  table.manifest.current.add(table.dir, table.manifest.schema, [["2"]])
+  table.manifest.current.add(table.guard, table.manifest.schema, [["2"]])
   table.commit()
   expect verify_table(folder) fails audit.WrongRows { folder: "layout-0" }
 }
@@ -165,9 +165,9 @@ test "a delete or an update doesn't hide a row that something else lost, doubled
   _ = ingest.load("t", "in.csv", [])
   folder = io.Folder.open_to_edit("t")
   var table = store.open_to_write(folder)
-  table.manifest.current.renew(table.dir, 0)
+  table.manifest.current.renew(table.guard, 0)
   wrong: List<schema.Cells> = each([["1"]], [["1"], ["2"], ["2"]], [["1"], ["3"]])
-  table.manifest.current.add(table.dir, table.manifest.schema, wrong)
+  table.manifest.current.add(table.guard, table.manifest.schema, wrong)
   table.commit()
   _ = take table
 

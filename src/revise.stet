@@ -10,8 +10,8 @@ import ./leaf_file { Extent, LeafFile, rows_read }
 import ./rewrite { is_balanced }
 import ./schema { Cells }
 import ./store { Table }
-import ./table_folder { TableFolder }
 import ./tree { leaf_of }
+import ./write_guard { WriteGuard }
 
 // Returns how many rows matched.
 pub fn apply(edit table: Table, change: Change) -> Int {
@@ -142,12 +142,12 @@ fn check_files(table: Table, found: Survey) {
 
   // With an old manifest, a tail may be the only copy of rows that an update has moved.
   if found.gaining.any(leaf => table.file(leaf).has_tail()) {
-    table.manifest.current.check_seals(table.dir)
+    table.manifest.current.check_seals(table.guard.dir)
   }
 
   pending = table.manifest.rewrite else return
   for leaf in found.losing_copies {
-    pending.target.file(table.dir, leaf).each_block(_ => {})
+    pending.target.file(table.guard.dir, leaf).each_block(_ => {})
   }
 }
 
@@ -157,12 +157,12 @@ fn take_out(edit table: Table, change: Change, found: Survey) {
   manifest.fingerprint = manifest.fingerprint.map(sum => fingerprint.without(sum, found.removed))
   for leaf in found.losing {
     copied_rows = if manifest.rewrite is some(pending) { pending.copied[leaf].rows } else { 0 }
-    copied = sift(edit manifest.current, table.dir, change, leaf, copied_rows)
+    copied = sift(edit manifest.current, table.guard, change, leaf, copied_rows)
     if edit manifest.rewrite is some(pending) { pending.copied[leaf] = copied }
   }
 
   if edit manifest.rewrite is some(pending) {
-    for leaf in found.losing_copies { _ = sift(edit pending.target, table.dir, change, leaf, 0) }
+    for leaf in found.losing_copies { _ = sift(edit pending.target, table.guard, change, leaf, 0) }
     if pending.target.row_count() != pending.copied.sum(done => done.rows) {
       fail WrongRows { folder: pending.target.folder_name() }
     }
@@ -173,7 +173,7 @@ fn take_out(edit table: Table, change: Change, found: Survey) {
 // file's first `copied_rows`, which ends with a block so that a rewrite can go on from there.
 fn sift(
   edit layout: Layout,
-  dir: TableFolder,
+  guard: WriteGuard,
   change: Change,
   leaf: Size,
   copied_rows: Size,
@@ -181,7 +181,10 @@ fn sift(
   claim layout.plan == old layout.plan
 
   // The old file is read to its end, and just the rows that stay are added, once each and in order.
-  claim before LeafFile.next_block(from, _, _) { identical(from, (old layout).file(dir, leaf)) }
+  claim before LeafFile.next_block(from, _, _) {
+    identical(from, (old layout).file(guard.dir, leaf))
+  }
+
   claim if succeeds {
     last LeafFile.next_block returned none
       and rows_batched() == rows_read().filter(cells => not change.affects(cells))
@@ -194,9 +197,9 @@ fn sift(
       and added == batch
   }
 
-  file = layout.file(dir, leaf)
+  file = layout.file(guard.dir, leaf)
   checked = file.check_seal()
-  layout.renew(dir, leaf)
+  layout.renew(guard, leaf)
   var staying = Batch {}, done = Extent {}, copied = Extent {}
   while file.next_block(edit done, checked) is some(rows) {
     invariant rows_batched() + staying.rows
@@ -207,14 +210,14 @@ fn sift(
     spec kept = rows_batched() + staying.rows
     prove kept == rows_read().filter(cells => not change.affects(cells))
     if staying.is_full() or done.rows == copied_rows {
-      layout.add(dir, change.schema, staying.drain())
+      layout.add(guard, change.schema, staying.drain())
     }
 
     prove rows_batched() + staying.rows == kept
     if done.rows == copied_rows { copied = layout.extents[leaf] }
   }
 
-  layout.add(dir, change.schema, staying.drain())
+  layout.add(guard, change.schema, staying.drain())
   copied
 }
 
@@ -235,7 +238,7 @@ fn put_back(edit table: Table, change: Change, before: Layout, losing: Set<Size>
       and added == batch
   }
 
-  dir = copy table.dir  // The old files are read while the table is added to.
+  dir = table.guard.dir
   var arriving = Batch {}
   for leaf in losing {
     invariant change.action.replaces(

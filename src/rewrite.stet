@@ -49,7 +49,7 @@ pub fn begin(edit table: Table, plan: Plan) {
 // first. It isn't part of each step, since it visits every block of those files.
 pub fn check_files(table: Table) -> Seals {
   pending = table.manifest.rewrite else return Set()
-  pending.target.check_seals(table.dir)
+  pending.target.check_seals(table.guard.dir)
   var sources: Seals = Set()
   for leaf, done in pending.copied {
     if done != table.manifest.current.extents[leaf] {
@@ -100,7 +100,7 @@ pub fn step(edit table: Table, sources: Seals, row_limit: Int) -> Progress {
   }
 
   rows = read_on(table, sources, edit pending.copied, row_limit)
-  pending.target.add(table.dir, table.manifest.schema, rows)
+  pending.target.add(table.guard, table.manifest.schema, rows)
   copied = pending.target.row_count()
   table.manifest.rewrite = pending
   table.commit()
@@ -141,8 +141,8 @@ fn switch_to(edit table: Table, take target: Layout) {
 
   Manifest { schema, current, fingerprint, .. } = table.manifest
   if target.row_count() != current.row_count() { panic("the rewrite miscounted") }
-  loaded = fingerprint else audit.verify(table.dir, schema, current, expected: none)
-  table.manifest.fingerprint = audit.verify(table.dir, schema, target, expected: loaded)
+  loaded = fingerprint else audit.verify(table.guard.dir, schema, current, expected: none)
+  table.manifest.fingerprint = audit.verify(table.guard.dir, schema, target, expected: loaded)
   table.manifest.current = target
   table.commit()
 }

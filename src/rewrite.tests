@@ -29,7 +29,7 @@ test "there's no switch to files that have lost one row and doubled another of i
   if each(false, true) { table.manifest.fingerprint = none }
   before = saved()
   if edit table.manifest.rewrite is some(pending) {
-    pending.target.add(table.dir, before.schema, [["1"], ["1"], ["3"], ["4"]])
+    pending.target.add(table.guard, before.schema, [["1"], ["1"], ["3"], ["4"]])
     pending.copied = before.current.extents
   }
 

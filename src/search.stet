@@ -4,7 +4,7 @@ import ./leaf_file { LeafFile }
 import ./matcher { Matcher }
 import ./planner { Plan }
 import ./schema { Cells, Schema }
-import ./store { Table }
+import ./store { Snapshot }
 import ./tree { Verdict, leaf_of }
 
 // How many rows, or files, were skipped.
@@ -56,7 +56,7 @@ pub fn predict(plan: Plan, queries: [Condition]) -> Saving {
   Saving { skipped, total: plan.sampled.sum() * queries.size }
 }
 
-pub fn run<E>(table: Table, query: Condition, on_match: fn(Cells) fails E) -> Summary {
+pub fn run<E>(table: Snapshot, query: Condition, on_match: fn(Cells) fails E) -> Summary {
   spec tree = table.manifest.current.plan.tree
   claim never uses files except [scan_leaf, on_match]
 
@@ -131,7 +131,7 @@ pub fn run<E>(table: Table, query: Condition, on_match: fn(Cells) fails E) -> Su
 data Scan { rows: Int = 0, matched: Int = 0 }
 
 fn scan_leaf<E>(
-  table: Table,
+  table: Snapshot,
   leaf: Size,
   query: Condition,
   matcher: Matcher,

@@ -1,6 +1,7 @@
 import system { FakeDisk }
 import ./planner { Plan }
 import ./small { columns, query }
+import ./table_folder { Replaced }
 import ./tree { Split, Tree }
 
 with Fs, Disk, FileInfo, FileControl = FakeDisk.new()
@@ -40,7 +41,7 @@ fn renewed_table(folder: io.Folder) -> Table {
   commit_new(folder, Manifest { schema: columns, current })
   var table = open_to_write(folder)
   table.add([["1"], ["2"]])
-  table.manifest.current.renew(table.dir, 0)
+  table.manifest.current.renew(table.guard, 0)
   table.add([["2"]])
   table.commit()
   table
@@ -49,7 +50,7 @@ fn renewed_table(folder: io.Folder) -> Table {
 test "the clean-up removes every version of a file but the saved one, and nothing else" {
   folder = io.Folder.open_or_create("t")
   var table = renewed_table(folder)
-  table.manifest.current.renew(table.dir, 0)
+  table.manifest.current.renew(table.guard, 0)
   table.add([["3"]])
   io.save("t/layout-0/leaf-0.bak", "someone's backup")
   expect io.list_names("t/layout-0") == ["leaf-0", "leaf-0.bak", "leaf-0.v1", "leaf-0.v2"]
@@ -68,7 +69,7 @@ test "an old version stays for as long as the new one is wrong" {
 test "the clean-up waits once for a reader, however much there is to remove" {
   folder = io.Folder.open_or_create("t")
   var table = renewed_table(folder)
-  table.manifest.current.renew(table.dir, 0)
+  table.manifest.current.renew(table.guard, 0)
   table.commit()
   io.make_folders("t/layout-7")
 

@@ -2,9 +2,11 @@
 // command never touches a table that's put in that folder's place.
 import error
 import io
-import ./frame
 
+// The files that a table's folder may have beside its layouts.
 pub const manifest_name = "manifest"
+pub const loading_name = "loading"
+pub const lock_name = "lock"
 
 pub data Replaced {}
 
@@ -12,9 +14,7 @@ pub Replaced is Shown {
   fn text(self) -> LogLine { "the table was replaced or removed while this command ran" }
 }
 
-pub fn no_table() -> error.Error { error.other("there's no table in that folder") }
-
-pub fn open_to_read(path: Path) -> io.Folder {
+pub fn reading(path: Path) -> io.Folder {
   io.Folder.open_to_read(path) catch io.Error { reason: :missing | :not_folder, .. } {
     fail no_table()
   }
@@ -33,44 +33,13 @@ pub fn writing<T: Owned, E>(path: Path, write: fn(io.Folder) -> T fails E) -> T 
   }
 }
 
-fn is_same_file(one: io.Stat?, other: io.Stat?) -> Bool {
+// Opening a folder doesn't check this, since a load's has no table yet.
+pub fn check_has_table(dir: io.Folder) {
+  if not dir.exists(manifest_name) { fail no_table() }
+}
+
+fn no_table() -> error.Error { error.other("there's no table in that folder") }
+
+pub fn is_same_file(one: io.Stat?, other: io.Stat?) -> Bool {
   one is some(first) and other is some(second) and first.is_same_file(second)
-}
-
-// A writer also keeps what it's building on: the manifest's checksum, which a load doesn't have
-// yet, and the layout's folder that it has locked.
-pub data TableFolder {
-  files: read io.Folder,
-  manifest_checksum: u32? = none,
-  locked: Subfolder? = none,
-}
-
-pub data Subfolder { name: Text, stat: io.Stat? }
-
-// Makes the folder if it's missing, as it is for a layout that has never had a row.
-pub fn TableFolder.lock_subfolder(self, name: Str) -> (io.Lock, Subfolder) {
-  claim never uses files except [files.read, io.Folder.make_folders, io.Folder.lock]
-
-  loop {
-    @files.make_folders(name, durable: false)
-    subfolder = @files.subfolder(name) catch io.Error { reason: :missing, .. } { continue }
-    return (subfolder.lock(), Subfolder { name, stat: subfolder.stat() })
-  }
-}
-
-// A backup may be copied into this very folder, and its rows would look like what a crash leaves.
-// So a writer calls this just before it changes anything.
-pub fn TableFolder.check_unchanged(self) {
-  if not @is_unchanged() { fail Replaced {} }
-}
-
-pub fn TableFolder.is_unchanged(self) -> Bool {
-  header = @files.open(manifest_name)
-      .read_exact(0, frame.header_size) catch io.Error { reason: :missing, .. } {
-    none
-  }
-
-  if frame.checksum_in(header else []) != @manifest_checksum { return false }
-  locked = @locked else return true
-  is_same_file(@files.stat(locked.name), locked.stat)
 }
