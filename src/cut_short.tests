@@ -3,15 +3,12 @@ import io
 import server/scenarios {
   CommandResult, main_host, read_file_bytes, run_command, start_command, write_file,
 }
-import ./machine { output, refused }
-import ./main
-
-fn contents(path: Str) -> List<u8> { read_file_bytes(path) else panic("{path} is missing") }
+import ./machine { contents, on_machine, output, refused }
 
 // The ids up to `half` are in layout-1/leaf-1, and as many more in leaf-0. The file of layout-0 is
 // still there, as if a reader had kept it.
 fn with_old_layout(half: Size, scene: fn()) {
-  scenarios.run(main.main, autostart: false, () => {
+  on_machine(() => {
     _ = output("load t -", "id\n" + List.filled_by(2 * half, at => "{at + 1}\n").join(""))
     write_file("log", "id <= {half}")
     old_file = contents("t/layout-0/leaf-0")

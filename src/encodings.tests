@@ -2,11 +2,12 @@
 import shlex
 import system
 import server/scenarios { CommandResult, read_file_bytes, run_command, write_file }
-import ./machine { ids, output, refused }
-import ./main
+import ./machine { ids, on_machine, output, refused }
 
-fn with_table(rows: Str, scene: fn()) {
-  scenarios.run(main.main, autostart: false, files: [("log", "id = 1")], () => {
+// The table t has these rows of an id and a name.
+fn with_names(rows: Str, scene: fn()) {
+  on_machine(() => {
+    write_file("log", "id = 1")
     _ = output("load t -", "id,name\n{rows}")
     scene()
   })
@@ -18,7 +19,7 @@ fn run_with(command: Str, argument: [u8]) -> CommandResult {
 }
 
 test "a delete from a Latin-1 script is refused" with scenarios {
-  with_table("1,café\n2,tea\n", () => {
+  with_names("1,café\n2,tea\n", () => {
     expect run_with("delete t", concat(["name != 'caf", [0xe9], "'"]))
       == refused("the condition isn't valid UTF-8")
     expect ids("id > 0") == "1 2"
@@ -40,7 +41,7 @@ test "wherever text is given, it means just its bytes, or is refused" with scena
   word = concat([each(Piece.all).bytes, each(Piece.all).bytes])
   stored = if word.utf8() is some(text) { copy text } else { system.decode_file_name(word) }
   condition = concat(["name = '", word, "'"])
-  with_table("1,{stored}\n2,tea\n", () => {
+  with_names("1,{stored}\n2,tea\n", () => {
     write_file("in.csv", "{stored}\n1\n")
     for (command, argument, printed) in [
       ("query t --count", condition, "1\n"),
@@ -68,7 +69,7 @@ test "wherever text is given, it means just its bytes, or is refused" with scena
 const latin1_cut = embed "latin1_cut/"
 
 test "a table that was planned with a cut that isn't UTF-8 still works" with scenarios {
-  scenarios.run(main.main, autostart: false, () => {
+  on_machine(() => {
     for (name, contents) in latin1_cut { write_file("t/{name}", contents) }
     _ = output("append t -", "id,name\n5,café\n")
     expect output("rewrite t").ends_with("finished: 5 rows in 2 files\n")

@@ -1,9 +1,8 @@
 // Plans with --first, through the real main.
 import server/scenarios { CommandResult, read_file_bytes, run_command, write_file }
-import ./machine { ids, output, refused }
-import ./main
+import ./machine { ids, on_machine, output, refused }
 
-const catalog = """
+const flagged_rows = """
   id,freq,elevation,flag
   1,1420.4,45,ok
   2,1612.2,30,rfi
@@ -18,16 +17,17 @@ const catalog = """
 
 const plan = "plan t log --min-size 2"
 
-fn with_table(scene: fn()) {
-  scenarios.run(main.main, autostart: false, files: [("log", "elevation < 35\n")], () => {
-    expect output("load t -", catalog) == "loaded 8 rows\n"
+fn with_flagged_rows(scene: fn()) {
+  on_machine(() => {
+    write_file("log", "elevation < 35\n")
+    expect output("load t -", flagged_rows) == "loaded 8 rows\n"
     scene()
   })
 }
 
 test "a plan begins with a cut that the log doesn't have, and queries then skip by it"
     with scenarios {
-  with_table(() => {
+  with_flagged_rows(() => {
     expect output(plan + ` --first "flag = 'cal'"`) == """
       if flag = 'cal'
         leaf 1: 2 sampled
@@ -49,7 +49,7 @@ test "a plan begins with a cut that the log doesn't have, and queries then skip 
 }
 
 test "an AND is one cut, and a row with a blank takes its else side" with scenarios {
-  with_table(() => {
+  with_flagged_rows(() => {
     expect output(plan + ` --first "freq > 1000 AND flag != 'cal'"`) == """
       if freq > 1000 AND flag != 'cal'
         if elevation < 35
@@ -68,7 +68,7 @@ test "an AND is one cut, and a row with a blank takes its else side" with scenar
 }
 
 test "first cuts come in the order given, and a later plan doesn't remember them" with scenarios {
-  with_table(() => {
+  with_flagged_rows(() => {
     expect output(plan + ` --first "flag = 'cal'" --first "freq BETWEEN 1419 AND 1613"`) == """
       if flag = 'cal'
         leaf 1: 2 sampled
@@ -94,7 +94,7 @@ test "first cuts come in the order given, and a later plan doesn't remember them
 }
 
 test "a first cut may begin with a minus sign" with scenarios {
-  with_table(() => {
+  with_flagged_rows(() => {
     expect output(plan + " --first '-1 < elevation and id > 4'")
       .starts_with("if elevation > -1 AND id > 4\n")
   })
@@ -110,7 +110,7 @@ table Mistake | condition: Str | reason: Str {
 }
 
 test "a refused plan names the cut, and leaves the earlier plan and its progress" with scenarios {
-  with_table(() => {
+  with_flagged_rows(() => {
     _ = output(plan)
     if each(true, false) { _ = output("rewrite t --steps 1") }
     files = ["t/manifest", "t/layout-1/leaf-0", "t/layout-1/leaf-1"]
@@ -126,7 +126,7 @@ test "a refused plan names the cut, and leaves the earlier plan and its progress
 }
 
 test "a first cut needs a log with queries, and --discard if a rewrite has begun" with scenarios {
-  with_table(() => {
+  with_flagged_rows(() => {
     write_file("empty", "")
     expect run_command("plan t empty --min-size 2 --first id>4")
       == refused("the log has no queries")
@@ -138,5 +138,5 @@ test "a first cut needs a log with queries, and --discard if a rewrite has begun
 }
 
 test "plan's help shows --first" with scenarios {
-  with_table(() => { expect output("plan --help").contains("--first CONDITION") })
+  with_flagged_rows(() => { expect output("plan --help").contains("--first CONDITION") })
 }

@@ -1,13 +1,12 @@
 // first_format/ is a table that the first release saved, halfway through a rewrite. Its one file
 // has two blocks, of the ids 1 and 2 and then 3 and 4, and the first has been copied.
 import server/scenarios { write_file }
-import ./machine { ids, output }
-import ./main
+import ./machine { ids, on_machine, output }
 
 const saved = embed "first_format/"
 
 test "a table that the first release saved can be read, added to and rewritten" with scenarios {
-  scenarios.run(main.main, autostart: false, () => {
+  on_machine(() => {
     for (name, contents) in saved { write_file("t/{name}", contents) }
     expect output("verify t") == "verified 4 rows\n"
     expect output("append t -", "id,freq\n5,327\n") == "appended 1 row\n"
@@ -19,7 +18,7 @@ test "a table that the first release saved can be read, added to and rewritten" 
 }
 
 test "its rows can be deleted and updated, whether or not they had been copied" with scenarios {
-  scenarios.run(main.main, autostart: false, () => {
+  on_machine(() => {
     for (name, contents) in saved { write_file("t/{name}", contents) }
     (deleted, updated) = (each(1..=4), each(1..=4))
     expect output("update t id={updated} --set freq=9") == "updated 1 row\n"

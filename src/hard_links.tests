@@ -2,14 +2,13 @@
 import file_details
 import io
 import server/scenarios { check_all_or_nothing, check_concurrent, main_host, write_file }
-import ./machine { output }
-import ./main
+import ./machine { begin_rewrite, load_two_blocks, on_machine, output, verified_ids }
 
 // The table a has the ids 1 to 4, in two blocks.
-fn with_table(scene: fn()) {
-  scenarios.run(main.main, autostart: false, files: [("log", "id IN (1, 3, 5, 7)")], () => {
-    _ = output("load a -", "id\n1\n2\n")
-    _ = output("append a -", "id\n3\n4\n")
+fn with_original(scene: fn()) {
+  on_machine(() => {
+    write_file("log", "id IN (1, 3, 5, 7)")
+    load_two_blocks("a")
     scene()
   })
 }
@@ -29,30 +28,22 @@ fn link_copy(from: Path, to: Path) {
   })
 }
 
-fn ids_in(table: Str) -> List<Int> {
-  _ = output("verify {table}")
-  output("query {table} id>0").lines().filter_map(line => line.to_int()).sorted()
-}
-
 test "appending to a copy doesn't damage the original" with scenarios {
-  with_table(() => {
+  with_original(() => {
     link_copy("a", "b")
     _ = output("append a -", "id\n5\n6\n")
     _ = output("append b -", "id\n7\n")
-    expect ids_in("a") == [1, 2, 3, 4, 5, 6] and ids_in("b") == [1, 2, 3, 4, 7]
+    expect verified_ids("a") == [1, 2, 3, 4, 5, 6] and verified_ids("b") == [1, 2, 3, 4, 7]
   })
 }
 
 test "a rewrite that was partly done can be finished in both" with scenarios {
-  with_table(() => {
-    for command in ["plan a log --min-size 1", "rewrite a --steps 1 --step-rows 1"] {
-      _ = output(command)
-    }
-
+  with_original(() => {
+    begin_rewrite("a", "log", row_count: 4)
     link_copy("a", "b")
     _ = output("append a -", "id\n5\n6\n")
     for command in ["rewrite a", "rewrite b"] { _ = output(command) }
-    expect ids_in("a") == [1, 2, 3, 4, 5, 6] and ids_in("b") == [1, 2, 3, 4]
+    expect verified_ids("a") == [1, 2, 3, 4, 5, 6] and verified_ids("b") == [1, 2, 3, 4]
   })
 }
 
@@ -64,11 +55,8 @@ type Rounds = List<[Action; 3]> where it.size <= 4
 test "every copy keeps just its own rows, whatever is done to the others" (rounds: Rounds)
     with scenarios {
   set_time_limit(120s)
-  with_table(() => {
-    for command in ["plan a log --min-size 1", "rewrite a --steps 1 --step-rows 1"] {
-      _ = output(command)
-    }
-
+  with_original(() => {
+    begin_rewrite("a", "log", row_count: 4)
     for name in ["t0", "t1"] { link_copy("a", "./{name}") }
     var tables: List<List<Int>> = [[1, 2, 3, 4], [1, 2, 3, 4]], last_id = 4
     for actions in rounds {
@@ -99,10 +87,10 @@ test "every copy keeps just its own rows, whatever is done to the others" (round
       }
     }
 
-    expect ids_in("a") == [1, 2, 3, 4]
+    expect verified_ids("a") == [1, 2, 3, 4]
     _ = output("append a -", "id\n99\n")
     _ = output("rewrite a")
-    for at, ids in tables { expect ids_in("t{at}") == ids }
+    for at, ids in tables { expect verified_ids("t{at}") == ids }
   })
 }
 
@@ -110,7 +98,7 @@ const both_tables: List<Text> = ["query a id>0", "query b id>0"]
 
 test "a table and its copy can be added to at once, even if they don't share a lock"
     with scenarios {
-  with_table(() => {
+  with_original(() => {
     link_copy("a", "b")
     main_host().run_function(() => io.remove("b/lock"))
     if each(false, true) { _ = output("append a -", "id\n5\n") }
@@ -118,40 +106,40 @@ test "a table and its copy can be added to at once, even if they don't share a l
     write_file("other.csv", "id\n8\n")
     (first, second) = each(("a", "b"), ("b", "a"))
     check_concurrent("append {first} one.csv", "append {second} other.csv", reads: both_tables)
-    for name in ["a", "b"] { expect ids_in(name)[..4] == [1, 2, 3, 4] }
+    for name in ["a", "b"] { expect verified_ids(name)[..4] == [1, 2, 3, 4] }
   })
 }
 
 test "whatever fails in an append to a copy, both tables keep their rows" with scenarios {
   set_time_limit(120s)
-  with_table(() => {
+  with_original(() => {
     link_copy("a", "b")
     _ = output("append a -", "id\n5\n6\n")
     check_all_or_nothing("append b -", "id\n7\n", reads: both_tables)
-    expect ids_in("a") == [1, 2, 3, 4, 5, 6]
+    expect verified_ids("a") == [1, 2, 3, 4, 5, 6]
   })
 }
 
 // In both, the row moves to the end of a file that they share.
 test "a table and its copy can each be updated and deleted from" with scenarios {
   set_time_limit(120s)
-  with_table(() => {
+  with_original(() => {
     for command in ["plan a log --min-size 1", "rewrite a"] { _ = output(command) }
     link_copy("a", "b")
     _ = output("update a id=2 --set id=5")
     check_all_or_nothing("update b id=4 --set id=7", reads: both_tables)
     _ = output("delete a id=1")
     _ = output("update b id=4 --set id=7")
-    expect ids_in("a") == [3, 4, 5] and ids_in("b") == [1, 2, 3, 7]
+    expect verified_ids("a") == [3, 4, 5] and verified_ids("b") == [1, 2, 3, 7]
   })
 }
 
 test "a copy of an unfinished load can be loaded too" with scenarios {
-  with_table(() => {
+  with_original(() => {
     for name in ["loading", "layout-0/leaf-0"] { write_file("killed/{name}", "") }
     link_copy("killed", "copy")
     _ = output("load killed -", "id\n1\n2\n")
     _ = output("load copy -", "id\n3\n")
-    expect ids_in("killed") == [1, 2] and ids_in("copy") == [3]
+    expect verified_ids("killed") == [1, 2] and verified_ids("copy") == [3]
   })
 }

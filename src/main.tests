@@ -3,37 +3,15 @@ import server/scenarios {
   write_file,
 }
 import system { FakeDisk }
-import ./machine { catalog, header, ids, log, output, refused }
-
-const more = header + "9,W3,1665,50,20\n0.5,M31,1420,,\n"
-
-fn with_files(scene: fn()) {
-  scenarios.run(
-    main,
-    autostart: false,
-    files: [("catalog.csv", catalog), ("log", log), ("more.csv", more)],
-    scene,
-  )
-}
-
-fn with_table(scene: fn()) {
-  with_files(() => {
-    _ = output("load t catalog.csv")
-    scene()
-  })
-}
-
-fn with_plan(scene: fn()) {
-  with_table(() => {
-    _ = output("plan t log --min-size 2")
-    scene()
-  })
+import ./machine {
+  catalog, copy_file, header, ids, output, refused, two_more, with_catalog_files,
+  with_loaded_catalog, with_partial_rewrite, with_planned_catalog,
 }
 
 const every_row = "query t id>0"
 
 test "load works out each column's kind" with scenarios {
-  with_files(() => {
+  with_catalog_files(() => {
     expect output("load t catalog.csv --text id") == "loaded 8 rows\n"
     expect output("show t").lines()[..2] == [
       "columns: id (text), source (text), freq (number), elev (number), limit (number)",
@@ -43,7 +21,7 @@ test "load works out each column's kind" with scenarios {
 }
 
 test "a bad CSV makes no table" with scenarios {
-  with_files(() => {
+  with_catalog_files(() => {
     expect run_command("load t -") == refused("the CSV has no header")
     expect run_command("load t - --text b", "a\n") == refused("there's no column named b")
     for bad in ["a,b\n1,2\n3\n", "a\n1\n\"2\n", "\n\na,a\n"] {
@@ -56,7 +34,7 @@ test "a bad CSV makes no table" with scenarios {
 }
 
 test "load overwrites nothing" with scenarios {
-  with_files(() => {
+  with_catalog_files(() => {
     _ = output("load t catalog.csv")
     expect run_command("load t catalog.csv") == refused("there's already a table in that folder")
     write_file("papers/thesis", "draft")
@@ -66,11 +44,11 @@ test "load overwrites nothing" with scenarios {
 }
 
 test "whatever fails, a load makes the whole table or none" with scenarios {
-  with_files(() => check_all_or_nothing("load t catalog.csv", reads: ["show t", every_row]))
+  with_catalog_files(() => check_all_or_nothing("load t catalog.csv", reads: ["show t", every_row]))
 }
 
 test "a query prints its rows as they were loaded" with scenarios {
-  with_table(() => {
+  with_loaded_catalog(() => {
     expect output(every_row) == catalog
     expect ids("freq = 1420.4") == "1 3"
     expect ids("elev < limit") == "2 5 6"
@@ -87,14 +65,14 @@ test "a query prints its rows as they were loaded" with scenarios {
 }
 
 test "line breaks and quotes inside a cell are kept" with scenarios {
-  with_files(() => {
+  with_catalog_files(() => {
     _ = output("load t -", "\u{feff}id,note\r\n1,\"a\r\n\"\"b\"\"\"\r\n\r\n2, c")
     expect output("query t id>0") == "id,note\n1,\"a\r\n\"\"b\"\"\"\n2, c\n"
   })
 }
 
 test "an empty line is a row with a blank, if there's only one column" with scenarios {
-  with_files(() => {
+  with_catalog_files(() => {
     expect output("load t -", "flag\nok\n\nrfi\n") == "loaded 3 rows\n"
     expect output("append t -", "flag\r\n\r\nwind\r\n") == "appended 2 rows\n"
     expect output("query t 'flag is blank' --count") == "2\n"
@@ -102,7 +80,7 @@ test "an empty line is a row with a blank, if there's only one column" with scen
 }
 
 test "damage fails a query, and verify" with scenarios {
-  with_table(() => {
+  with_loaded_catalog(() => {
     expect output("verify t") == "verified 8 rows\n"
     name = each("manifest", "layout-0/leaf-0")
     write_file("t/{name}", "something else entirely")
@@ -112,12 +90,8 @@ test "damage fails a query, and verify" with scenarios {
   })
 }
 
-fn copy_file(from: Str, to: Str) {
-  write_file(to, read_file_bytes(from) else panic("{from} is missing"))
-}
-
 test "another table's file of the same name and size is damage" with scenarios {
-  with_files(() => {
+  with_catalog_files(() => {
     _ = output("load a -", "id,freq\n1,1420\n2,1665\n")
     _ = output("load b -", "id,freq\n7,4829\n8,6668\n")
     name = each("layout-0/leaf-0", "manifest")
@@ -130,10 +104,10 @@ test "another table's file of the same name and size is damage" with scenarios {
 
 test "a rewrite copies nothing from a wrong file, and goes on once that's put right"
     with scenarios {
-  with_plan(() => {
+  with_planned_catalog(() => {
     for name in ["manifest", "layout-0/leaf-0"] { copy_file("t/{name}", "fork/{name}") }
-    _ = output("append t more.csv")
-    _ = output("append fork -", more.replace("W3", "W4"))
+    _ = output("append t two_more.csv")
+    _ = output("append fork -", two_more.replace("W3", "W4"))
     if each(true, false) {
       expect output("rewrite t --steps 1 --step-rows 1") == "copied 8 of 10 rows\n"
     }
@@ -182,7 +156,7 @@ test "a delete or an update doesn't hide a row that something else lost, doubled
 
 // For the second cut, `elev >= limit` ties with `elev < limit`, and comes first in the log.
 test "plan prints the tree and its predicted savings, and saves it" with scenarios {
-  with_table(() => {
+  with_loaded_catalog(() => {
     expect output("plan t log --min-size 2") == """
       if freq < 1500
         leaf 1: 4 sampled
@@ -205,7 +179,7 @@ fn plan_of(table: Str, options: Str) -> Text {
 
 test "the same table, log and seed give the same plan, and another seed gives another"
     with scenarios {
-  with_files(() => {
+  with_catalog_files(() => {
     write_file("in.csv", "id\n" + List.filled_by(300, at => "{at}\n").join(""))
     write_file("log", List.filled_by(9, at => "id < {30 * (at + 1)}\n").join(""))
     for table in ["t", "twin"] { _ = output("load {table} in.csv") }
@@ -220,7 +194,7 @@ test "the same table, log and seed give the same plan, and another seed gives an
 }
 
 test "a bad log makes no plan" with scenarios {
-  with_table(() => {
+  with_loaded_catalog(() => {
     write_file("log", "freq < 1\n\n  flux > 2\n")
     expect run_command("plan t log") == refused("line 3, column 3: there's no column named flux")
     write_file("log", "# nothing yet\n")
@@ -231,7 +205,7 @@ test "a bad log makes no plan" with scenarios {
 }
 
 test "a rewrite goes on where it stopped, and then queries skip files" with scenarios {
-  with_plan(() => {
+  with_planned_catalog(() => {
     expect output("rewrite t --steps 1") == "copied 8 of 8 rows\n"
     expect output(every_row) == catalog
     expect output("rewrite t") == "finished: 8 rows in 3 files\n"
@@ -248,19 +222,9 @@ test "a rewrite goes on where it stopped, and then queries skip files" with scen
   })
 }
 
-// The table has three files, and one of them has been copied into a layout of two.
-fn with_partial_rewrite(scene: fn()) {
-  with_plan(() => {
-    write_file("later", "id <= 4")
-    for command in ["rewrite t", "plan t later --min-size 1"] { _ = output(command) }
-    expect output("rewrite t --steps 1 --step-rows 1") == "copied 2 of 8 rows\n"
-    scene()
-  })
-}
-
 table Action | arguments: Str {
   rewrite    | "rewrite t --step-rows 1"
-  append     | "append t more.csv"
+  append     | "append t two_more.csv"
   delete     | "delete t 'id in (2, 8)'"
   update     | "update t 'id in (2, 8)' --set freq=1"
   replan     | "plan t log --min-size 4 --discard"
@@ -287,8 +251,8 @@ test "whatever fails, a delete or an update happens wholly or not at all" with s
 
 // Each append adds a block, so the one file has three, and each takes a step to copy.
 fn with_three_blocks(scene: fn()) {
-  with_plan(() => {
-    _ = output("append t more.csv")
+  with_planned_catalog(() => {
+    _ = output("append t two_more.csv")
     _ = output("append t -", header + "10,M1,1421,70,20\n11,M1,4830,5,20\n")
     scene()
   })
@@ -319,7 +283,7 @@ test "whatever fails between two blocks of a file, no row is lost or doubled" wi
 // between them.
 test "whatever fails in a step of several full blocks, no row is lost or doubled" with scenarios {
   set_time_limit(120s)
-  with_files(() => {
+  with_catalog_files(() => {
     _ = output("load t -", "id\n" + List.filled_by(2001, at => "{at + 1}\n").join(""))
     write_file("log", "id <= 1001")
     _ = output("plan t log")
@@ -347,7 +311,7 @@ test "two commands at once act as if one ran after the other" (first: Action, se
 }
 
 test "verify finds damage to an unfinished rewrite's file" with scenarios {
-  with_plan(() => {
+  with_planned_catalog(() => {
     _ = output("rewrite t --steps 1")
     write_file("t/layout-1/leaf-2", "")
     expect run_command("verify t") == refused("the table's file layout-1/leaf-2 is damaged")
@@ -355,7 +319,7 @@ test "verify finds damage to an unfinished rewrite's file" with scenarios {
 }
 
 test "a damaged new file never replaces the old ones" with scenarios {
-  with_plan(() => {
+  with_planned_catalog(() => {
     _ = output("rewrite t --steps 1")
     write_file("t/layout-1/leaf-2", "")
     expect run_command("rewrite t") == refused("the table's file layout-1/leaf-2 is damaged")
@@ -371,7 +335,7 @@ test "a damaged new file never replaces the old ones" with scenarios {
 
 test "rows that are appended during a rewrite are in both layouts" with scenarios {
   with_partial_rewrite(() => {
-    expect output("append t more.csv") == "appended 2 rows\n"
+    expect output("append t two_more.csv") == "appended 2 rows\n"
     expect ids("freq = 1665 or freq = 1420") == "0.5 9"
     expect output("rewrite t") == "copied 10 of 10 rows\nfinished: 10 rows in 2 files\n"
     expect ids("id > 0") == "0.5 1 2 3 4 5 6 7 8 9"
@@ -379,8 +343,8 @@ test "rows that are appended during a rewrite are in both layouts" with scenario
 }
 
 test "an append with one bad row adds nothing" with scenarios {
-  with_table(() => {
-    expect run_command("append t -", more + "10,M1,high,1,1\n")
+  with_loaded_catalog(() => {
+    expect run_command("append t -", two_more + "10,M1,high,1,1\n")
       == refused("line 4 of the CSV: freq has to be a number")
     expect run_command("append t -", "id\n9\n")
       == refused("the CSV's header isn't the same as the table's")
@@ -389,7 +353,7 @@ test "an append with one bad row adds nothing" with scenarios {
 }
 
 test "explain names the step of the path that rules each file out" with scenarios {
-  with_plan(() => {
+  with_planned_catalog(() => {
     _ = output("rewrite t")
     expect output("explain t 'freq > 1600 and limit < elev'") == """
       skip leaf 0 (2 rows), where elev < limit OR elev IS BLANK OR limit IS BLANK
@@ -401,8 +365,8 @@ test "explain names the step of the path that rules each file out" with scenario
 }
 
 test "the report's actual savings follow the table, and its predictions the sample" with scenarios {
-  with_plan(() => {
-    for command in ["rewrite t", "append t more.csv"] { _ = output(command) }
+  with_planned_catalog(() => {
+    for command in ["rewrite t", "append t two_more.csv"] { _ = output(command) }
     expect output("report t log") == """
       matched  files skipped  predicted  actual  ideal  query
             5            2/3      50.0%   50.0%  50.0%  freq < 1500
@@ -415,7 +379,7 @@ test "the report's actual savings follow the table, and its predictions the samp
 }
 
 test "a table with no rows can be planned, rewritten and added to" with scenarios {
-  with_files(() => {
+  with_catalog_files(() => {
     _ = output("load t - --text source", header)
     expect output("plan t log").contains("planned 1 file from a sample of 0 rows")
     expect output("rewrite t") == "finished: 0 rows in 1 file\n"
@@ -426,7 +390,9 @@ test "a table with no rows can be planned, rewritten and added to" with scenario
 }
 
 test "of two loads at once, one makes the table" with scenarios {
-  with_files(() => check_concurrent("load t catalog.csv", "load t more.csv", reads: [every_row]))
+  with_catalog_files(() => check_concurrent("load t catalog.csv", "load t two_more.csv", reads: [
+    every_row,
+  ]))
 }
 
 test "show, explain, report and verify describe a table through its rewrite" with scenarios {
@@ -442,7 +408,7 @@ test "show, explain, report and verify describe a table through its rewrite" wit
     8,,20,,ok
 
     """
-  with_files(() => {
+  with_catalog_files(() => {
     expect output("load t -", rows) == "loaded 8 rows\n"
     write_file(
       "log",

@@ -1,53 +1,34 @@
 // Someone changes a table's folder while a command is writing to it.
 import io
 import sim
-import server/scenarios {
-  CommandResult, main_host, read_file_bytes, run_command, start_command, write_file,
+import server/scenarios { CommandResult, main_host, run_command, start_command, write_file }
+import ./machine {
+  begin_rewrite, files_in, load_two_blocks, on_machine, output, refused, snapshot, verified_ids,
 }
-import ./machine { output, refused }
-import ./main
 
 // The table t has the ids 1 to 4 in two blocks, and a rewrite has copied the first.
-fn with_table(scene: fn()) {
-  files: List<(Str, [u8])> = [("log", "id IN (1, 3, 5)"), ("more.csv", "id\n5\n")]
-  scenarios.run(main.main, autostart: false, files: files, () => {
-    _ = output("load t -", "id\n1\n2\n")
-    _ = output("append t -", "id\n3\n4\n")
-    for command in ["plan t log --min-size 1", "rewrite t --steps 1 --step-rows 1"] {
-      _ = output(command)
-    }
-
+fn with_half_copied_table(scene: fn()) {
+  on_machine(() => {
+    write_file("log", "id IN (1, 3, 5)")
+    write_file("more.csv", "id\n5\n")
+    load_two_blocks("t")
+    begin_rewrite("t", "log", row_count: 4)
     scene()
   })
 }
 
 // Each has the ids that it leaves in its table.
-table Writer | arguments: Str                      | ids: Str {
-  load       | "load t more.csv"                   | "5"
-  append     | "append t more.csv"                 | "1 2 3 4 5"
-  delete     | "delete t id=1"                     | "2 3 4"
-  update     | "update t id=2 --set id=5"          | "1 3 4 5"
-  plan       | "plan t log --min-size 1 --discard" | "1 2 3 4"
-  finish     | "rewrite t"                         | "1 2 3 4"
-}
-
-fn ids_in(table: Str) -> Text {
-  _ = output("verify {table}")
-  output("query {table} id>0").lines()[1..].sorted().join(" ")
-}
-
-// The contents of each file in the folder, by name. A folder inside it has none.
-fn snapshot(folder: Path) -> Map<Text, List<u8>?> {
-  main_host().run_function(() => Map.of(io.walk(folder, _ => true), entry => {
-    path = folder.inside(entry.name) else panic("it was listed there")
-    (entry.name, if entry.stat.kind is :folder { none } else { io.read(path) })
-  }))
+table Writer | arguments: Str                      | ids: List<Int> {
+  load       | "load t more.csv"                   | [5]
+  append     | "append t more.csv"                 | [1, 2, 3, 4, 5]
+  delete     | "delete t id=1"                     | [2, 3, 4]
+  update     | "update t id=2 --set id=5"          | [1, 3, 4, 5]
+  plan       | "plan t log --min-size 1 --discard" | [1, 2, 3, 4]
+  finish     | "rewrite t"                         | [1, 2, 3, 4]
 }
 
 fn copy_files(from: Path, to: Str) {
-  for name, contents in snapshot(from) {
-    if contents is some(bytes) { write_file("{to}/{name}", bytes) }
-  }
+  for name, held in files_in(from) { write_file("{to}/{name}", held) }
 }
 
 fn move(from: Path, to: Path) { main_host().run_function(() => io.rename(from, to)) }
@@ -87,7 +68,7 @@ const load_came_late = refused("there's already a table in that folder")
 test "whenever a table is moved into its folder's place, a writer finishes on the old one"
     with scenarios {
   set_time_limit(120s)
-  with_table(() => {
+  with_half_copied_table(() => {
     writer = each(Writer.all)
     copy_files("t", "backup")
     _ = output("append backup -", "id\n7\n8\n")
@@ -103,7 +84,7 @@ test "whenever a table is moved into its folder's place, a writer finishes on th
         if ended == load_came_late {
           expect snapshot("old").keys() == ["loading"]
         } else {
-          expect ended.exit_code == 0 and ids_in("old") == writer.ids
+          expect ended.exit_code == 0 and verified_ids("old") == writer.ids
         }
       },
     )
@@ -113,7 +94,7 @@ test "whenever a table is moved into its folder's place, a writer finishes on th
 test "whenever a table is removed and loaded again, a writer leaves the new one alone"
     with scenarios {
   set_time_limit(120s)
-  with_table(() => {
+  with_half_copied_table(() => {
     interrupt(
       each(Writer.all),
       () => {
@@ -132,7 +113,7 @@ test "whenever a table is removed and loaded again, a writer leaves the new one 
 }
 
 test "an append that's still waiting for its header has begun" with scenarios {
-  with_table(() => {
+  with_half_copied_table(() => {
     writer = start_command("append t -")
     expect writer.wait_for_exit(1s) is none
     move("t", "old")
@@ -140,7 +121,7 @@ test "an append that's still waiting for its header has begun" with scenarios {
     writer.type_text("id\n5\n")
     writer.close_input()
     expect writer.wait_for_exit(1s) == 0
-    expect ids_in("t") == "9" and ids_in("old") == "1 2 3 4 5"
+    expect verified_ids("t") == [9] and verified_ids("old") == [1, 2, 3, 4, 5]
   })
 }
 
@@ -153,7 +134,7 @@ fn restore_in_place(changes: [Str]) -> Map<Text, List<u8>?> {
 
 test "a backup that's copied over the files is left alone by a writer that waits for input"
     with scenarios {
-  with_table(() => {
+  with_half_copied_table(() => {
     copy_files("t", "backup")
     (command, rows) = (each("append t -", "load t -"), each("", "6\n"))
     if command.starts_with("load") { remove_all("t") }
@@ -171,7 +152,7 @@ test "a backup that's copied over the files is left alone by a writer that waits
 }
 
 test "and by one that waits to remove old files" with scenarios {
-  with_table(() => {
+  with_half_copied_table(() => {
     copy_files("t", "backup")
     reader = main_host().run_function(() => io.lock("t/", shared: true))
     writer = start_command(each(Writer.delete, Writer.update, Writer.plan, Writer.finish).arguments)
@@ -179,7 +160,7 @@ test "and by one that waits to remove old files" with scenarios {
     restored = restore_in_place([])
     _ = take reader
     expect writer.wait_for_exit(5s) is not none and writer.stderr().contains(replaced)
-    expect snapshot("t") == restored and ids_in("t") == "1 2 3 4"
+    expect snapshot("t") == restored and verified_ids("t") == [1, 2, 3, 4]
   })
 }
 
@@ -189,24 +170,24 @@ fn run_without_lock(arguments: Str, input: Str = "") -> CommandResult {
 }
 
 // Each of these leaves the same rows whether it runs before a Writer or after it.
-table Rival | arguments: Str             | loses: Text | gains: Text {
-  append    | "append t other.csv"       | ""          | "6"
-  update    | "update t id=3 --set id=6" | "3"         | "6"
-  plan      | "plan t log --discard"     | ""          | ""
-  finish    | "rewrite t"                | ""          | ""
+table Rival | arguments: Str             | loses: List<Int> | gains: List<Int> {
+  append    | "append t other.csv"       | []               | [6]
+  update    | "update t id=3 --set id=6" | [3]              | [6]
+  plan      | "plan t log --discard"     | []               | []
+  finish    | "rewrite t"                | []               | []
 }
 
 test "whenever the lock is removed, two writers still take turns" with scenarios {
   set_time_limit(120s)
-  with_table(() => {
+  with_half_copied_table(() => {
     write_file("other.csv", "id\n6\n")
     (writer, rival) = (each(Writer.all[1..]), each(Rival.all))
-    expected = "{writer.ids} {rival.gains}".words().filter(id => id != rival.loses).join(" ")
+    expected = (writer.ids + rival.gains).filter(id => not rival.loses.has(id))
     interrupt(
       writer,
       () => run_without_lock(rival.arguments),
       (first, second) => {
-        expect first.exit_code == 0 and second.exit_code == 0 and ids_in("t") == expected
+        expect first.exit_code == 0 and second.exit_code == 0 and verified_ids("t") == expected
       },
     )
   })
@@ -214,20 +195,20 @@ test "whenever the lock is removed, two writers still take turns" with scenarios
 
 test "whenever the lock is removed, just one of two loads makes the table" with scenarios {
   set_time_limit(120s)
-  with_table(() => {
+  with_half_copied_table(() => {
     interrupt(
       :load,
       () => run_without_lock("load t -", "id\n6\n7\n"),
       (first, second) => {
-        expect (ids_in("t") == "5" and first.exit_code == 0 and second == load_came_late)
-          or (ids_in("t") == "6 7" and second.exit_code == 0 and first == load_came_late)
+        expect (verified_ids("t") == [5] and first.exit_code == 0 and second == load_came_late)
+          or (verified_ids("t") == [6, 7] and second.exit_code == 0 and first == load_came_late)
       },
     )
   })
 }
 
 test "a folder that's emptied and loaded with the same rows has another table" with scenarios {
-  scenarios.run(main.main, autostart: false, () => {
+  on_machine(() => {
     _ = output("load t -", "id\n1\n")
     writer = start_command("append t -")
     writer.type_text("id\n")
@@ -237,6 +218,6 @@ test "a folder that's emptied and loaded with the same rows has another table" w
     writer.type_text("2\n")
     writer.close_input()
     expect writer.wait_for_exit(1s) == 1 and writer.stderr().contains(replaced)
-    expect ids_in("t") == "1"
+    expect verified_ids("t") == [1]
   })
 }

@@ -1,30 +1,19 @@
 // A table whose files have been mixed up, as by a careless restore, is whole again once they're put
 // back. No command that ran in between may have made that impossible.
 import server/scenarios { read_file_bytes, remove_file, run_command, write_file }
-import ./machine { catalog, header, ids, log, output, refused }
-import ./main
-
-// The table t has three files in layout-1, and old_manifest is from before they were made.
-fn with_rewritten_table(scene: fn()) {
-  files: List<(Str, [u8])> = [("log", log), ("more.csv", header + "9,W3,1665,50,20\n")]
-  scenarios.run(main.main, autostart: false, files: files, () => {
-    _ = output("load t -", catalog)
-    write_file("old_manifest", contents("t/manifest"))
-    for command in ["plan t log --min-size 2", "rewrite t"] { _ = output(command) }
-    scene()
-  })
+import ./machine {
+  catalog, contents, copy_file, header, ids, on_machine, output, refused, with_loaded_catalog,
+  with_partial_rewrite, with_rewritten_catalog,
 }
-
-fn contents(path: Str) -> List<u8> { read_file_bytes(path) else panic("{path} is missing") }
 
 fn swap_files(one: Str, other: Str) {
   held = contents(one)
-  write_file(one, contents(other))
+  copy_file(other, one)
   write_file(other, held)
 }
 
 test "a rewrite with an old manifest doesn't remove the only copy of the rows" with scenarios {
-  with_rewritten_table(() => {
+  with_rewritten_catalog(() => {
     swap_files("t/manifest", "old_manifest")
     ended = run_command("rewrite t")
     swap_files("t/manifest", "old_manifest")
@@ -34,9 +23,9 @@ test "a rewrite with an old manifest doesn't remove the only copy of the rows" w
 }
 
 test "an append cuts no rows off a file that's under the wrong name" with scenarios {
-  with_rewritten_table(() => {
+  with_rewritten_catalog(() => {
     swap_files("t/layout-1/leaf-1", "t/layout-1/leaf-2")
-    ended = run_command("append t more.csv")
+    ended = run_command("append t one_more.csv")
     swap_files("t/layout-1/leaf-1", "t/layout-1/leaf-2")
     expect ids("id > 0") == "1 2 3 4 5 6 7 8"
     expect ended == refused("the table's file layout-1/leaf-1 is damaged")
@@ -46,7 +35,7 @@ test "an append cuts no rows off a file that's under the wrong name" with scenar
 const lost_manifest = "that folder has a table's files but no manifest: put it back, or remove them"
 
 test "a load doesn't write over a table that has lost its manifest" with scenarios {
-  scenarios.run(main.main, autostart: false, () => {
+  on_machine(() => {
     _ = output("load t -", catalog)
     manifest = contents("t/manifest")
     remove_file("t/manifest")
@@ -59,8 +48,9 @@ test "a load doesn't write over a table that has lost its manifest" with scenari
 
 test "a load leaves alone whatever is in a first layout that it didn't begin" with scenarios {
   rows = "the rows of a table whose manifest is lost\n"
-  files: List<(Str, [u8])> = [("t/lock", ""), ("t/layout-0/leaf-0", rows)]
-  scenarios.run(main.main, autostart: false, files: files, () => {
+  on_machine(() => {
+    write_file("t/lock", "")
+    write_file("t/layout-0/leaf-0", rows)
     for _ in 0..2 {
       expect run_command("load t -", "id\n1\n") == refused(lost_manifest)
     }
@@ -71,28 +61,14 @@ test "a load leaves alone whatever is in a first layout that it didn't begin" wi
 
 test "a table that's restored over an unfinished load is safe once it has been written to"
     with scenarios {
-  scenarios.run(main.main, autostart: false, () => {
+  on_machine(() => {
     _ = output("load backup -", catalog)
     expect run_command("load t -", "id\n1\nx\n").exit_code == 1
-    for name in ["manifest", "layout-0/leaf-0"] {
-      write_file("t/{name}", contents("backup/{name}"))
-    }
+    for name in ["manifest", "layout-0/leaf-0"] { copy_file("backup/{name}", "t/{name}") }
 
     _ = output("append t -", header)
     remove_file("t/manifest")
     expect run_command("load t -", "id\n1\n") == refused(lost_manifest)
-  })
-}
-
-// The table has also filled part of both files of layout-2.
-fn with_partial_rewrite(scene: fn()) {
-  with_rewritten_table(() => {
-    write_file("later", "id <= 4")
-    for command in ["plan t later --min-size 1", "rewrite t --steps 1 --step-rows 1"] {
-      _ = output(command)
-    }
-
-    scene()
   })
 }
 
@@ -117,7 +93,8 @@ test "whichever files change places, a command leaves every row for when they're
     )
 
     swap_files(one, other)
-    command = each("append t more.csv", "rewrite t", "plan t log --discard", "load t more.csv")
+    command =
+      each("append t one_more.csv", "rewrite t", "plan t log --discard", "load t one_more.csv")
     is_appended = run_command(command).exit_code == 0 and command.starts_with("append")
     if [one, other].all(path => read_file_bytes(path) is not none) { swap_files(one, other) }
 
@@ -154,8 +131,8 @@ test "whichever files change places, a delete or an update loses no other row" w
 // That manifest names a file that's gone, so it can't be what anyone meant to restore.
 test "a manifest from before an update doesn't let the next one cut off the rows that moved"
     with scenarios {
-  with_rewritten_table(() => {
-    write_file("old_manifest", contents("t/manifest"))
+  with_rewritten_catalog(() => {
+    copy_file("t/manifest", "old_manifest")
     _ = output("update t id=2 --set freq=1")
     swap_files("t/manifest", "old_manifest")
     ended = run_command("update t 'freq > 4000 and elev >= limit' --set freq=2")
@@ -166,8 +143,8 @@ test "a manifest from before an update doesn't let the next one cut off the rows
 }
 
 test "nor does it let a delete write over a later version of a file" with scenarios {
-  with_rewritten_table(() => {
-    write_file("old_manifest", contents("t/manifest"))
+  with_rewritten_catalog(() => {
+    copy_file("t/manifest", "old_manifest")
     unswept = contents("t/layout-1/leaf-1")
     _ = output("delete t 'id in (1, 2)'")
     write_file("t/layout-1/leaf-1", unswept)
@@ -180,17 +157,15 @@ test "nor does it let a delete write over a later version of a file" with scenar
 }
 
 test "with its manifest gone, no command changes a table, at any point in its life" with scenarios {
-  files: List<(Str, [u8])> = [("log", log), ("more.csv", header + "9,W3,1665,50,20\n")]
-  life = ["append t more.csv", "plan t log --min-size 2", "rewrite t --steps 1", "rewrite t"]
-  scenarios.run(main.main, autostart: false, files: files, () => {
-    _ = output("load t -", catalog)
+  life = ["append t one_more.csv", "plan t log --min-size 2", "rewrite t --steps 1", "rewrite t"]
+  with_loaded_catalog(() => {
     for command in life[..each(0..=life.size)] { _ = output(command) }
     (before, manifest) = (output("query t id>0"), contents("t/manifest"))
 
     remove_file("t/manifest")
     for command in [
-      "load t more.csv",
-      "append t more.csv",
+      "load t one_more.csv",
+      "append t one_more.csv",
       "plan t log --discard",
       "rewrite t",
       "delete t id=1",

@@ -1,11 +1,9 @@
 // Runs generated commands beside a plain list of rows. The savings are worked out from the outside:
 // a file was read if the query fails without it, and its rows are counted in its bytes.
-import io
 import shlex
-import server/scenarios { main_host, read_file_bytes, remove_file, run_command, write_file }
+import server/scenarios { read_file_bytes, remove_file, run_command, write_file }
 import ./condition { Outcomes }
-import ./machine { output }
-import ./main
+import ./machine { files_in, on_machine, output }
 import ./printer
 import ./small { Column, Digit, Formula, columns }
 
@@ -92,7 +90,7 @@ fn Model.update(edit self, formula: Formula, column: Column, value: Digit?) {
 // Runs a delete or an update, and checks its count, a rewrite's progress and the files it replaces.
 fn Model.check_change(self, command: [Text], formula: Formula) {
   matched = @rows.count((_, cells) => is_true(formula, cells))
-  (copied, files) = (copied_rows(), stored_files())
+  (copied, files) = (copied_rows(), files_in("t"))
   expect output(shlex.join(command)) == "{command[0]}d {matched.with_noun("row", "rows")}\n"
   expect (copied_rows() is none) == (@planned is none)
   if copied is some(before) and copied_rows() is some(after) {
@@ -101,8 +99,9 @@ fn Model.check_change(self, command: [Text], formula: Formula) {
 
   // A file with no match in it keeps its bytes, though rows may be added after them.
   for path, contents in files {
+    if not path.contains("/leaf-") { continue }
     if not @rows.any((at, cells) => is_true(formula, cells) and has_row(contents, at)) {
-      expect read_file_bytes(path) is some(now) and now.starts_with(contents)
+      expect read_file_bytes("t/{path}") is some(now) and now.starts_with(contents)
     }
   }
 }
@@ -110,13 +109,6 @@ fn Model.check_change(self, command: [Text], formula: Formula) {
 fn copied_rows() -> Int? {
   shown = output("show t")
   (try shown.cut_text(", with ").1).cut(' ').0.to_int()
-}
-
-// The contents of each leaf's file, in any layout, by its path.
-fn stored_files() -> Map<Text, List<u8>> {
-  entries = main_host().run_function(() => io.walk("t", _ => true))
-  paths = entries.map(entry => "t/{entry.name}").filter(path => path.contains("/leaf-"))
-  Map.of(paths, path => (path, read_file_bytes(path) else panic("it was listed")))
 }
 
 fn has_row(contents: [u8], at: Int) -> Bool { contents.contains("row{at};") }
@@ -185,9 +177,9 @@ fn Model.check(self, formula: Formula) {
     if is_true(formula, cells) { expected.push(line(at, cells)) }
   }
 
-  stored = stored_files()
+  stored = files_in("t")
   for leaf, size in @current.sampled {
-    name = "t/layout-{@current.number}/leaf-{leaf}"
+    name = "layout-{@current.number}/leaf-{leaf}"
     versions = stored.keys().filter(path => path.cut('.').0 == name)
 
     // A leaf with no rows has no file to take away.
@@ -204,14 +196,14 @@ fn Model.check(self, formula: Formula) {
 
     [path] = versions else panic("an old version of {name} is still there")
     contents = stored[path]
-    remove_file(path)
+    remove_file("t/{path}")
     if run_command(command).exit_code == 0 {
       files += 1
       rows += contents.utf8_lossy().count("row")
       sampled += size
     }
 
-    write_file(path, contents)
+    write_file("t/{path}", contents)
   }
 
   ended = run_command(command)
@@ -240,7 +232,7 @@ test "answers and savings agree with a plain list, whatever the commands" (
   actions: Actions,
 ) with scenarios {
   set_time_limit(120s)
-  scenarios.run(main.main, autostart: false, () => {
+  on_machine(() => {
     var model = planned_model(asked)
     for action in actions {
       match action {
@@ -270,7 +262,7 @@ test "answers and savings agree with a plain list, whatever the first cuts" (
   value: Digit?,
 ) with scenarios {
   set_time_limit(120s)
-  scenarios.run(main.main, autostart: false, () => {
+  on_machine(() => {
     [logged, one, other] = formulas
     low = Formula.compare(0, Outcomes { less: true }, :digit(2))
     ordered = Formula.compare(1, Outcomes { less: true, equal: true }, :column(2))
@@ -293,7 +285,7 @@ test "deletes and updates agree with a plain list, wherever a rewrite has got to
   rounds: [(Steps, Formula, Column, Digit?, Bool); 2],
 ) with scenarios {
   set_time_limit(120s)
-  scenarios.run(main.main, autostart: false, () => {
+  on_machine(() => {
     var model = planned_model([:compare(0, Outcomes { less: true }, :digit(2))])
     model.rewrite("")
     for digit in 0..3 { model.add("append t -", [[digit, 1, none], [4, digit, 3]]) }

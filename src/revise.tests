@@ -1,48 +1,25 @@
 // Deletes and updates, through the real main.
-import io
-import server/scenarios { CommandResult, main_host, read_file_bytes, run_command, write_file }
-import ./machine { catalog, header, ids, log, output, refused }
-import ./main
-
-// The ids in the table's leaves are 2 and 5, then 1, 3, 6 and 7, and then 4 and 8.
-fn with_table(scene: fn()) {
-  scenarios.run(main.main, autostart: false, files: [("log", log), ("later", "id <= 4")], () => {
-    _ = output("load t -", catalog)
-    for command in ["plan t log --min-size 2", "rewrite t"] { _ = output(command) }
-    scene()
-  })
-}
-
-// Leaf 0 has been copied into a layout whose leaf 1 has the ids up to 4.
-fn with_partial_rewrite(scene: fn()) {
-  with_table(() => {
-    _ = output("plan t later --min-size 1")
-    expect output("rewrite t --steps 1 --step-rows 1") == "copied 2 of 8 rows\n"
-    scene()
-  })
-}
-
-// The contents of each file in the table's folder, by name.
-fn snapshot() -> Map<Text, List<u8>> {
-  entries = main_host().run_function(() => io.walk("t", _ => true))
-  Map.of_pairs(entries.filter_map(entry => (entry.name, try read_file_bytes("t/{entry.name}"))))
+import server/scenarios { CommandResult, read_file_bytes, run_command, write_file }
+import ./machine {
+  catalog, contents, files_in, header, ids, on_machine, output, refused, with_partial_rewrite,
+  with_rewritten_catalog,
 }
 
 // The files that have come, gone or changed.
 fn changed_since(before: Map<Text, List<u8>>) -> List<Text> {
-  after = snapshot()
+  after = files_in("t")
   names = Set.of(before.keys() + after.keys()).keys()
   names.filter(name => before.get(name) != after.get(name)).sorted()
 }
 
 fn flip_last_byte(path: Str) {
-  var contents = read_file_bytes(path) else panic("{path} is missing")
-  contents[contents.size - 1] ^= 1
-  write_file(path, contents)
+  var changed = contents(path)
+  changed[changed.size - 1] ^= 1
+  write_file(path, changed)
 }
 
 test "delete takes the rows that a query gives, and leaves those with blanks" with scenarios {
-  with_table(() => {
+  with_rewritten_catalog(() => {
     expect output("delete t 'not elev < limit'") == "deleted 3 rows\n"
     expect ids("id > 0") == "2 3 5 6 7"
     expect output("delete t id=3") == "deleted 1 row\n"
@@ -53,8 +30,8 @@ test "delete takes the rows that a query gives, and leaves those with blanks" wi
 }
 
 test "a delete with no match, or a bad condition, writes nothing" with scenarios {
-  with_table(() => {
-    before = snapshot()
+  with_rewritten_catalog(() => {
+    before = files_in("t")
     expect output("delete t id=99") == "deleted 0 rows\n"
     expect run_command("delete t flux>1")
       == refused("line 1, column 1: there's no column named flux")
@@ -64,8 +41,8 @@ test "a delete with no match, or a bad condition, writes nothing" with scenarios
 }
 
 test "delete replaces just the files that lose a row, and the counts follow" with scenarios {
-  with_table(() => {
-    before = snapshot()
+  with_rewritten_catalog(() => {
+    before = files_in("t")
     _ = output("delete t id=6")
     expect changed_since(before) == ["layout-1/leaf-1", "layout-1/leaf-1.v1", "manifest"]
     expect read_file_bytes("t/layout-1/leaf-1") is none
@@ -76,10 +53,10 @@ test "delete replaces just the files that lose a row, and the counts follow" wit
 }
 
 test "a table with every row deleted keeps its columns and tree, and takes appends" with scenarios {
-  with_table(() => {
+  with_rewritten_catalog(() => {
     shown = output("show t")
     expect output("delete t id>0") == "deleted 8 rows\n"
-    expect snapshot().keys().sorted() == ["lock", "manifest"]
+    expect files_in("t").keys().sorted() == ["lock", "manifest"]
     expect output("query t id>0") == header and output("verify t") == "verified 0 rows\n"
     _ = output("append t -", catalog)
     expect output("show t") == shown and output("verify t") == "verified 8 rows\n"
@@ -88,7 +65,7 @@ test "a table with every row deleted keeps its columns and tree, and takes appen
 
 test "a rewrite keeps its progress through a delete, and brings no row back" with scenarios {
   with_partial_rewrite(() => {
-    before = snapshot()
+    before = files_in("t")
     expect output("delete t 'id in (2, 8)'") == "deleted 2 rows\n"
     expect not changed_since(before).has("layout-2/leaf-0")
     expect output("show t").contains("planned: 2 files, with 1 row copied so far\n")
@@ -99,7 +76,7 @@ test "a rewrite keeps its progress through a delete, and brings no row back" wit
 }
 
 test "a rewrite that stopped inside a file goes on from the same row" with scenarios {
-  with_table(() => {
+  with_rewritten_catalog(() => {
     for id in [9, 10] { _ = output("append t -", header + "{id},M1,,,\n") }
     _ = output("plan t later --min-size 1")
     expect output("rewrite t --steps 1 --step-rows 3") == "copied 3 of 10 rows\n"
@@ -116,15 +93,15 @@ test "a delete writes nothing if a file that it needs is damaged" with scenarios
   with_partial_rewrite(() => {
     name = each("layout-1/leaf-0", "layout-1/leaf-2", "layout-2/leaf-1")
     if each(true, false) { flip_last_byte("t/{name}") } else { write_file("t/{name}", "") }
-    before = snapshot()
+    before = files_in("t")
     expect run_command("delete t id=2") == refused("the table's file {name} is damaged")
     expect changed_since(before).is_empty()
   })
 }
 
 test "a delete doesn't need a file that the query skips, but its clean-up does" with scenarios {
-  with_table(() => {
-    sound = snapshot()["layout-1/leaf-1"]
+  with_rewritten_catalog(() => {
+    sound = files_in("t")["layout-1/leaf-1"]
     write_file("t/layout-1/leaf-1", "")
     expect run_command("delete t freq>4000") == CommandResult {
       stdout: "deleted 1 row\n",
@@ -132,16 +109,17 @@ test "a delete doesn't need a file that the query skips, but its clean-up does" 
     }
 
     write_file("t/layout-1/leaf-1", sound)
-    expect snapshot().has("layout-1/leaf-2")
+    expect files_in("t").has("layout-1/leaf-2")
     _ = output(each("delete t id=99", "plan t log", "rewrite t"))
-    expect not snapshot().has("layout-1/leaf-2") and ids("id > 0") == "1 2 3 5 6 7 8"
+    expect not files_in("t").has("layout-1/leaf-2") and ids("id > 0") == "1 2 3 5 6 7 8"
   })
 }
 
 test "the ticket's example" with scenarios {
   rows = "id,freq,elevation,flag\n1,1420.4,45,ok\n2,1612.2,30,rfi\n3,327.4,N/A,\n"
     + "4,1420.1,12,rfi\n5,4829.7,60.0,ok\n6,1665.4,8,wind\n"
-  scenarios.run(main.main, autostart: false, files: [("log", "flag = 'rfi'\n")], () => {
+  on_machine(() => {
+    write_file("log", "flag = 'rfi'\n")
     expect output("load obs -", rows) == "loaded 6 rows\n"
     expect output("plan obs log --min-size 2").starts_with("if flag = 'rfi'\n  leaf 1: 2 sampled\n")
     expect output("rewrite obs --steps 1") == "copied 6 of 6 rows\n"
@@ -159,8 +137,8 @@ test "the ticket's example" with scenarios {
 }
 
 test "an updated row moves to its new leaf, and no other file is written" with scenarios {
-  with_table(() => {
-    before = snapshot()
+  with_rewritten_catalog(() => {
+    before = files_in("t")
     expect output("update t id=4 --set elev=1.50") == "updated 1 row\n"
     expect output("query t elev<2") == header + "4,3C273,4.8e3,1.50,30\n"
     expect changed_since(before)
@@ -171,7 +149,7 @@ test "an updated row moves to its new leaf, and no other file is written" with s
 }
 
 test "a row counts once, even if it moves to a later leaf and still matches" with scenarios {
-  with_table(() => {
+  with_rewritten_catalog(() => {
     expect output("update t id>0 --set freq=1600 --set elev=90") == "updated 8 rows\n"
     expect ids("freq = 1600 and elev = 90") == "1 2 3 4 5 6 7 8"
     expect output("verify t") == "verified 8 rows\n"
@@ -179,8 +157,8 @@ test "a row counts once, even if it moves to a later leaf and still matches" wit
 }
 
 test "a row that has the new values counts, but its file isn't written" with scenarios {
-  with_table(() => {
-    before = snapshot()
+  with_rewritten_catalog(() => {
+    before = files_in("t")
     expect output("update t limit=30 --set limit=30") == "updated 4 rows\n"
     expect output("update t id=99 --set limit=30") == "updated 0 rows\n"
     expect changed_since(before).is_empty()
@@ -192,8 +170,8 @@ test "a row that has the new values counts, but its file isn't written" with sce
 }
 
 test "a bad update writes nothing, whether or not a row matches" with scenarios {
-  with_table(() => {
-    (before, condition) = (snapshot(), each("id=1", "id=99"))
+  with_rewritten_catalog(() => {
+    (before, condition) = (files_in("t"), each("id=1", "id=99"))
     expect run_command("update t {condition}").exit_code == 2
     for wrong in ["flux=1", "elev=2", "freq=inf", "source=5", `"source='1934'"`, "''"] {
       ended = run_command("update t {condition} --set elev=1 --set {wrong}")
@@ -216,10 +194,10 @@ test "a rewrite copies an updated row again, and brings no old value back" with 
 }
 
 test "no row moves to a damaged file" with scenarios {
-  with_table(() => {
+  with_rewritten_catalog(() => {
     path = "t/layout-1/leaf-1"
     if each(true, false) { flip_last_byte(path) } else { write_file(path, "") }
-    before = snapshot()
+    before = files_in("t")
     expect run_command("update t freq>4000 --set freq=1")
       == refused("the table's file layout-1/leaf-1 is damaged")
     expect changed_since(before).is_empty()

@@ -2,14 +2,12 @@
 import file_details
 import io
 import server/scenarios { main_host, run_command }
-import ./machine { catalog, header, ids, log, output, refused }
-import ./main
+import ./machine { catalog, ids, output, refused, with_catalog_files }
 
-fn with_table(umask: Int, scene: fn()) {
-  files: List<(Str, [u8])> = [("log", log), ("more.csv", header + "9,W3,1665,50,20\n")]
-  scenarios.run(main.main, autostart: false, files: files, () => {
+fn with_catalog_under_umask(umask: Int, scene: fn()) {
+  with_catalog_files(() => {
     set_umask(umask)
-    _ = output("load t -", catalog)
+    _ = output("load t catalog.csv")
     scene()
   })
 }
@@ -39,7 +37,7 @@ fn act_as_colleague() {
 }
 
 const changes = [
-  "append t more.csv",
+  "append t one_more.csv",
   "plan t log --min-size 2",
   "rewrite t --steps 1",
   "delete t id=1",
@@ -48,7 +46,7 @@ const changes = [
 ]
 
 test "a colleague can change a table that was loaded with umask 000" with scenarios {
-  with_table(0o000, () => {
+  with_catalog_under_umask(0o000, () => {
     for command in changes {
       act_as_colleague()
       _ = output(command)
@@ -67,7 +65,7 @@ fn expect_modes_from(umask: Int) {
 
 test "all that's in a table is shared just as far as the umask says" with scenarios {
   umask = each(0o000, 0o002, 0o007, 0o022, 0o077)
-  with_table(
+  with_catalog_under_umask(
     umask,
     () => for command in changes {
       expect_modes_from(umask)
@@ -79,16 +77,16 @@ test "all that's in a table is shared just as far as the umask says" with scenar
 
 test "a writer with a private umask doesn't take the lock or the manifest for its own"
     with scenarios {
-  with_table(0o000, () => {
+  with_catalog_under_umask(0o000, () => {
     if each(false, true) { main_host().run_function(() => io.remove("t/lock")) }
     set_umask(0o077)
-    _ = output("append t more.csv")
+    _ = output("append t one_more.csv")
     expect_modes_from(0o000)
   })
 }
 
 test "a colleague needn't own a table's files, or be in their group" with scenarios {
-  with_table(0o000, () => {
+  with_catalog_under_umask(0o000, () => {
     main_host().edit_disk(disk => { (disk.user, disk.group) = (1001, 1001) })
     for command in changes { _ = output(command) }
     expect_modes_from(0o000)
@@ -96,16 +94,16 @@ test "a colleague needn't own a table's files, or be in their group" with scenar
 }
 
 test "a colleague is refused if saving the manifest would change who has access" with scenarios {
-  with_table(0o000, () => {
+  with_catalog_under_umask(0o000, () => {
     main_host().run_function(() => file_details.chmod("t/manifest", 0o646))
     main_host().edit_disk(disk => { (disk.user, disk.group) = (1001, 1001) })
-    expect run_command("append t more.csv") == refused(`"t/manifest": access is denied`)
+    expect run_command("append t one_more.csv") == refused(`"t/manifest": access is denied`)
     expect output("query t id>0") == catalog and modes()["manifest"] == 0o646
   })
 }
 
 test "a private file that a colleague's killed delete left doesn't stop the next" with scenarios {
-  with_table(0o000, () => {
+  with_catalog_under_umask(0o000, () => {
     main_host().run_function(() => io.save_private("t/layout-0/leaf-0.v1", "half written"))
     act_as_colleague()
     _ = output("delete t id<8")

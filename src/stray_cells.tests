@@ -1,9 +1,6 @@
 // Cells such as N/A and inf among numbers, which mustn't make those numbers compare as text.
 import server/scenarios { CommandResult, run_command, write_file }
-import ./machine { ids, output, refused }
-import ./main
-
-fn on_machine(scene: fn()) { scenarios.run(main.main, autostart: false, scene) }
+import ./machine { ids, on_machine, output, refused }
 
 test "one stray cell doesn't make 45 less than 5" with scenarios {
   on_machine(() => {
