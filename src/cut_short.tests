@@ -3,6 +3,7 @@ import io
 import server/scenarios {
   CommandResult, main_host, read_file_bytes, run_command, start_command, write_file,
 }
+import ./frame
 import ./machine { contents, on_machine, output, refused }
 
 // The ids up to `half` are in layout-1/leaf-1, and as many more in leaf-0. The file of layout-0 is
@@ -39,6 +40,14 @@ test "a file that's cut short in its last block keeps the old files, and refuses
   })
 }
 
+test "a file that has nothing left but its header refuses an append" with scenarios {
+  with_old_layout(2, () => {
+    cut("t/layout-1/leaf-1", frame.header_size)
+    expect run_command("append t -", "id\n9\n")
+      == refused("the table's file layout-1/leaf-1 is damaged")
+  })
+}
+
 test "wherever a file is cut, no command removes a file, and no append is taken" with scenarios {
   set_time_limit(120s)
   with_old_layout(2, () => {
@@ -66,7 +75,8 @@ test "wherever a file is cut, no command removes a file, and no append is taken"
   })
 }
 
-test "nor is one removed if the cut comes while the clean-up waits for a reader" with scenarios {
+test "no old file is removed if a file is cut while the clean-up waits for a reader"
+    with scenarios {
   with_old_layout(2, () => {
     reader = main_host().run_function(() => io.lock("t/", shared: true))
     writer = start_command(each("rewrite t", "plan t log", "delete t id=1"))

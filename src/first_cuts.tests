@@ -127,7 +127,7 @@ test "a refused plan names the cut, and leaves the earlier plan and its progress
 
 test "a first cut needs a log with queries, and --discard if a rewrite has begun" with scenarios {
   with_flagged_rows(() => {
-    write_file("empty", "")
+    write_file("empty", each("", "# nothing yet\n"))
     expect run_command("plan t empty --min-size 2 --first id>4")
       == refused("the log has no queries")
     for command in [plan, "rewrite t --steps 1"] { _ = output(command) }

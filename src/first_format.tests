@@ -17,7 +17,8 @@ test "a table that the first release saved can be read, added to and rewritten" 
   })
 }
 
-test "its rows can be deleted and updated, whether or not they had been copied" with scenarios {
+test "a first release's rows can be deleted and updated, whether or not they had been copied"
+    with scenarios {
   on_machine(() => {
     for (name, contents) in saved { write_file("t/{name}", contents) }
     (deleted, updated) = (each(1..=4), each(1..=4))

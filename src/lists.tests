@@ -1,7 +1,6 @@
 // A list of ids as a cut and as a query, through the real main.
 import server/scenarios { CommandResult, run_command, write_file }
-import ./machine { output, refused }
-import ./main
+import ./machine { on_machine, output }
 
 const catalog = """
   id,name,flux
@@ -20,11 +19,9 @@ const skipped_half =
   "2 rows matched; skipped 1 of 2 files and 50.0% of the rows (predicted 50.0%)\n"
 
 test "a list is one cut, which other lists skip by however they're spelled" with scenarios {
-  files: List<(Str, [u8])> = [("log", "id IN (2, 4, 6, 8)\n"), ("empty", "# nothing yet\n")]
-  scenarios.run(main.main, autostart: false, files: files, () => {
+  on_machine(() => {
+    write_file("log", "id IN (2, 4, 6, 8)\n")
     expect output("load obs -", catalog) == "loaded 8 rows\n"
-    expect run_command("plan obs empty --min-size 2 --first 'id < 4'")
-      == refused("the log has no queries")
     expect output("plan obs log --min-size 2") == """
       if id = 2 OR id = 4 OR id = 6 OR id = 8
         leaf 1: 4 sampled
@@ -39,9 +36,5 @@ test "a list is one cut, which other lists skip by however they're spelled" with
     expect run_command("query obs 'id IN (8, 4.0, 8)' --count")
       == CommandResult { stdout: "2\n", stderr: skipped_half }
     expect output(`delete obs "name != 'café'"`) == "deleted 2 rows\n"
-
-    write_file("obs/layout-1/leaf-1", ".\0\0\0\0\0\0\0\u{5} Q\u{12}")  // That's just its header.
-    expect run_command("append obs -", "id,name,flux\n9,tea,7\n")
-      == refused("the table's file layout-1/leaf-1 is damaged")
   })
 }

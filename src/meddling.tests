@@ -151,7 +151,8 @@ test "a backup that's copied over the files is left alone by a writer that waits
   })
 }
 
-test "and by one that waits to remove old files" with scenarios {
+test "a backup that's copied over the files is left alone by a writer that waits to clean up"
+    with scenarios {
   with_half_copied_table(() => {
     copy_files("t", "backup")
     reader = main_host().run_function(() => io.lock("t/", shared: true))

@@ -142,7 +142,8 @@ test "a manifest from before an update doesn't let the next one cut off the rows
   })
 }
 
-test "nor does it let a delete write over a later version of a file" with scenarios {
+test "a manifest from before a delete doesn't let the next one write over a file's later version"
+    with scenarios {
   with_rewritten_catalog(() => {
     copy_file("t/manifest", "old_manifest")
     unswept = contents("t/layout-1/leaf-1")

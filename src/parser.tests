@@ -31,7 +31,7 @@ test "each operator, on a smaller, an equal, a larger and a blank cell" {
   expect cells.filter(cell => is_match("a{symbol}b", "{cell},2")).join(" ") == expected
 }
 
-test "shorthands and precedence" {
+test "BETWEEN and IN are shorthands, and NOT binds before AND, and AND before OR" {
   expect mean_the_same("a between 1 AND b", "a >= 1 and a <= b")
   expect mean_the_same("a NOT BETWEEN 1 and 3", "a < 1 or a > 3")
   expect mean_the_same("2 between a and b", "a <= 2 and b >= 2")
@@ -51,7 +51,7 @@ test "NOT leaves blanks out, as it does in SQL" {
   expect is_match("a is blank", "") and not is_match("a is blank", "0")
 }
 
-test "quotes" {
+test "quoted text and names may hold quotes, spaces and accents" {
   expect is_match(`source = 'Barnard''s Loop' and "seen by" > 'É'`, ",,,Barnard's Loop,Éa")
 }
 
@@ -96,7 +96,7 @@ test "BLANK and NULL empty a cell of any kind" {
   expect assigned("source = ''") == "3 gets <>"
 }
 
-test "any other value is refused" {
+test "a new value is refused unless it suits its column" {
   for wrong in ["'5'", "''", "b", "inf", "-inf", "NaN", "1x", "1+1", "1e99999999999", "nullx", ""] {
     expect assigned("a = {wrong}") == "5: a has to be a number or BLANK"
   }

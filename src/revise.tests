@@ -115,7 +115,8 @@ test "a delete doesn't need a file that the query skips, but its clean-up does" 
   })
 }
 
-test "the ticket's example" with scenarios {
+test "a delete holds through a rewrite, and an updated row is then found in its new leaf"
+    with scenarios {
   rows = "id,freq,elevation,flag\n1,1420.4,45,ok\n2,1612.2,30,rfi\n3,327.4,N/A,\n"
     + "4,1420.1,12,rfi\n5,4829.7,60.0,ok\n6,1665.4,8,wind\n"
   on_machine(() => {

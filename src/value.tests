@@ -69,13 +69,13 @@ test "an exponent has to fit in 32 bits" {
   expect not Kind.number.accepts(each("1e2147483648", "1e-2147483649", "1e99999999999999999999"))
 }
 
-test "what isn't a number" {
+test "text that only resembles a number isn't one" {
   expect not Kind.number.accepts(
     each("-", ".", "1e", "e1", "1.2.3", "--1", "-+1", "1 2", "3C273", "é")
   )
 }
 
-test "blanks" {
+test "white space is blank in any column, and NaN only among numbers" {
   expect Kind.number.value_of(each("", "  ", "NaN", "nan")) is none
   expect Kind.text.value_of(each("", " ")) is none
   expect Kind.text.value_of("NaN") == of_text("NaN")
@@ -103,7 +103,7 @@ test "the words that count among numbers, in any case and with white space aroun
   expect Kind.number.value_of(cell) == meaning and Kind.text.value_of(cell) == of_text(cell)
 }
 
-test "no other word is guessed" {
+test "no word is guessed among numbers but the listed ones" {
   expect not Kind.number.accepts(
     each("none", "nil", "?", "#N/A", "-NA", "+null", "n a", "infinit", "- inf", "+-inf", "∞")
   )
