@@ -4,19 +4,13 @@ import csv
 import os
 import random
 import sqlite3
-import subprocess
-import sys
 from pathlib import Path
 
-PROGRAM = os.environ["PROGRAM"]
-SURVEY = Path(__file__).resolve().parent.parent / "demo" / "survey.py"
+from helpers import leafcut, write_survey
+
 ROWS = 300_000  # A load or a rewrite of these takes three batches.
 NUMBERS = ["freq", "elevation", "horizon", "tsys", "flux", "noise"]
 rng = random.Random(7)
-
-
-def leafcut(*arguments):
-    return subprocess.run([PROGRAM, *arguments], capture_output=True, text=True, check=True).stdout
 
 
 def random_query(depth):
@@ -45,7 +39,7 @@ def compare(queries):
         assert sorted(leafcut("query", "t", query).splitlines()[1:]) == sorted(expected), query
 
 
-subprocess.run([sys.executable, SURVEY, str(ROWS), "1000"], check=True)
+write_survey(ROWS, 1000)
 log = Path("queries.log").read_text().splitlines()
 first_line, *lines = Path("catalog.csv").read_text().splitlines()
 header, *rows = csv.reader([first_line, *lines])

@@ -1,32 +1,10 @@
 #!/usr/bin/env python3
 """A cross-match's list of ids is cheap to plan for, and to ask about once it's a cut."""
-import os
-import resource
-import subprocess
-import sys
 from pathlib import Path
 
-PROGRAM = os.environ["PROGRAM"]
-SURVEY = Path(__file__).resolve().parent.parent / "demo" / "survey.py"
+from helpers import leafcut, listed, write_survey
 
-
-def leafcut(*arguments, seconds):
-    """Returns what it printed. The limit is on CPU time, which a busy machine hardly changes."""
-    def limit():
-        resource.setrlimit(resource.RLIMIT_CPU, (seconds, seconds))
-
-    ended = subprocess.run([PROGRAM, *arguments], capture_output=True, text=True, preexec_fn=limit)
-    shown = [argument[:40] for argument in arguments]
-    assert ended.returncode >= 0, f"{shown} took over {seconds} s"
-    assert ended.returncode == 0, (shown, ended.stderr)
-    return ended.stdout
-
-
-def listed(values):
-    return "(" + ",".join(map(str, values)) + ")"
-
-
-subprocess.run([sys.executable, SURVEY, "100000", "200"], check=True)
+write_survey(100_000, 200)
 ids = f"id IN {listed(range(0, 90_000, 6))}"
 Path("log").write_text(Path("queries.log").read_text() + ids + "\n")
 leafcut("load", "obs", "catalog.csv", seconds=5)
