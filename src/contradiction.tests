@@ -1,5 +1,5 @@
 // The claims say that no contradiction is false. These tests check that the true ones are found.
-import ./condition { Condition }
+import ./condition { Condition, Outcomes }
 import ./small { Column, Digit, Formula, all_rows }
 
 fn query(text: Str) -> Matcher { Matcher.new(small.query(text)) }
@@ -47,29 +47,30 @@ test "two facts rule out an OR between them" {
 // A slow model, which knows nothing of lists, and sets each comparison against each.
 fn slowly_contradicts(fact: Condition, asked: Condition) -> Bool {
   match asked {
-    :compare(_) => slowly_clashes(fact, asked)
+    :compare(_) => slowly_by_fact_parts(fact, asked)
     :any_of(parts) => parts.all(part => slowly_contradicts(fact, part))
     :all_of(parts) => parts.any(part => slowly_contradicts(fact, part))
-      or slowly_clashes(fact, asked)
-      or slowly_counters(fact, asked)
+      or slowly_by_fact_parts(fact, asked)
+      or slowly_by_alternating(fact, asked)
   }
 }
 
-fn slowly_clashes(fact: Condition, asked: Condition) -> Bool {
+fn slowly_by_fact_parts(fact: Condition, asked: Condition) -> Bool {
   match (fact, asked) {
-    (:any_of(cases), _) => cases.all(case => slowly_clashes(case, asked))
-    (:all_of(facts), _) => facts.any(one => slowly_clashes(one, asked))
-    (:compare(known), :compare(other)) => are_exclusive(Test.of(known), Test.of(other))
-    else => slowly_clashes(asked, fact)
+    (:any_of(cases), _) => cases.all(case => slowly_by_fact_parts(case, asked))
+    (:all_of(facts), _) => facts.any(one => slowly_by_fact_parts(one, asked))
+    (:compare(known), :compare(other)) =>
+      are_exclusive(ComparisonView.of(known), ComparisonView.of(other))
+    else => slowly_by_fact_parts(asked, fact)
   }
 }
 
-fn slowly_counters(one: Condition, other: Condition) -> Bool {
+fn slowly_by_alternating(one: Condition, other: Condition) -> Bool {
   match (one, other) {
-    (_, :any_of(cases)) => cases.all(case => slowly_counters(one, case))
-    (:all_of(parts), _) => parts.any(part => slowly_counters(part, other))
-    (:compare(_), :compare(_)) => slowly_clashes(one, other)
-    else => slowly_counters(other, one)
+    (_, :any_of(cases)) => cases.all(case => slowly_by_alternating(one, case))
+    (:all_of(parts), _) => parts.any(part => slowly_by_alternating(part, other))
+    (:compare(_), :compare(_)) => slowly_by_fact_parts(one, other)
+    else => slowly_by_alternating(other, one)
   }
 }
 

@@ -89,6 +89,9 @@ pub fn Matcher.of_values(
 
   list = ValueList.of(column, accepts, values, is_any) else return Matcher.joined([], is_any)
   if list.values.lowest != list.values.highest { return :list(list) }
+
+  // One value is quicker to compare than to look up. It needs no spelling, since only the printer
+  // reads that, and it's given the condition that was written and never a matcher.
   :compare(Comparison { column, operand: :literal(list.values.lowest, ""), accepts })
 }
 
