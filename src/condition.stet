@@ -88,17 +88,6 @@ pub fn Comparison.matches(self, row: Row) -> Bool {
   @accepts.has(@outcome(row))
 }
 
-// This tries each part in turn. For many rows, make a Matcher.
-pub fn Condition.matches(self, row: Row) -> Bool {
-  claim result == @holds(row)
-
-  match self {
-    :compare(comparison) => comparison.matches(row)
-    :all_of(parts) => parts.all(part => part.matches(row))
-    :any_of(parts) => parts.any(part => part.matches(row))
-  }
-}
-
 // The other side of a cut. Unlike a query's NOT, it takes the blanks that this condition leaves.
 pub fn Condition.complement(self) -> Condition {
   claim every row: Row { result.holds(row) == not @holds(row) }

@@ -1,13 +1,17 @@
+import ./reference { matches_slowly }
 import ./small { all_rows, columns, query }
 
 fn is_match(text: Str, line: Str) -> Bool {
   cells: List<Text> = line.split(',').map(cell => "{cell}")
-  query(text).matches(columns.values_of(cells, columns.columns_where(at => at < cells.size)))
+  matches_slowly(
+    query(text),
+    columns.values_of(cells, columns.columns_where(at => at < cells.size)),
+  )
 }
 
 fn mean_the_same(one: Str, other: Str) -> Bool {
   (first, second) = (query(one), query(other))
-  all_rows().all(row => first.matches(row) == second.matches(row))
+  all_rows().all(row => matches_slowly(first, row) == matches_slowly(second, row))
 }
 
 fn refusal(text: Str) -> Text {

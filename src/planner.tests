@@ -1,4 +1,5 @@
 import ./printer
+import ./reference { matches_slowly }
 import ./small { Formula, all_rows, columns, query }
 
 // The sample has 216 rows, and each value of a column is in 36 of them.
@@ -165,7 +166,7 @@ test "a tree that's made for one query lets it skip every row that it doesn't ma
   asked =
     each(a, :either(a, :both(b, :either(c, d))), :both(:either(a, b), :either(c, d))).condition()
   rows = all_rows()
-  matching = rows.count(row => asked.matches(row))
+  matching = rows.count(row => matches_slowly(asked, row))
   if matching == 0 { return }  // No cut may leave a side empty.
 
   made = plan(rows, [asked], 1)
@@ -177,7 +178,7 @@ test "a query that was a first cut skips every row that it doesn't match" (formu
   [a, b, c, d] = formulas
   asked = each(a, :both(a, b), :both(:either(a, b), :either(c, :both(d, a)))).condition()
   rows = all_rows()
-  matching = rows.count(row => asked.matches(row))
+  matching = rows.count(row => matches_slowly(asked, row))
   if matching == 0 or matching == rows.size { return }  // No cut may leave a side empty.
 
   made = plan(rows, [d.condition()], 1, [asked])

@@ -1,3 +1,4 @@
+import ./reference { matches_slowly }
 import ./small { Formula, all_rows, columns, query }
 
 test "a query prints as it was written" {
@@ -17,7 +18,7 @@ test "the other side of a cut shows its blanks" {
 test "what's printed reads back with the same meaning" (formula: Formula) {
   condition = formula.condition()
   again = query(describe(condition, columns))
-  expect all_rows().all(row => again.matches(row) == condition.matches(row))
+  expect all_rows().all(row => matches_slowly(again, row) == matches_slowly(condition, row))
 }
 
 test "a name that could be misread is quoted" {

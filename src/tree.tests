@@ -1,3 +1,4 @@
+import ./reference { matches_slowly }
 import ./small { Formula, all_rows, number, query }
 
 // Leaf 2 has a < 2 and b < c, leaf 1 the rest of a < 2, leaf 3 a blank a, and leaf 0 the others.
@@ -45,8 +46,10 @@ test "routing finds the rows that a full scan does" (cuts: List<(u8, Formula)>, 
   (rows, condition) = (all_rows(), asked.condition())
   verdicts = tree.route(condition)
   for leaf, members in tree.partition(rows) {
-    if verdicts[leaf] is :visit(_) { found += members.count(at => condition.matches(rows[at])) }
+    if verdicts[leaf] is :visit(_) {
+      found += members.count(at => matches_slowly(condition, rows[at]))
+    }
   }
 
-  expect found == rows.count(row => condition.matches(row))
+  expect found == rows.count(row => matches_slowly(condition, row))
 }
