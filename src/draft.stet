@@ -1,7 +1,6 @@
 // A tree as it grows over a sample. The planner proposes cuts, and this is what accepts them.
 import ./condition { Row }
-import ./matcher { Matcher }
-import ./tree { Split, Tree, leaf_of }
+import ./tree { Cut, Split, Tree, leaf_of }
 
 pub type Draft {
   pub readonly sample: [Row],
@@ -22,25 +21,25 @@ pub fn Draft.allows(self, leaf: Size, matching: Int) -> Bool {
   matching >= @min_size and @leaves[leaf].size - matching >= @min_size
 }
 
-pub fn Draft.accept(edit self, split: Split) -> Bool {
-  require split.leaf < @leaves.size
+pub fn Draft.accept(edit self, leaf: Size, cut: Cut) -> Bool {
+  require leaf < @leaves.size
+  spec split = Split { leaf, cut: cut.condition }
   claim @sample == old @sample and @min_size == old @min_size
   claim result
-    == ((old @leaves)[split.leaf].count(row => split.cut.holds(row)) >= @min_size
-      and (old @leaves)[split.leaf].count(row => not split.cut.holds(row)) >= @min_size)
+    == ((old @leaves)[leaf].count(row => split.cut.holds(row)) >= @min_size
+      and (old @leaves)[leaf].count(row => not split.cut.holds(row)) >= @min_size)
 
   claim @tree.splits == if result { old @tree.splits + [split] } else { old @tree.splits }
   claim if result {
-    @leaves[split.leaf] == (old @leaves)[split.leaf].filter(row => not split.cut.holds(row))
+    @leaves[leaf] == (old @leaves)[leaf].filter(row => not split.cut.holds(row))
   }
 
-  cut = Matcher.new(split.cut)
-  matching = @leaves[split.leaf].filter(row => cut.matches(row))
-  if not @allows(split.leaf, matching.size) { return false }
+  matching = @leaves[leaf].filter(row => cut.matcher.matches(row))
+  if not @allows(leaf, matching.size) { return false }
   proof splitting(@sample, @tree.splits, split)
-  @leaves[split.leaf].retain(row => not cut.matches(row))
+  @leaves[leaf].retain(row => not cut.matcher.matches(row))
   @leaves.push(matching)
-  @tree.add(split)
+  @tree.add(leaf, cut)
   true
 }
 

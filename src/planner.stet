@@ -6,7 +6,7 @@ import ./condition { Comparison, Condition, Outcomes, Row }
 import ./contradiction { contradicts, narrowed }
 import ./draft { Draft }
 import ./matcher { Matcher }
-import ./tree { Split, Tree, leaf_of }
+import ./tree { Cut, Split, Tree, leaf_of }
 import ./value { Value }
 
 // A tree, and how many rows of the sample fell in each leaf. Savings are predicted from those.
@@ -15,10 +15,11 @@ pub data Plan { tree: Tree, sampled: List<Size> }
 // A query, or what's left of it at some leaf, and how many times the log has it.
 data Demand { query: Matcher, times: Int }
 
-data Cut { condition: Condition, matcher: Matcher, complement: Matcher }
+// A cut that may be chosen, with what's true of the rows that don't match it.
+data Choice { cut: Cut, else_side: Matcher }
 
-// A position in the list of cuts, and how many of a leaf's rows that cut matches.
-data Candidate { cut: Size, matching: Int }
+// A position in the list of choices, and how many of a leaf's rows that one's cut matches.
+data Candidate { choice: Size, matching: Int }
 
 // A leaf that may yet be split, with the queries that reach it.
 data OpenLeaf { leaf: Size, demands: List<Demand>, candidates: List<Candidate> }
@@ -48,9 +49,9 @@ pub fn plan(sample: [Row], log: [Condition], min_size: Int, first: [Condition] =
   // A plan is refused just when one of them would leave a side too small.
   claim succeeds == every at, cut in first { divides(left_by(first[..at], sample), cut, min_size) }
 
-  cuts = cuts_in(log)
+  choices = choices_in(log)
   var draft = Draft.new(sample, min_size)
-  candidates = tally(List.filled_by(cuts.size, at => at), cuts, sample)
+  candidates = tally(List.filled_by(choices.size, at => at), choices, sample)
   var open: List<OpenLeaf> = [OpenLeaf { leaf: 0, demands: demands_in(log), candidates }]
   for at, condition in first {
     invariant draft.tree.splits.size == at
@@ -63,15 +64,15 @@ pub fn plan(sample: [Row], log: [Condition], min_size: Int, first: [Condition] =
       divides(left_by(first[..done], sample), first[done], min_size)
     }
 
-    chosen = Cut.new(condition)
-    if not draft.accept(Split { leaf: 0, cut: condition }) {
-      matching = draft.leaves[0].count(row => chosen.matcher.matches(row))
+    chosen = Choice.new(condition)
+    if not draft.accept(0, chosen.cut) {
+      matching = draft.leaves[0].count(row => chosen.cut.matcher.matches(row))
       fail TooSmall { at, matching, others: draft.leaves[0].size - matching }
     }
 
     // The two sides take their parent's place in the queue, as they do below.
     place = open.find_where(parent => parent.leaf == 0) else panic("leaf 0 is still open")
-    sides = open.remove(place).children(chosen, cuts, draft)
+    sides = open.remove(place).children(chosen, choices, draft)
     for offset, side in take sides { open.insert(place + offset, side) }
   }
 
@@ -84,12 +85,10 @@ pub fn plan(sample: [Row], log: [Condition], min_size: Int, first: [Condition] =
 
     // Sides only shrink further down, so a cut that's too small here is dropped for good.
     parent.candidates.retain(candidate => draft.allows(leaf, candidate.matching))
-    best = parent.best_cut(cuts, draft.leaves[leaf].size) else continue
-    if not draft.accept(Split { leaf, cut: cuts[best].condition }) {
-      panic("the planner miscounted a cut")
-    }
+    best = parent.best_choice(choices, draft.leaves[leaf].size) else continue
+    if not draft.accept(leaf, choices[best].cut) { panic("the planner miscounted a cut") }
 
-    open.append(parent.children(cuts[best], cuts, draft))
+    open.append(parent.children(choices[best], choices, draft))
   }
 
   Plan { tree: draft.tree, sampled: draft.leaves.map(rows => rows.size) }
@@ -106,9 +105,9 @@ spec fn divides(rows: [Row], cut: Condition, min_size: Int) -> Bool {
     and rows.count(row => not cut.holds(row)) >= min_size
 }
 
-fn Cut.new(condition: Condition) -> Cut {
-  matcher = Matcher.new(condition)
-  Cut { condition, complement: matcher.complement(), matcher }
+fn Choice.new(condition: Condition) -> Choice {
+  cut = Cut.new(condition)
+  Choice { else_side: cut.matcher.complement(), cut }
 }
 
 fn demands_in(log: [Condition]) -> List<Demand> {
@@ -117,10 +116,10 @@ fn demands_in(log: [Condition]) -> List<Demand> {
   times_asked.map((query, times) => Demand { query: Matcher.new(query), times })
 }
 
-fn cuts_in(log: [Condition]) -> List<Cut> {
+fn choices_in(log: [Condition]) -> List<Choice> {
   var found = Set<Condition>()
   for query in log { extract(query, edit found) }
-  found.map(condition => Cut.new(condition))
+  found.map(condition => Choice.new(condition))
 }
 
 // Every comparison is a possible cut. So is every OR as a whole, since no single part of it lets
@@ -133,10 +132,10 @@ fn extract(query: Condition, edit found: Set<Condition>) {
 }
 
 // Each value of a list is a cut too, so those cuts are counted together, in one pass over the rows.
-fn tally(chosen: [Size], cuts: [Cut], rows: [Row]) -> List<Candidate> {
+fn tally(chosen: [Size], choices: [Choice], rows: [Row]) -> List<Candidate> {
   var counts = Map<Size, Map<Value?, Int>>()
-  for cut in chosen {
-    if cuts[cut].sought() is some((comparison, value)) {
+  for choice in chosen {
+    if choices[choice].sought() is some((comparison, value)) {
       counts.get_or_insert(comparison.column, Map.of_pairs([(none, 0)]))[value] = 0
     }
   }
@@ -147,15 +146,15 @@ fn tally(chosen: [Size], cuts: [Cut], rows: [Row]) -> List<Candidate> {
     }
   }
 
-  parallel.map(chosen, cut => {
-    matching = if cuts[cut].sought() is some((comparison, value)) {
+  parallel.map(chosen, choice => {
+    matching = if choices[choice].sought() is some((comparison, value)) {
       by_value = counts[comparison.column]
       accepted(comparison.accepts, equal: by_value[value], blank: by_value[none], total: rows.size)
     } else {
-      rows.count(row => cuts[cut].matcher.matches(row))
+      rows.count(row => choices[choice].cut.matcher.matches(row))
     }
 
-    Candidate { cut, matching }
+    Candidate { choice, matching }
   })
 }
 
@@ -166,22 +165,22 @@ fn accepted(accepts: Outcomes, equal: Int, blank: Int, total: Int) -> Int {
 }
 
 // Returns none unless the cut only asks whether a column has one value.
-fn Cut.sought(self) -> (read Comparison, read Value)? {
-  :compare(comparison) = @condition else return none
+fn Choice.sought(self) -> (read Comparison, read Value)? {
+  :compare(comparison) = @cut.condition else return none
   :literal(value, _) = comparison.operand else return none
   if comparison.accepts.less == comparison.accepts.greater { (comparison, value) } else { none }
 }
 
 // A tie goes to the cut that comes first in the log.
-fn OpenLeaf.best_cut(self, cuts: [Cut], size: Size) -> Size? {
+fn OpenLeaf.best_choice(self, choices: [Choice], size: Size) -> Size? {
   gains = parallel.map(@candidates, candidate => {
-    cut = cuts[candidate.cut]
-    candidate.matching * @times_skipped(cut.matcher)
-      + (size - candidate.matching) * @times_skipped(cut.complement)
+    choice = choices[candidate.choice]
+    candidate.matching * @times_skipped(choice.cut.matcher)
+      + (size - candidate.matching) * @times_skipped(choice.else_side)
   })
 
   best = try gains.find_max_by(gain => gain)
-  if gains[best] > 0 { @candidates[best].cut } else { none }
+  if gains[best] > 0 { @candidates[best].choice } else { none }
 }
 
 // How many of the queries that reach this leaf could skip a side of which `fact` is true.
@@ -191,11 +190,12 @@ fn OpenLeaf.times_skipped(self, fact: Matcher) -> Int {
 
 // The two sides of the draft's latest split. Only the smaller one's rows are counted, and the other
 // gets the remainder, so a long chain of small cuts doesn't count the sample again at every link.
-fn OpenLeaf.children(self, cut: Cut, cuts: [Cut], draft: Draft) -> List<OpenLeaf> {
-  var small = @child(draft.tree.splits.size, cut.matcher), large = @child(@leaf, cut.complement)
+fn OpenLeaf.children(self, chosen: Choice, choices: [Choice], draft: Draft) -> List<OpenLeaf> {
+  var small = @child(draft.tree.splits.size, chosen.cut.matcher)
+  var large = @child(@leaf, chosen.else_side)
   if draft.leaves[small.leaf].size > draft.leaves[large.leaf].size { swap(edit small, edit large) }
   small.candidates =
-    tally(@candidates.map(candidate => candidate.cut), cuts, draft.leaves[small.leaf])
+    tally(@candidates.map(candidate => candidate.choice), choices, draft.leaves[small.leaf])
   for at, whole in @candidates {
     large.candidates.push(Candidate {
       ..whole,

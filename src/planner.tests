@@ -96,9 +96,9 @@ fn rows_skipped(tree: Tree, sizes: [Int], log: [Condition]) -> Int {
 fn grow_slowly(edit tree: Tree, leaf: Size, rows: [Row], log: [Condition], min_size: Int) {
   var best = copy tree
   var most = rows_skipped(tree, tree.partition(rows).map(members => members.size), log)
-  for cut in cuts_in(log) {
+  for choice in choices_in(log) {
     var trial = copy tree
-    trial.add(Split { leaf, cut: cut.condition })
+    trial.add(leaf, choice.cut)
     sizes: List<Int> = trial.partition(rows).map(members => members.size)
     if sizes.any(size => size < min_size) { continue }
     skipped = rows_skipped(trial, sizes, log)
@@ -131,7 +131,7 @@ test "below first cuts too, the planner makes the slow model's leaves" (
   var first = List<Condition>(), expected = Tree.new()
   for formula in chosen {
     var trial = copy expected
-    trial.add(Split { leaf: 0, cut: formula.condition() })
+    trial.add(0, Cut.new(formula.condition()))
     if trial.partition(rows).all(members => members.size >= min_size) {
       first.push(formula.condition())
       expected = trial

@@ -2,7 +2,7 @@ import system { FakeDisk }
 import ./planner { Plan }
 import ./small { columns, query }
 import ./table_folder { Replaced }
-import ./tree { Split, Tree }
+import ./tree { Cut, Tree }
 
 with Fs, Disk, FileInfo, FileControl = FakeDisk.new()
 
@@ -17,7 +17,7 @@ test "the deepest query that parses can be saved as a cut, and read back" {
   expect query("({deepest})") fails _
 
   var deep = Tree.new()
-  deep.add(Split { leaf: 0, cut: query(deepest) })
+  deep.add(0, Cut.new(query(deepest)))
   current = Layout.new(0, Plan { tree: deep, sampled: [1, 1] })
   folder = io.Folder.open_or_create("t")
   commit_new(folder, Manifest { schema: columns, current })

@@ -9,9 +9,19 @@ import ./matcher { Matcher }
 // The rows of `leaf` that match the cut move to a new leaf. The rest stay, blanks and all.
 pub data Split { leaf: Size, cut: Condition }
 
+// A cut's matcher takes a while to make for a long list. So it's made once, when the planner finds
+// the cut or a saved tree is read, and is handed on in this.
+pub type Cut { pub readonly condition: Condition, pub readonly matcher: Matcher }
+  claim @matcher.stands_for(@condition)
+
+pub fn Cut.new(take condition: Condition) -> Cut {
+  claim result.condition == condition
+
+  Cut { matcher: Matcher.new(condition), condition }
+}
+
 // A tree is the splits that grew it from leaf 0, in order. The nth split makes leaf n, so there are
-// no links to go wrong, and even a very deep tree is walked by one loop. Each cut's
-// matcher is made just once, since that takes a while for a long list.
+// no links to go wrong, and even a very deep tree is walked by one loop.
 pub type Tree { pub readonly splits: List<Split>, matchers: List<Matcher> }
   claim every at, split in @splits { split.leaf <= at }
   claim @matchers.size == @splits.size
@@ -26,7 +36,7 @@ pub Tree is StandIn {
     var tree = Tree.new()
     for split in take saved.splits {
       if split.leaf >= tree.leaf_count() { return none }
-      tree.add(split)
+      tree.add(split.leaf, Cut.new(take split.cut))
     }
 
     tree
@@ -45,11 +55,12 @@ pub fn Tree.reads(self, column: Int) -> Bool {
   @matchers.any(cut => cut.reads(column))
 }
 
-pub fn Tree.add(edit self, take split: Split) {
-  require split.leaf < @leaf_count()
+pub fn Tree.add(edit self, leaf: Size, take cut: Cut) {
+  require leaf < @leaf_count()
 
-  @matchers.push(Matcher.new(split.cut))
-  @splits.push(split)
+  Cut { condition, matcher } = take cut
+  @splits.push(Split { leaf, cut: condition })
+  @matchers.push(matcher)
 }
 
 // The one leaf in which a row belongs.

@@ -4,9 +4,9 @@ import ./small { Formula, all_rows, number, query }
 // Leaf 2 has a < 2 and b < c, leaf 1 the rest of a < 2, leaf 3 a blank a, and leaf 0 the others.
 fn example() -> Tree {
   var tree = Tree.new()
-  tree.add(Split { leaf: 0, cut: query("a < 2") })
-  tree.add(Split { leaf: 1, cut: query("b < c") })
-  tree.add(Split { leaf: 0, cut: query("a is blank") })
+  tree.add(0, Cut.new(query("a < 2")))
+  tree.add(1, Cut.new(query("b < c")))
+  tree.add(0, Cut.new(query("a is blank")))
   tree
 }
 
@@ -40,7 +40,7 @@ test "a query visits only the leaves whose paths allow it" {
 test "routing finds the rows that a full scan does" (cuts: List<(u8, Formula)>, asked: Formula) {
   var tree = Tree.new(), found = 0
   for (leaf, cut) in cuts {
-    tree.add(Split { leaf: Int(leaf) % tree.leaf_count(), cut: cut.condition() })
+    tree.add(Int(leaf) % tree.leaf_count(), Cut.new(cut.condition()))
   }
 
   (rows, condition) = (all_rows(), asked.condition())
