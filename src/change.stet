@@ -1,7 +1,6 @@
 // What a delete or an update does to each row. An update takes a row out, and adds its new form.
-import ./condition { Condition }
-import ./matcher { Matcher }
-import ./schema { Assignment, Cells, Schema }
+import ./prepared_query { PreparedQuery }
+import ./schema { Assignment, Cells }
 
 pub type Action = delete | update(List<Assignment>)
 
@@ -47,49 +46,26 @@ fn Action.alters(self, cells: Cells) -> Bool {
   assignments.any(assignment => cells[assignment.column] != assignment.cell)
 }
 
-pub type Change {
-  pub readonly schema: Schema,
-  pub readonly query: Condition,
-  pub readonly action: Action,
-  matcher: Matcher,
-  wanted: List<Size>,
-}
-  claim @schema.covers(@wanted, @query) and @matcher.stands_for(@query)
-
-pub fn Change.new(take schema: Schema, take query: Condition, take action: Action) -> Change {
-  claim result.schema == schema and result.query == query and result.action == action
-
-  wanted = schema.columns_where(column => query.reads(column))
-  Change { matcher: Matcher.new(query), wanted, schema, query, action }
-}
-
-// Whether `query` would give the row.
-pub spec fn Change.finds(self, cells: Cells) -> Bool { @query.holds(@schema.row_of(cells)) }
+pub data Change { query: PreparedQuery, action: Action }
 
 // Whether the row has to leave its file.
 pub spec fn Change.affects(self, cells: Cells) -> Bool {
-  @finds(cells) and match @action {
+  @query.finds(cells) and match @action {
     :delete => true
     :update(set) => any assignment in set { cells.get(assignment.column) != assignment.cell }
   }
 }
 
-fn Change.matches(self, cells: Cells) -> Bool {
-  claim result == @finds(cells)
-
-  @matcher.matches(@schema.values_of(cells, @wanted))
-}
-
 fn Change.takes_out(self, cells: Cells) -> Bool {
   claim result == @affects(cells)
 
-  @matches(cells) and @action.alters(cells)
+  @query.matches(cells) and @action.alters(cells)
 }
 
 pub fn Change.matching(self, rows: [Cells]) -> List<Cells> {
-  claim result == rows.filter(cells => @finds(cells))
+  claim result == rows.filter(cells => @query.finds(cells))
 
-  rows.filter(cells => @matches(cells))
+  rows.filter(cells => @query.matches(cells))
 }
 
 pub fn Change.leaving(self, rows: [Cells]) -> List<Cells> {
@@ -102,9 +78,9 @@ pub fn Change.staying(self, rows: [Cells]) -> List<Cells> {
   claim result == rows.filter(cells => not @affects(cells))
 
   // A row that doesn't match is never lost, and a deleted one is never kept.
-  claim every cells in rows { @finds(cells) or result.has(cells) }
+  claim every cells in rows { @query.finds(cells) or result.has(cells) }
   claim if @action is :delete {
-    every cells in result { not @finds(cells) }
+    every cells in result { not @query.finds(cells) }
   }
 
   rows.filter(cells => not @takes_out(cells))

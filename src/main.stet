@@ -14,6 +14,7 @@ import ./layout
 import ./leaf_file
 import ./parser
 import ./planner
+import ./prepared_query { PreparedQuery }
 import ./query_log
 import ./revise
 import ./rewrite
@@ -141,8 +142,9 @@ fn update_rows(dir: io.Folder, condition: Str, arguments: [Text]) {
 }
 
 fn change_rows(edit table: store.Table, condition: Str, take action: change.Action, verb: Str) {
-  query = parse_condition(condition, table.manifest.schema)
-  matched = revise.apply(edit table, Change.new(table.manifest.schema, query, action))
+  columns = copy table.manifest.schema  // The query reads it while the table changes.
+  parsed = parse_condition(condition, columns)
+  matched = revise.apply(edit table, Change { query: PreparedQuery.new(columns, parsed), action })
   Console.print("{verb} {display.rows(matched)}")
 
   // The change has been made, so this mustn't fail the command.

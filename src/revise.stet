@@ -65,18 +65,19 @@ fn survey(table: Table, change: Change) -> Survey {
   claim never uses files except [Survey.add_leaf]
   claim before Survey.add_leaf(_, _, _, leaf) {
     leaf < tree.leaf_count()
-      and tree.route(change.query)[leaf] is :visit(_)
+      and tree.route(change.query.condition)[leaf] is :visit(_)
       and not Survey.add_leaf(leaf: leaf) called
   }
 
   claim if succeeds {
     every row: Row {
-      not change.query.holds(row) or Survey.add_leaf(leaf: leaf_of(tree.splits, row)) returned _
+      not change.query.condition.holds(row)
+        or Survey.add_leaf(leaf: leaf_of(tree.splits, row)) returned _
     }
   }
 
   var found = Survey {}
-  verdicts = table.manifest.current.plan.tree.route(change.query)
+  verdicts = table.manifest.current.plan.tree.route(change.query.condition)
   for leaf, verdict in verdicts {
     invariant every Survey.add_leaf(_, _, _, earlier) returned _ { earlier < leaf }
     invariant Survey.add_leaf never failed
@@ -96,7 +97,7 @@ fn Survey.add_leaf(edit self, table: Table, change: Change, leaf: Size) {
 
   // Each match counts once, and the leaf is marked just if it has a row that has to go.
   claim if succeeds {
-    @matched == old @matched + rows_read().count(cells => change.finds(cells))
+    @matched == old @matched + rows_read().count(cells => change.query.finds(cells))
   }
 
   claim if succeeds {
@@ -111,7 +112,7 @@ fn Survey.add_leaf(edit self, table: Table, change: Change, leaf: Size) {
   checked = file.check_seal()
   var done = Extent {}
   while file.next_block(edit done, checked) is some(rows) {
-    invariant @matched == old @matched + rows_read().count(cells => change.finds(cells))
+    invariant @matched == old @matched + rows_read().count(cells => change.query.finds(cells))
     invariant every other: Size {
       @losing.has(other)
         == ((old @losing).has(other)
@@ -126,9 +127,9 @@ fn Survey.add_leaf(edit self, table: Table, change: Change, leaf: Size) {
     @removed = fingerprint.with_rows(@removed, leaving)
     @losing.add(leaf)
     arriving = change.action.replacements(leaving)
-    @gaining.add_all(table.manifest.current.leaves_of(change.schema, arriving))
+    @gaining.add_all(table.manifest.current.leaves_of(change.query.schema, arriving))
     if table.manifest.rewrite is some(pending) and done.rows <= pending.copied[leaf].rows {
-      @losing_copies.add_all(pending.target.leaves_of(change.schema, leaving))
+      @losing_copies.add_all(pending.target.leaves_of(change.query.schema, leaving))
     }
   }
 }
@@ -210,14 +211,14 @@ fn sift(
     spec kept = rows_batched() + staying.rows
     prove kept == rows_read().filter(cells => not change.affects(cells))
     if staying.is_full() or done.rows == copied_rows {
-      layout.add(guard, change.schema, staying.drain())
+      layout.add(guard, change.query.schema, staying.drain())
     }
 
     prove rows_batched() + staying.rows == kept
     if done.rows == copied_rows { copied = layout.extents[leaf] }
   }
 
-  layout.add(guard, change.schema, staying.drain())
+  layout.add(guard, change.query.schema, staying.drain())
   copied
 }
 

@@ -1,9 +1,9 @@
 // Runs a query on the files that it can't skip, and measures what was saved.
 import ./condition { Condition, Row }
 import ./leaf_file { LeafFile }
-import ./matcher { Matcher }
 import ./planner { Plan }
-import ./schema { Cells, Schema }
+import ./prepared_query { PreparedQuery }
+import ./schema { Cells }
 import ./store { Snapshot }
 import ./tree { Verdict, leaf_of }
 
@@ -61,9 +61,10 @@ pub fn run<E>(table: Snapshot, query: Condition, on_match: fn(Cells) fails E) ->
   claim never uses files except [scan_leaf, on_match]
 
   // A file is read once at most, and only if the tree says to visit it.
-  claim before scan_leaf(from, leaf, asked, _, _, _) {
+  claim before scan_leaf(from, leaf, asked, _) {
     identical(from, table)
-      and asked == query
+      and asked.condition == query
+      and asked.schema == table.manifest.schema
       and leaf < tree.leaf_count()
       and tree.route(query)[leaf] is :visit(_)
       and not scan_leaf(leaf: leaf) called
@@ -94,14 +95,12 @@ pub fn run<E>(table: Snapshot, query: Condition, on_match: fn(Cells) fails E) ->
       and result.predicted == predict(table.manifest.current.plan, [query])
   }
 
-  schema = table.manifest.schema
   layout = table.manifest.current
-  wanted = schema.columns_where(column => query.reads(column))
-  matcher = Matcher.new(query)
+  prepared = PreparedQuery.new(table.manifest.schema, query)
   verdicts = layout.plan.tree.route(query)
   var matched = 0, rows_read = 0, files_read = 0
   for leaf, verdict in verdicts {
-    invariant every scan_leaf(_, earlier, _, _, _, _) returned _ { earlier < leaf }
+    invariant every scan_leaf(_, earlier, _, _) returned _ { earlier < leaf }
     invariant scan_leaf never failed
     invariant files_read == scan_leaf.calls.size
     invariant files_read + verdicts[..leaf].count(earlier => earlier is :skip(_)) == leaf
@@ -113,7 +112,7 @@ pub fn run<E>(table: Snapshot, query: Condition, on_match: fn(Cells) fails E) ->
     }
 
     if verdict is :skip(_) { continue }
-    scan = scan_leaf(table, leaf, query, matcher, wanted, on_match)
+    scan = scan_leaf(table, leaf, prepared, on_match)
     files_read += 1
     rows_read += scan.rows
     matched += scan.matched
@@ -133,13 +132,9 @@ data Scan { rows: Int = 0, matched: Int = 0 }
 fn scan_leaf<E>(
   table: Snapshot,
   leaf: Size,
-  query: Condition,
-  matcher: Matcher,
-  wanted: [Size],
+  query: PreparedQuery,
   on_match: fn(Cells) fails E,
 ) -> Scan {
-  spec schema = table.manifest.schema
-  proved require schema.covers(wanted, query) and matcher.stands_for(query)
   claim never uses files except [LeafFile.check_seal, LeafFile.next_block, on_match]
   claim before LeafFile.next_block(file, _, _) {
     identical(file, table.file(leaf)) and LeafFile.check_seal(file) returned _
@@ -147,9 +142,8 @@ fn scan_leaf<E>(
 
   // The file is read to its end, and each of its blocks is searched once.
   claim if succeeds { result.rows == table.manifest.current.extents[leaf].rows }
-  claim before scan_block(rows, kinds, asked, _, _, _) {
-    kinds == schema
-      and asked == query
+  claim before scan_block(rows, asked, _) {
+    identical(asked, query)
       and scan_block.calls.size + 1 == LeafFile.next_block.calls.size
       and last LeafFile.next_block returned some(block)
       and block == rows
@@ -164,25 +158,16 @@ fn scan_leaf<E>(
   var scan = Scan {}
   table.file(leaf).each_block(rows => {
     scan.rows += rows.size
-    scan.matched += scan_block(rows, table.manifest.schema, query, matcher, wanted, on_match)
+    scan.matched += scan_block(rows, query, on_match)
   })
 
   scan
 }
 
 // Returns how many of the rows matched.
-fn scan_block<E>(
-  rows: [Cells],
-  schema: Schema,
-  query: Condition,
-  matcher: Matcher,
-  wanted: [Size],
-  on_match: fn(Cells) fails E,
-) -> Int {
-  proved require schema.covers(wanted, query) and matcher.stands_for(query)
-
+fn scan_block<E>(rows: [Cells], query: PreparedQuery, on_match: fn(Cells) fails E) -> Int {
   // Just the rows that match are handed on, each once and in order.
-  spec answers = rows.filter(cells => query.holds(schema.row_of(cells)))
+  spec answers = rows.filter(cells => query.finds(cells))
   claim before hand_on(cells, _) { answers.get(hand_on.calls.size) == cells } except [on_match]
   claim if succeeds {
     result == answers.size and hand_on.calls.size == answers.size
@@ -193,10 +178,10 @@ fn scan_block<E>(
     invariant matched == hand_on.calls.size
 
     // The count so far is the position of the next answer.
-    invariant matched == rows[..at].count(earlier => query.holds(schema.row_of(earlier)))
+    invariant matched == rows[..at].count(earlier => query.finds(earlier))
 
-    if not matcher.matches(schema.values_of(cells, wanted)) { continue }
-    proof next_answer(rows, schema, query, at)
+    if not query.matches(cells) { continue }
+    proof next_answer(rows, query, at)
     matched += 1
     hand_on(cells, on_match)
   }
@@ -205,14 +190,12 @@ fn scan_block<E>(
 }
 
 // A row that matches is the answer that follows those of the rows before it.
-proof fn next_answer(rows: [Cells], schema: Schema, query: Condition, at: Size) {
-  require at < rows.size and query.holds(schema.row_of(rows[at]))
-  claim rows
-      .filter(cells => query.holds(schema.row_of(cells)))
-      .get(rows[..at].count(cells => query.holds(schema.row_of(cells))))
+proof fn next_answer(rows: [Cells], query: PreparedQuery, at: Size) {
+  require at < rows.size and query.finds(rows[at])
+  claim rows.filter(cells => query.finds(cells)).get(rows[..at].count(cells => query.finds(cells)))
     == rows[at]
 
-  if at < rows.size - 1 { next_answer(rows[..rows.size - 1], schema, query, at) }
+  if at < rows.size - 1 { next_answer(rows[..rows.size - 1], query, at) }
 }
 
 // A claim can name this function's calls, but not a callback's.
