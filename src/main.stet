@@ -18,6 +18,7 @@ import ./prepared_query { PreparedQuery }
 import ./query_log
 import ./revise
 import ./rewrite
+import ./sampling
 import ./schema
 import ./search
 import ./store
@@ -167,7 +168,7 @@ fn plan_layout(dir: io.Folder, log_file: Path, options: PlanOptions) {
   if log.is_empty() { fail error.other("the log has no queries") }
   first_texts = options.first.map(argument => as_written(argument, "--first"))
   first = first_texts.map(text => parse_first(text, table.manifest.schema))
-  sample = rewrite.sample(table, log + first, options.sample, options.seed)
+  sample = sampling.draw(table, log + first, options.sample, options.seed)
   plan = planner.plan(sample, log, options.min_size, first) catch e {
     sides = "its sides would have {e.matching} and {e.others} sampled rows"
     fail bad_first(first_texts[e.at], "{sides}, but --min-size is {options.min_size}")

@@ -1,26 +1,10 @@
 // Moves a table to a new layout, in steps that are each committed.
 import ./audit
-import ./condition { Condition, Row }
 import ./layout { Layout }
 import ./leaf_file { Extent, Seals, rows_read }
 import ./planner { Plan }
-import ./reservoir { Reservoir }
 import ./schema { Cells }
 import ./store { Manifest, Rewrite, Table }
-
-// The sample has only the columns that the conditions ask about.
-pub fn sample(table: Table, conditions: [Condition], size: Int, seed: u64) -> List<Row> {
-  schema = table.manifest.schema
-  wanted = schema.columns_where(column => conditions.any(asked => asked.reads(column)))
-  var kept = Reservoir<Row>.new(size, seed)
-  for leaf in 0..table.manifest.current.extents.size {
-    table.file(leaf).each_block(rows => {
-      for cells in rows { kept.offer(() => schema.values_of(cells, wanted)) }
-    })
-  }
-
-  kept.items
-}
 
 // Saves the plan, in place of any earlier one. No rows move yet.
 pub fn begin(edit table: Table, plan: Plan) {

@@ -3,18 +3,10 @@ import system { FakeDisk }
 import ./ingest
 import ./leaf_file { Damaged }
 import ./parser
+import ./planned { planned_table }
+import ./sampling
 
 with Fs, Disk, FileInfo, FileControl = FakeDisk.new()
-
-// The ids from 1 to `count`, with a plan for the queries.
-fn planned_table(folder: io.Folder, count: Size = 4, queries: [Str] = ["id < 3"]) -> Table {
-  io.save("in.csv", "id\n" + List.filled_by(count, at => "{at + 1}\n").join(""))
-  _ = ingest.load("t", "in.csv", [])
-  var table = store.open_to_write(folder)
-  log = queries.map(text => parser.parse(text, table.manifest.schema))
-  begin(edit table, planner.plan(sample(table, log, count, seed: 1), log, min_size: 1))
-  table
-}
 
 fn saved() -> Manifest {
   folder = io.Folder.open_to_read("t")
@@ -47,30 +39,6 @@ test "a table with no fingerprint gets one from its rewrite" {
   expect loaded is not none and saved().fingerprint == loaded
 }
 
-test "a rewritten table's sample is drawn evenly from all of its files and blocks" {
-  folder = io.Folder.open_or_create("t")
-  var table = planned_table(folder, 16, ["id <= 1", "id <= 5"])
-  sources = check_files(table)
-  while step(edit table, sources, 16) is :copied(_) {}
-  table.add([["17"], ["18"], ["19"], ["20"]])
-  expect table.manifest.current.extents.map(extent => extent.rows).sorted() == [1, 4, 15]
-
-  log = [parser.parse("id > 0", table.manifest.schema)]
-  var times_drawn = Map<Row, Int>()
-  for seed in 0..1000 {
-    drawn = sample(table, log, 5, u64(seed))
-    expect drawn.size == 5 and Set.of(drawn).size == 5
-    for row in drawn { times_drawn.increment(row) }
-  }
-
-  // Each is expected 250 times, and this allows three standard deviations.
-  expect times_drawn.size == 20 and times_drawn.all((_, times) => 209 <= times <= 291)
-
-  // A sample that has room for the whole table has each row once.
-  whole = sample(table, log, each(20, 21), seed: 1)
-  expect whole.size == 20 and Set.of(whole).size == 20
-}
-
 // The file has a block for each id, and `odd_one` has another id of the same size in its place.
 fn table_of_blocks(dir: Path, folder: io.Folder, odd_one: Int?) -> Table {
   io.save("in.csv", "id\n")
@@ -78,7 +46,8 @@ fn table_of_blocks(dir: Path, folder: io.Folder, odd_one: Int?) -> Table {
   var table = store.open_to_write(folder)
   for id in 0..4 { table.add([["{if id == odd_one { 9 } else { id }}"]]) }
   log = [parser.parse("id < 2", table.manifest.schema)]
-  begin(edit table, planner.plan(sample(table, log, 4, seed: 1), log, min_size: 1))
+  sample = sampling.draw(table, log, 4, seed: 1)
+  begin(edit table, planner.plan(sample, log, min_size: 1))
   table
 }
 
