@@ -2,12 +2,12 @@
 // the log's conditions lets the log's queries skip the most rows of the sample, until no condition
 // that's allowed saves anything.
 import parallel
-import ./condition { Comparison, Condition, Outcomes, Row }
+import ./condition { Condition, Row }
 import ./contradiction { contradicts, narrowed }
 import ./draft { Draft }
 import ./matcher { Matcher }
 import ./tree { Cut, Split, Tree, leaf_of }
-import ./value { Value }
+import ./value_counts { Equality, ValueCounts }
 
 // A tree, and how many rows of the sample fell in each leaf. Savings are predicted from those.
 pub data Plan { tree: Tree, sampled: List<Size> }
@@ -131,44 +131,20 @@ fn extract(query: Condition, edit found: Set<Condition>) {
   }
 }
 
-// Each value of a list is a cut too, so those cuts are counted together, in one pass over the rows.
-fn tally(chosen: [Size], choices: [Choice], rows: [Row]) -> List<Candidate> {
-  var counts = Map<Size, Map<Value?, Int>>()
-  for choice in chosen {
-    if choices[choice].sought() is some((comparison, value)) {
-      counts.get_or_insert(comparison.column, Map.of_pairs([(none, 0)]))[value] = 0
-    }
-  }
-
-  for column, edit by_value in counts {
-    for row in rows {
-      if edit by_value.get(row[column]) is some(count) { count += 1 }
-    }
-  }
-
-  parallel.map(chosen, choice => {
-    matching = if choices[choice].sought() is some((comparison, value)) {
-      by_value = counts[comparison.column]
-      accepted(comparison.accepts, equal: by_value[value], blank: by_value[none], total: rows.size)
-    } else {
-      rows.count(row => choices[choice].cut.matcher.matches(row))
+// Counts the rows that each of these choices matches. Most take a pass over the rows each. But
+// every value of a list is a choice too, and there may be thousands, so all the equalities share
+// one.
+fn tally(positions: [Size], choices: [Choice], rows: [Row]) -> List<Candidate> {
+  counts = ValueCounts.new(positions.filter_map(at => Equality.of(choices[at].cut.condition)), rows)
+  parallel.map(positions, at => {
+    cut = choices[at].cut
+    matching = match Equality.of(cut.condition) {
+      some(equality) => counts.passing(equality)
+      none => rows.count(row => cut.matcher.matches(row))
     }
 
-    Candidate { choice, matching }
+    Candidate { choice: at, matching }
   })
-}
-
-fn accepted(accepts: Outcomes, equal: Int, blank: Int, total: Int) -> Int {
-  (if accepts.equal { equal } else { 0 })
-    + (if accepts.blank { blank } else { 0 })
-    + if accepts.less { total - equal - blank } else { 0 }
-}
-
-// Returns none unless the cut only asks whether a column has one value.
-fn Choice.sought(self) -> (read Comparison, read Value)? {
-  :compare(comparison) = @cut.condition else return none
-  :literal(value, _) = comparison.operand else return none
-  if comparison.accepts.less == comparison.accepts.greater { (comparison, value) } else { none }
 }
 
 // A tie goes to the cut that comes first in the log.
