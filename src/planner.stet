@@ -1,28 +1,13 @@
 // Grows a tree greedily, below any first cuts that it's given. Each leaf is split by whichever of
 // the log's conditions lets the log's queries skip the most rows of the sample, until no condition
 // that's allowed saves anything.
-import parallel
 import ./condition { Condition, Row }
-import ./contradiction { contradicts, narrowed }
 import ./draft { Draft }
-import ./matcher { Matcher }
-import ./tree { Cut, Split, Tree, leaf_of }
-import ./value_counts { Equality, ValueCounts }
+import ./open_leaves { Choice, OpenLeaves, choices_in }
+import ./tree { Split, Tree, leaf_of }
 
 // A tree, and how many rows of the sample fell in each leaf. Savings are predicted from those.
 pub data Plan { tree: Tree, sampled: List<Size> }
-
-// A query, or what's left of it at some leaf, and how many times the log has it.
-data Demand { query: Matcher, times: Int }
-
-// A cut that may be chosen, with what's true of the rows that don't match it.
-data Choice { cut: Cut, else_side: Matcher }
-
-// A position in the list of choices, and how many of a leaf's rows that one's cut matches.
-data Candidate { choice: Size, matching: Int }
-
-// A leaf that may yet be split, with the queries that reach it.
-data OpenLeaf { leaf: Size, demands: List<Demand>, candidates: List<Candidate> }
 
 // The first cut at this position would divide the sampled rows that reach it into these two sides.
 pub data TooSmall { at: Size, matching: Int, others: Int }
@@ -50,10 +35,26 @@ pub fn plan(sample: [Row], log: [Condition], min_size: Int, first: [Condition] =
   claim succeeds == every at, cut in first { divides(left_by(first[..at], sample), cut, min_size) }
 
   choices = choices_in(log)
-  var draft = Draft.new(sample, min_size)
-  candidates = tally(List.filled_by(choices.size, at => at), choices, sample)
-  var open: List<OpenLeaf> = [OpenLeaf { leaf: 0, demands: demands_in(log), candidates }]
+  var draft = Draft.new(sample, min_size), open = OpenLeaves.new(choices, log, sample)
+  make_first_cuts(edit draft, edit open, first)
+  make_best_cuts(edit draft, edit open)
+  Plan { tree: draft.tree, sampled: draft.leaves.map(rows => rows.size) }
+}
+
+fn make_first_cuts(edit draft: Draft, edit open: OpenLeaves, first: [Condition]) {
+  require draft.tree.splits.is_empty()
+  spec sample = old draft.sample
+  spec min_size = old draft.min_size
+  claim draft.sample == sample and draft.min_size == min_size
+  claim if succeeds {
+    draft.tree.splits.size == first.size
+      and every at, cut in first { draft.tree.splits[at] == Split { leaf: 0, cut } }
+  }
+
+  claim succeeds == every at, cut in first { divides(left_by(first[..at], sample), cut, min_size) }
+
   for at, condition in first {
+    invariant draft.sample == sample and draft.min_size == min_size
     invariant draft.tree.splits.size == at
     invariant every done in 0..at {
       draft.tree.splits[done] == Split { leaf: 0, cut: first[done] }
@@ -70,28 +71,23 @@ pub fn plan(sample: [Row], log: [Condition], min_size: Int, first: [Condition] =
       fail TooSmall { at, matching, others: draft.leaves[0].size - matching }
     }
 
-    // The two sides take their parent's place in the queue, as they do below.
-    place = open.find_where(parent => parent.leaf == 0) else panic("leaf 0 is still open")
-    sides = open.remove(place).children(chosen, choices, draft)
-    for offset, side in take sides { open.insert(place + offset, side) }
+    open.divide(0, chosen, draft)
   }
+}
 
-  loop {
-    invariant draft.tree.splits.size >= first.size
-    invariant every at, cut in first { draft.tree.splits[at] == Split { leaf: 0, cut } }
+fn make_best_cuts(edit draft: Draft, edit open: OpenLeaves) {
+  spec earlier = old draft.tree.splits
+  claim draft.sample == old draft.sample and draft.min_size == old draft.min_size
+  claim draft.tree.splits.size >= earlier.size
+    and every at, split in earlier { draft.tree.splits[at] == split }
 
-    var parent = open.pop() else break
-    leaf = parent.leaf
+  while open.propose(draft) is some((leaf, chosen)) {
+    invariant draft.tree.splits.size >= earlier.size
+    invariant every at, split in earlier { draft.tree.splits[at] == split }
 
-    // Sides only shrink further down, so a cut that's too small here is dropped for good.
-    parent.candidates.retain(candidate => draft.allows(leaf, candidate.matching))
-    best = parent.best_choice(choices, draft.leaves[leaf].size) else continue
-    if not draft.accept(leaf, choices[best].cut) { panic("the planner miscounted a cut") }
-
-    open.append(parent.children(choices[best], choices, draft))
+    if not draft.accept(leaf, chosen.cut) { panic("the planner miscounted a cut") }
+    open.divide(leaf, chosen, draft)
   }
-
-  Plan { tree: draft.tree, sampled: draft.leaves.map(rows => rows.size) }
 }
 
 // The rows that match none of the cuts.
@@ -103,88 +99,4 @@ spec fn left_by(cuts: [Condition], rows: [Row]) -> [Row] {
 spec fn divides(rows: [Row], cut: Condition, min_size: Int) -> Bool {
   rows.count(row => cut.holds(row)) >= min_size
     and rows.count(row => not cut.holds(row)) >= min_size
-}
-
-fn Choice.new(condition: Condition) -> Choice {
-  cut = Cut.new(condition)
-  Choice { else_side: cut.matcher.complement(), cut }
-}
-
-fn demands_in(log: [Condition]) -> List<Demand> {
-  var times_asked = Map<Condition, Int>()
-  for query in log { times_asked.increment(query) }
-  times_asked.map((query, times) => Demand { query: Matcher.new(query), times })
-}
-
-fn choices_in(log: [Condition]) -> List<Choice> {
-  var found = Set<Condition>()
-  for query in log { extract(query, edit found) }
-  found.map(condition => Choice.new(condition))
-}
-
-// Every comparison is a possible cut. So is every OR as a whole, since no single part of it lets
-// the query skip anything.
-fn extract(query: Condition, edit found: Set<Condition>) {
-  if query is not :all_of(_) { found.add(query) }
-  if query is :all_of(parts) | :any_of(parts) {
-    for part in parts { extract(part, edit found) }
-  }
-}
-
-// Counts the rows that each of these choices matches. Most take a pass over the rows each. But
-// every value of a list is a choice too, and there may be thousands, so all the equalities share
-// one.
-fn tally(positions: [Size], choices: [Choice], rows: [Row]) -> List<Candidate> {
-  counts = ValueCounts.new(positions.filter_map(at => Equality.of(choices[at].cut.condition)), rows)
-  parallel.map(positions, at => {
-    cut = choices[at].cut
-    matching = match Equality.of(cut.condition) {
-      some(equality) => counts.passing(equality)
-      none => rows.count(row => cut.matcher.matches(row))
-    }
-
-    Candidate { choice: at, matching }
-  })
-}
-
-// A tie goes to the cut that comes first in the log.
-fn OpenLeaf.best_choice(self, choices: [Choice], size: Size) -> Size? {
-  gains = parallel.map(@candidates, candidate => {
-    choice = choices[candidate.choice]
-    candidate.matching * @times_skipped(choice.cut.matcher)
-      + (size - candidate.matching) * @times_skipped(choice.else_side)
-  })
-
-  best = try gains.find_max_by(gain => gain)
-  if gains[best] > 0 { @candidates[best].choice } else { none }
-}
-
-// How many of the queries that reach this leaf could skip a side of which `fact` is true.
-fn OpenLeaf.times_skipped(self, fact: Matcher) -> Int {
-  @demands.sum(demand => if contradicts(fact, demand.query) { demand.times } else { 0 })
-}
-
-// The two sides of the draft's latest split. Only the smaller one's rows are counted, and the other
-// gets the remainder, so a long chain of small cuts doesn't count the sample again at every link.
-fn OpenLeaf.children(self, chosen: Choice, choices: [Choice], draft: Draft) -> List<OpenLeaf> {
-  var small = @child(draft.tree.splits.size, chosen.cut.matcher)
-  var large = @child(@leaf, chosen.else_side)
-  if draft.leaves[small.leaf].size > draft.leaves[large.leaf].size { swap(edit small, edit large) }
-  small.candidates =
-    tally(@candidates.map(candidate => candidate.choice), choices, draft.leaves[small.leaf])
-  for at, whole in @candidates {
-    large.candidates.push(Candidate {
-      ..whole,
-      matching: whole.matching - small.candidates[at].matching,
-    })
-  }
-
-  [large, small]
-}
-
-fn OpenLeaf.child(self, leaf: Size, fact: Matcher) -> OpenLeaf {
-  demands = @demands
-    .filter(demand => not contradicts(fact, demand.query))
-    .map(demand => Demand { query: narrowed(demand.query, fact), times: demand.times })
-  OpenLeaf { leaf, demands, candidates: [] }
 }

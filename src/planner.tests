@@ -1,6 +1,7 @@
 import ./printer
 import ./reference { matches_slowly }
 import ./small { Formula, all_rows, columns, query }
+import ./tree { Cut }
 
 // The sample has 216 rows, and each value of a column is in 36 of them.
 fn cuts_for(log: [Str], min_size: Int, first: [Str] = []) -> Text {
