@@ -3,6 +3,7 @@ import csv
 import error
 import io
 import system
+import ./batch { rows_per_batch }
 import ./layout { Layout }
 import ./planner { Plan }
 import ./schema { Cells, Column, Schema }
@@ -121,14 +122,14 @@ fn CsvInput.open(source: Path?) -> CsvInput {
 
 // `check` sees the reader at each row, and fails to refuse it.
 fn CsvInput.next_batch<E>(edit self, check: fn(csv.LineReader) fails E) -> List<Cells>? {
-  var batch = List<Cells>()
-  while batch.size < schema.rows_per_batch(@rows.names.size) and @advance() is some(step) {
+  var gathered = List<Cells>()
+  while gathered.size < rows_per_batch(@rows.names.size) and @advance() is some(step) {
     if step is not :row { continue }
     check(@rows)
-    batch.push(@rows.row)
+    gathered.push(@rows.row)
   }
 
-  if batch.is_empty() { none } else { batch }
+  if gathered.is_empty() { none } else { gathered }
 }
 
 // Reads one line, or returns none at the end of the input.

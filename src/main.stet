@@ -6,6 +6,7 @@ import printf
 import scan
 import system
 import ./audit
+import ./batch
 import ./change { Change }
 import ./condition { Condition }
 import ./display
@@ -191,7 +192,7 @@ fn bad_first(text: Str, reason: Str) -> error.Error {
 
 fn rewrite_table(dir: io.Folder, options: RewriteOptions) {
   var table = store.open_to_write(dir), steps_taken = 0
-  row_limit = options.step_rows else schema.rows_per_batch(table.manifest.schema.columns.size)
+  row_limit = options.step_rows else batch.rows_per_batch(table.manifest.schema.columns.size)
   sources = rewrite.check_files(table)
   while steps_taken != options.steps {
     progress = rewrite.step(edit table, sources, row_limit)

@@ -2,6 +2,7 @@
 // loses any gets a new version without them, updated rows are appended, and one commit switches to
 // it all. Old files are read again for each of those jobs, so that no list of matches is kept.
 import ./audit { WrongRows }
+import ./batch { Batch, rows_batched }
 import ./change { Change }
 import ./condition { Row }
 import ./fingerprint { Fingerprint }
@@ -194,14 +195,14 @@ fn sift(
 
   claim before Layout.add(_, _, _, added) {
     Layout.add.calls.size + 1 == Batch.drain.calls.size
-      and last Batch.drain returned batch
-      and added == batch
+      and last Batch.drain returned drained
+      and added == drained
   }
 
   file = layout.file(guard.dir, leaf)
   checked = file.check_seal()
   layout.renew(guard, leaf)
-  var staying = Batch {}, done = Extent {}, copied = Extent {}
+  var staying = Batch.new(), done = Extent {}, copied = Extent {}
   while file.next_block(edit done, checked) is some(rows) {
     invariant rows_batched() + staying.rows
       == rows_read().filter(cells => not change.affects(cells))
@@ -222,8 +223,6 @@ fn sift(
   copied
 }
 
-spec fn rows_batched() -> [Cells] { Batch.drain.calls.flat_map(call => call.result else []) }
-
 // Appends the new form of each row that was taken out. That's past whatever a rewrite has copied,
 // so it finds them as it does any appended rows.
 fn put_back(edit table: Table, change: Change, before: Layout, losing: Set<Size>) {
@@ -235,12 +234,12 @@ fn put_back(edit table: Table, change: Change, before: Layout, losing: Set<Size>
 
   claim before Table.add(_, added) {
     Table.add.calls.size + 1 == Batch.drain.calls.size
-      and last Batch.drain returned batch
-      and added == batch
+      and last Batch.drain returned drained
+      and added == drained
   }
 
   dir = table.guard.dir
-  var arriving = Batch {}
+  var arriving = Batch.new()
   for leaf in losing {
     invariant change.action.replaces(
       rows_read().filter(cells => change.affects(cells)),
@@ -267,22 +266,4 @@ fn put_back(edit table: Table, change: Change, before: Layout, losing: Set<Size>
   }
 
   table.add(arriving.drain())
-}
-
-const batch_bytes = 16_000_000
-const bytes_per_cell = 40  // This is about what a cell takes in memory, apart from its text.
-
-// Rows that are waiting to be written. It's limited by their size, since cells may be long.
-type Batch { rows: List<Cells> = [], bytes: Int = 0 }
-
-fn Batch.add(edit self, take rows: List<Cells>) {
-  @bytes += rows.sum(cells => cells.sum(cell => bytes_per_cell + cell.size))
-  @rows.append(rows)
-}
-
-fn Batch.is_full(self) -> Bool { @bytes >= batch_bytes }
-
-fn Batch.drain(edit self) -> List<Cells> {
-  @bytes = 0
-  replace(edit @rows, [])
 }

@@ -76,6 +76,3 @@ pub fn Schema.columns_where(self, is_wanted: fn(Size) -> Bool) -> List<Size> {
 
   wanted
 }
-
-// How many rows of this width are held in memory at once.
-pub fn rows_per_batch(column_count: Size) -> Int { Int(1_000_000).ceil_div(column_count) }
