@@ -186,13 +186,24 @@ pub spec fn rows_read() -> [Cells] {
   })
 }
 
+// A file that has passed its check, and how much of it has been read.
+pub type Blocks { file: LeafFile, checked: Seals, pub readonly done: Extent }
+
+// Loop over this in place of calling `each_block` if an invariant has to name `rows_read`, since
+// one in a closure can't see its function's calls.
+pub fn LeafFile.blocks(take self) -> Blocks {
+  Blocks { checked: @check_seal(), file: self, done: Extent {} }
+}
+
+// Returns the next block's rows, or none at the end.
+pub fn Blocks.next(edit self) -> List<Cells>? { @file.next_block(edit @done, @checked) }
+
 pub fn LeafFile.each_block<E>(self, visit: fn([Cells]) fails E) {
   // No row is handed on until the file is known to be the right one.
   claim before LeafFile.next_block(_, _, _) { LeafFile.check_seal(self) returned _ } except [visit]
 
-  checked = @check_seal()
-  var done = Extent {}
-  while @next_block(edit done, checked) is some(rows) { visit(rows) }
+  var blocks = @blocks()
+  while blocks.next() is some(rows) { visit(rows) }
 }
 
 fn LeafFile.read_frame(self, offset: Size) -> List<u8>? {

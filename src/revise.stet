@@ -109,10 +109,8 @@ fn Survey.add_leaf(edit self, table: Table, change: Change, leaf: Size) {
     }
   }
 
-  file = table.file(leaf)
-  checked = file.check_seal()
-  var done = Extent {}
-  while file.next_block(edit done, checked) is some(rows) {
+  var blocks = table.file(leaf).blocks()
+  while blocks.next() is some(rows) {
     invariant @matched == old @matched + rows_read().count(cells => change.query.finds(cells))
     invariant every other: Size {
       @losing.has(other)
@@ -129,7 +127,7 @@ fn Survey.add_leaf(edit self, table: Table, change: Change, leaf: Size) {
     @losing.add(leaf)
     arriving = change.action.replacements(leaving)
     @gaining.add_all(table.manifest.current.leaves_of(change.query.schema, arriving))
-    if table.manifest.rewrite is some(pending) and done.rows <= pending.copied[leaf].rows {
+    if table.manifest.rewrite is some(pending) and blocks.done.rows <= pending.copied[leaf].rows {
       @losing_copies.add_all(pending.target.leaves_of(change.query.schema, leaving))
     }
   }
@@ -199,11 +197,10 @@ fn sift(
       and added == drained
   }
 
-  file = layout.file(guard.dir, leaf)
-  checked = file.check_seal()
+  var blocks = layout.file(guard.dir, leaf).blocks()
   layout.renew(guard, leaf)
-  var staying = Batch.new(), done = Extent {}, copied = Extent {}
-  while file.next_block(edit done, checked) is some(rows) {
+  var staying = Batch.new(), copied = Extent {}
+  while blocks.next() is some(rows) {
     invariant rows_batched() + staying.rows
       == rows_read().filter(cells => not change.affects(cells))
     invariant Layout.add.calls.size == Batch.drain.calls.size
@@ -211,12 +208,12 @@ fn sift(
     staying.add(change.staying(rows))
     spec kept = rows_batched() + staying.rows
     prove kept == rows_read().filter(cells => not change.affects(cells))
-    if staying.is_full() or done.rows == copied_rows {
+    if staying.is_full() or blocks.done.rows == copied_rows {
       layout.add(guard, change.query.schema, staying.drain())
     }
 
     prove rows_batched() + staying.rows == kept
-    if done.rows == copied_rows { copied = layout.extents[leaf] }
+    if blocks.done.rows == copied_rows { copied = layout.extents[leaf] }
   }
 
   layout.add(guard, change.query.schema, staying.drain())
@@ -247,10 +244,8 @@ fn put_back(edit table: Table, change: Change, before: Layout, losing: Set<Size>
     )
     invariant Table.add.calls.size == Batch.drain.calls.size
 
-    file = before.file(dir, leaf)
-    checked = file.check_seal()
-    var done = Extent {}
-    while file.next_block(edit done, checked) is some(rows) {
+    var blocks = before.file(dir, leaf).blocks()
+    while blocks.next() is some(rows) {
       invariant change.action.replaces(
         rows_read().filter(cells => change.affects(cells)),
         rows_batched() + arriving.rows,
