@@ -16,10 +16,12 @@ import ./write_guard { WriteGuard }
 
 // Returns how many rows matched.
 pub fn apply(edit table: Table, change: Change) -> Int {
-  claim if succeeds { last survey returned surveyed and result == surveyed.matched }
+  claim if succeeds {
+    last find_effects returned effects and result == effects.matched
+  }
 
   // Nothing is written until the files that are needed have been read.
-  claim before take_out(_, _, _) { check_files returned _ }
+  claim before take_out(_, _, _) { read_other_files returned _ }
   claim never uses files except [files.read, take_out, put_back, Table.commit]
 
   // There's one commit, which comes after all the work, and none if any of that failed.
@@ -40,9 +42,9 @@ pub fn apply(edit table: Table, change: Change) -> Int {
       and if saved.manifest.rewrite is some(pending) { is_balanced(pending) }
   }
 
-  found = survey(table, change)
+  found = find_effects(table, change)
   if found.losing.is_empty() { return found.matched }
-  check_files(table, found)
+  read_other_files(table, found)
   before = table.manifest.current
   take_out(edit table, change, found)
   if change.action is :update(_) { put_back(edit table, change, before, found.losing) }
@@ -51,7 +53,7 @@ pub fn apply(edit table: Table, change: Change) -> Int {
 }
 
 // What a change will do, by leaf.
-data Survey {
+data Effects {
   matched: Int = 0,
   removed: Fingerprint = 0,
   losing: Set<Size> = Set(),
@@ -59,31 +61,31 @@ data Survey {
   losing_copies: Set<Size> = Set(),  // These are leaves of an unfinished rewrite's layout.
 }
 
-fn survey(table: Table, change: Change) -> Survey {
+fn find_effects(table: Table, change: Change) -> Effects {
   spec tree = table.manifest.current.plan.tree
 
   // It looks in the file of every row that could match, once, and in none that the query skips.
-  claim never uses files except [Survey.add_leaf]
-  claim before Survey.add_leaf(_, _, _, leaf) {
+  claim never uses files except [Effects.add_leaf]
+  claim before Effects.add_leaf(_, _, _, leaf) {
     leaf < tree.leaf_count()
       and tree.route(change.query.condition)[leaf] is :visit(_)
-      and not Survey.add_leaf(leaf: leaf) called
+      and not Effects.add_leaf(leaf: leaf) called
   }
 
   claim if succeeds {
     every row: Row {
       not change.query.condition.holds(row)
-        or Survey.add_leaf(leaf: leaf_of(tree.splits, row)) returned _
+        or Effects.add_leaf(leaf: leaf_of(tree.splits, row)) returned _
     }
   }
 
-  var found = Survey {}
+  var found = Effects {}
   verdicts = table.manifest.current.plan.tree.route(change.query.condition)
   for leaf, verdict in verdicts {
-    invariant every Survey.add_leaf(_, _, _, earlier) returned _ { earlier < leaf }
-    invariant Survey.add_leaf never failed
+    invariant every Effects.add_leaf(_, _, _, earlier) returned _ { earlier < leaf }
+    invariant Effects.add_leaf never failed
     invariant every earlier in 0..leaf {
-      verdicts[earlier] is :skip(_) or Survey.add_leaf(leaf: earlier) returned _
+      verdicts[earlier] is :skip(_) or Effects.add_leaf(leaf: earlier) returned _
     }
 
     if verdict is :visit(_) { found.add_leaf(table, change, leaf) }
@@ -92,7 +94,7 @@ fn survey(table: Table, change: Change) -> Survey {
   found
 }
 
-fn Survey.add_leaf(edit self, table: Table, change: Change, leaf: Size) {
+fn Effects.add_leaf(edit self, table: Table, change: Change, leaf: Size) {
   claim before LeafFile.next_block(from, _, _) { identical(from, table.file(leaf)) }
   claim if succeeds { last LeafFile.next_block returned none }
 
@@ -133,9 +135,9 @@ fn Survey.add_leaf(edit self, table: Table, change: Change, leaf: Size) {
   }
 }
 
-// Reads the other files that are needed, so that no damage turns up after a write, and no row moves
-// to a file that can't be read.
-fn check_files(table: Table, found: Survey) {
+// Some files are needed though they weren't searched. They're read now, so that no damage turns up
+// after a write, and no row moves to a file that can't be read.
+fn read_other_files(table: Table, found: Effects) {
   for leaf in found.gaining.difference(found.losing) {
     table.file(leaf).each_block(_ => {})
   }
@@ -152,7 +154,7 @@ fn check_files(table: Table, found: Survey) {
 }
 
 // Rows go from an unfinished rewrite's files too, or its switch would bring them back.
-fn take_out(edit table: Table, change: Change, found: Survey) {
+fn take_out(edit table: Table, change: Change, found: Effects) {
   edit manifest = table.manifest
   manifest.fingerprint = manifest.fingerprint.map(sum => fingerprint.without(sum, found.removed))
   for leaf in found.losing {
