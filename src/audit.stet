@@ -1,7 +1,7 @@
 // Reads a layout back, and fails unless each file is sound and holds only its own leaf's rows.
 import io
 import ./fingerprint { Fingerprint }
-import ./layout { Layout, rows_for }
+import ./layout { Layout }
 import ./leaf_file { Damaged, LeafFile }
 import ./schema { Cells, Schema }
 import ./tree { leaf_of }

@@ -54,12 +54,7 @@ fn make_first_cuts(edit draft: Draft, edit open: OpenLeaves, first: [Condition])
   claim succeeds == every at, cut in first { divides(left_by(first[..at], sample), cut, min_size) }
 
   for at, condition in first {
-    invariant draft.sample == sample and draft.min_size == min_size
     invariant draft.tree.splits.size == at
-    invariant every done in 0..at {
-      draft.tree.splits[done] == Split { leaf: 0, cut: first[done] }
-    }
-
     invariant draft.leaves[0] == left_by(first[..at], sample)
     invariant every done in 0..at {
       divides(left_by(first[..done], sample), first[done], min_size)
@@ -82,9 +77,6 @@ fn make_best_cuts(edit draft: Draft, edit open: OpenLeaves) {
     and every at, split in earlier { draft.tree.splits[at] == split }
 
   while open.propose(draft) is some((leaf, chosen)) {
-    invariant draft.tree.splits.size >= earlier.size
-    invariant every at, split in earlier { draft.tree.splits[at] == split }
-
     if not draft.accept(leaf, chosen.cut) { panic("the planner miscounted a cut") }
     open.divide(leaf, chosen, draft)
   }

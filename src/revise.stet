@@ -9,7 +9,6 @@ import ./fingerprint { Fingerprint }
 import ./layout { Layout }
 import ./leaf_file { Extent, LeafFile, rows_read }
 import ./rewrite { is_balanced }
-import ./schema { Cells }
 import ./store { Table }
 import ./tree { leaf_of }
 import ./write_guard { WriteGuard }
