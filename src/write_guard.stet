@@ -35,15 +35,12 @@ data LockedLayout { name: Text, stat: io.Stat?, _lock: io.Lock }
 pub fn WriteGuard.for_load(dir: io.Folder, layout_name: Str) -> WriteGuard {
   from dir
 
-  WriteGuard {
-    dir,
-    basis: :load,
-    _lock_file: lock_file(dir),
-    layout: lock_layout(dir, layout_name),
-  }
+  file = lock_file(dir)
+  WriteGuard { dir, basis: :load, layout: lock_layout(dir, layout_name), _lock_file: file }
 }
 
-// Returns the guard, and the manifest that it's building on, which `read_manifest` has to read.
+// Calls `read_manifest` until what it read is still there once the locks are held. Returns the
+// guard with that manifest.
 pub fn WriteGuard.for_table<M: Owned, E>(
   dir: io.Folder,
   read_manifest: fn() -> (ManifestFacts, M) fails E,
