@@ -92,13 +92,9 @@
   too, before they write any, and exit with 1 if one is damaged. Other damage only gets a warning
   that the old files stay, unless they have to write over what a failed command left. They then
   check the seals of all that layout's files first.
-- A file that's replaced while a command is adding to it is only noticed when it's next read.
-- Another table's manifest that counts no rows can't be told from an older one, so restoring it
-  gives up the rows.
 - `load` refuses a folder that has lost its manifest, and putting that back restores the table. A
-  load that's refused or killed leaves a file named `loading`, and can just be repeated.
-- `load` only writes over files in `layout-0` if `loading` is beside it. A table that's copied into
-  such a folder isn't safe from that until a command next writes to it, so empty it first.
+  load that's refused or killed leaves a file named `loading`, and can just be repeated. Without
+  that file, `load` writes over nothing in `layout-0`.
 
 ### The folder
 - Commands that write take turns, and queries run beside them. A lock ends with its command. If

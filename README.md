@@ -63,8 +63,8 @@ Every command has `--help`. A failure exits with 1, and a wrong command line wit
 
 ## What's proved
 
-- **Each row goes to exactly one leaf,** even if it has blanks, and no command writes rows in any
-  other way.
+- **Each row goes to exactly one leaf,** even if it has blanks. A batch's rows are each added once
+  to their leaf's file, and no command writes rows in any other way.
 - **A query misses nothing.** It reads every file in which a matching row could belong, and gives
   just the rows there that match, once each.
 - **A query's savings are real.** What it counts as skipped is just what it didn't read, and its
@@ -79,13 +79,15 @@ Every command has `--help`. A failure exits with 1, and a wrong command line wit
   every row is in its own leaf. Each step adds just the rows that it read, and its saved progress
   counts as many.
 - **Adding to a file keeps its rows.** It never overwrites or cuts off the bytes that belong to the
-  table, and it syncs what it wrote.
+  table, and it syncs what it wrote. It may replace a hard-linked file by a copy, and that the copy
+  has the same bytes is only tested.
 - **A delete or an update searches just the files that a query would,** and counts each match once.
   A file that it replaces keeps every row that isn't to change, and a row that it puts back differs
   only in the cells that were set. It commits once, after all of its writing has succeeded, and
   leaves the tree as it was.
 - **The clean-up never removes a file that the table uses.** It removes old files only after
-  checking all those that queries read, and a file that's cut short never passes that check.
+  checking the seals (see below) of all those that queries read, and a file that's cut short never
+  passes that check.
 
 The proofs start once a query or a CSV has been parsed, and stop at the calls that read and write a
 file's blocks. They don't say that a command succeeds, and they assume that only leafcut changes the
@@ -122,29 +124,50 @@ switches to its new files.
 - A rewrite needs disk space for a second copy of the table, and a delete or an update for a second
   copy of each file that loses a row.
 - Long cells need more memory. Loading 50,000 rows of 10 KB each took 1.5 GB. For a rewrite,
-  `--step-rows` lowers that.
+  `--step-rows` lowers that. `plan` took over 2 GB for 12,000 rows of 4,096 columns.
 - Planning grows with the log's distinct conditions, times its distinct queries, times the tree's
   depth. It took 6 s for 10,000 ranges, and can take minutes for thousands of lookups by id with a
   tiny `--min-size`. Thousands of ranges or pairs that are joined by OR cost their number squared.
 - A list costs about in step with its length, and every command reads it again for each place where
   it's a cut. A million ids took 24 s to plan for, and a query then took 3 s.
+- `report` runs every line of a log, even a repeated one, and prints nothing until the end. A log of
+  10,000 lines took 12 minutes on two million rows, so remove repeats first.
+- While a query is open, each command that has old files to remove waits 10 s for it, and then
+  leaves them. So save a query's rows to a file before you run an update or a delete for each.
 
 ### Answers and plans
 
+- Numbers that are written as `9.0D-03` or `12,000` count as words. A column of nothing else loads
+  as text with no warning, and is compared as text.
+- A column that's all blank at `load` holds numbers for good, unless you pass `--text` for it.
+- `NOT IN` is never a cut as a whole, so a long one may save nothing. Write it as an `IN` if you
+  can.
 - Predictions drift as rows change, so `plan` again after a large change.
 - A contradiction that takes a chain of cuts, such as `a < 1` and `b > 2` against `a > b`, is
   missed, and that file is read.
-- Output that can't be written gives exit code 101, or 141 for a closed pipe. The change may have
-  been made by then, so look at `show` before you repeat an `append`.
 
 ### Backups and damage
 
-- **Restoring an older manifest by itself gives up the rows that were added since.** Later commands
-  cut them off without a warning. One from before a delete or an update names files that are gone.
+- **Restoring an older manifest by itself gives up the rows that were added since.** `verify`
+  passes, and later commands cut them off without a warning. An empty table's manifest does the same
+  to every row. One from before a delete or an update names files that are gone.
+- **Keep nothing of your own under a `layout-N` in a table's folder.** The clean-up removes it
+  without a word, even if it's another table.
+- A writer that finds the current layout's folder missing leaves an empty one, so a plain `mv` of
+  the real one back lands inside it. Use `mv -T`.
+- Empty a folder where a load failed before you copy a table into it. Otherwise, if the manifest is
+  lost before the table's next write, `load` writes over its rows.
 - Copying a backup's files into the table's own folder can lose rows if a writer is running or
   waiting, so let writers end first. A writer stops if it sees the copy, but it may not see it.
-- Damage inside a block is only found when its rows are read, as by `verify`. So old files may be
-  removed although a new one is damaged.
+- Damage inside a block is only found when its rows are read, as by `verify`. So `append` succeeds
+  on such a file, though no query can reach the new rows, and old files may be removed.
+- If a file is replaced by one of the same size while `append` runs, `append` succeeds, and the
+  table stays damaged even once the right file is back.
+- After a large `append` was refused or killed, `update` may exit with 1 for a missing or damaged
+  file that it doesn't otherwise need.
+- A command can fail after its change is made. It exits with 1 if the disk fails the last sync, 101
+  if output can't be written, and 141 for a closed pipe. Look at `show` before you repeat an
+  `append`.
 - The checks are hashes of 32 and 64 bits, which guard against accidents and not against forgery.
 - A symbolic link inside a table's folder isn't followed.
 
@@ -152,6 +175,8 @@ switches to its new files.
 
 - To share a table, every writer has to use a umask such as 000, or 002 in a group's setgid folder.
   `chmod -R a+rwX` opens up one that's already loaded.
+- A table and a copy that's made by `cp -al` share one `lock`. So a pipeline that writes to both can
+  wait for ever, unless you first remove the copy's `lock`.
 - Don't remove the file `lock` while an earlier release is writing, or another machine over NFS or
   SMB, since those may go by that file alone.
 - An earlier release's table still works, and keeps its columns' kinds. If a stray cell made one of
